@@ -1,0 +1,72 @@
+// The declared form of a line, such as `FLT {flight} GATE # ...`. Lines are compared word by word,
+// and ASCII case is ignored, since an old host may repeat a clerk's words in capitals.
+
+type Word = exact(List<u8>) | named(Text) | number | anything
+
+pub type Shape { words: List<Word>, allows_more: Bool }
+
+pub data BadShape { shape: Text, problem: Text }
+
+BadShape is Shown {
+  fn text(self) -> LogLine { "the shape {@shape} is wrong: {@problem}" }
+}
+
+pub fn parse(text: Str) -> Shape fails BadShape {
+  if has_control_byte(text) {
+    fail BadShape { shape: text, problem: "it has a control character" }
+  }
+
+  var parts = text.words().list()
+  if parts.is_empty() { fail BadShape { shape: text, problem: "it's empty" } }
+  allows_more = parts.last() == "..."
+  if allows_more { _ = parts.pop() }
+
+  var words = List<Word>()
+  for part in parts {
+    word = parse_word(part) else fail BadShape { shape: text, problem: "{part} can't stand there" }
+    if word is :named(_) and words.has(word) {
+      fail BadShape { shape: text, problem: "it has {part} twice" }
+    }
+
+    words.push(word)
+  }
+
+  Shape { words, allows_more }
+}
+
+fn parse_word(part: Str) -> Word? {
+  if part == "*" { return :anything }
+  if part == "#" { return :number }
+  if part == "..." { return none }
+  if not part.has('{') and not part.has('}') { return :exact(copy part.bytes) }
+  name = try (try part.strip_prefix(`{`)).strip_suffix(`}`)
+  if name.is_empty() or name.has('{') or name.has('}') { none } else { :named(name) }
+}
+
+// A line with a control byte fits no shape. With a CR inside, it could pass for two lines.
+fn has_control_byte(line: [u8]) -> Bool {
+  line.any(byte => byte < ' ' and byte != '\t' or byte == 127)
+}
+
+fn Word.fits(self, word: [u8]) -> Bool {
+  match self {
+    :exact(expected) => word.equals_no_case_ascii(expected)
+    :number => word.all(byte => byte.is_digit())
+    :named(_) | :anything => true
+  }
+}
+
+pub fn Shape.fits(self, line: [u8]) -> Bool {
+  var count = 0
+  for word in line.words() {
+    expected = @words.get(count) else return @allows_more and not has_control_byte(line)
+    if not expected.fits(word) { return false }
+    count += 1
+  }
+
+  count == @words.size and not has_control_byte(line)
+}
+
+pub fn Shape.names(self) -> List<Text> {
+  @words.filter_map(word => if word is :named(name) { some(copy name) } else { none })
+}
