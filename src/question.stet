@@ -1,0 +1,92 @@
+// The life of one question: when it may be sent, when it's tried again, and how it ends.
+import ./catalog { Request }
+
+const max_sends = 3
+
+pub type Reason =
+  | no_line    // Its time ran out before any line could take it.
+  | unmatched  // No reply could be matched to it for certain.
+  | line_lost  // Its line closed first.
+  | timeout    // Its time ran out after it was sent.
+  | stopping   // The relay is shutting down.
+
+pub type Outcome = reply(List<u8>) | failed(Reason) | uncertain(Reason)
+pub type Stage = waiting | sent | ended(Outcome)
+
+pub type Question {
+  pub readonly request: Request,
+  pub readonly sends: Size = 0,
+  pub readonly stage: Stage = :waiting,
+}
+  // A change is never sent twice.
+  claim if @request.effect is :changes { @sends <= 1 }
+
+  // A change that may have reached the host is never said to have failed.
+  claim if @request.effect is :changes and @stage is :ended(:failed(_)) { @sends == 0 }
+
+  // Only a change that was sent is ever uncertain.
+  claim if @stage is :ended(:uncertain(_)) { @request.effect is :changes and @sends == 1 }
+
+  claim @sends <= max_sends
+  claim if @stage is :waiting {
+    @sends == 0 or (@request.effect is :harmless and @sends < max_sends)
+  }
+  claim if @stage is :sent { @sends > 0 }
+
+  // A question ends only once, and no send is ever forgotten.
+  claim every method {
+    if old @stage is :ended(_) { identical(self, old self) }
+  }
+  claim every method { @sends >= old @sends and identical(@request, old @request) }
+
+pub fn Question.new(take request: Request) -> Question { Question { request } }
+
+pub fn Question.outcome(self) -> Outcome? {
+  if @stage is :ended(outcome) { outcome } else { none }
+}
+
+// Call this before the question goes to a line. It returns the number of this attempt, from 1.
+pub fn Question.send(edit self) -> Size {
+  require @stage is :waiting
+  claim @sends == old @sends + 1 and result == @sends and @stage is :sent
+
+  @sends += 1
+  @stage = :sent
+  @sends
+}
+
+// Takes a reply to any attempt, since they all asked the same thing.
+pub fn Question.deliver(edit self, take reply: List<u8>) {
+  claim if old @stage is not :ended(_) { @stage is :ended(:reply(given)) and given == reply }
+
+  if @stage is not :ended(_) { @stage = :ended(:reply(reply)) }
+}
+
+fn Question.is_relying_on(self, attempt: Size) -> Bool { @stage is :sent and @sends == attempt }
+
+fn Question.may_send_again(self) -> Bool { @request.effect is :harmless and @sends < max_sends }
+
+// Records that an attempt won't get a reply. That changes nothing if a later one has replaced it.
+pub fn Question.miss(edit self, attempt: Size, reason: Reason) {
+  claim if old @stage is :sent and attempt == old @sends {
+    match @request.effect {
+      :changes => @stage == :ended(:uncertain(reason))
+      :harmless => @stage == if attempt < 3 { :waiting } else { :ended(:failed(reason)) }
+    }
+  } else {
+    identical(self, old self)
+  }
+
+  if not @is_relying_on(attempt) { return }
+  if @may_send_again() { @stage = :waiting } else { @give_up(reason) }
+}
+
+// Ends the question now, unless it has already ended.
+pub fn Question.give_up(edit self, reason: Reason) {
+  claim @stage is :ended(_)
+  claim if old @stage is not :ended(_) { @stage is not :ended(:reply(_)) }
+
+  if @stage is :ended(_) { return }
+  may_have_changed = @request.effect is :changes and @sends > 0
+  @stage = :ended(if may_have_changed { :uncertain(reason) } else { :failed(reason) })
+}

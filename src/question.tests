@@ -1,0 +1,34 @@
+import ./helpers { request }
+
+test "a harmless question is sent three times, and then fails" {
+  var question = Question(request("STATUS BA1"))
+  for attempt in 1..=3 {
+    expect question.stage == :waiting
+    expect question.send() == attempt
+    question.miss(attempt, :unmatched)
+  }
+
+  expect question.outcome() == :failed(:unmatched)
+}
+
+test "a change that misses its reply is uncertain, and stays so" {
+  var question = Question(request("BOOK BA1 ANN"))
+  question.miss(question.send(), :line_lost)
+  question.deliver("BOOKED BA1 X")
+  expect question.outcome() == :uncertain(:line_lost)
+}
+
+test "a change that was never sent fails" {
+  var question = Question(request("BOOK BA1 ANN"))
+  question.give_up(:no_line)
+  expect question.outcome() == :failed(:no_line)
+}
+
+test "news of an earlier attempt doesn't disturb a later one" {
+  var question = Question(request("STATUS BA1"))
+  first = question.send()
+  question.miss(first, :unmatched)
+  _ = question.send()
+  question.miss(first, :line_lost)
+  expect question.stage == :sent
+}
