@@ -1,35 +1,105 @@
 // What the operator has declared about the host: what it may be asked, and what it may say.
 import json { Json }
-import ./shape { Shape }
+import ./shape { BadShape, Shape }
 
 pub type Effect = harmless | changes
 
 // `effect` has no default, since taking a change for harmless would send it twice.
-pub data QuestionEntry { request: Text, effect: Effect }
+pub data QuestionEntry { request: Text, effect: Effect, replies: Replies }
+
+pub type Replies = List<Text> where not it.is_empty(), "can't be empty"
+pub data EchoEntry { request: Text, reply: Text }
 
 // The catalog as it's written in the operator's file.
-pub data CatalogFile is Json { questions: List<QuestionEntry> }
-
-type Kind { request: Shape, effect: Effect }
-
-pub type Catalog { kinds: List<Kind> }
-
-// A line from a clerk that the catalog allows.
-pub data Request { text: List<u8>, effect: Effect }
-
-pub fn compile(file: CatalogFile) -> Catalog fails shape.BadShape {
-  Catalog { kinds: file.questions.map(entry => compile_kind(entry)) }
+pub data CatalogFile is Json {
+  echo: EchoEntry,
+  notices: List<Text> = [],
+  questions: List<QuestionEntry>,
 }
 
-fn compile_kind(entry: QuestionEntry) -> Kind fails shape.BadShape {
-  Kind { request: shape.parse(entry.request), effect: entry.effect }
+const marker_name = "marker"
+const marker_word = "\{{marker_name}}"
+
+type Kind { request: Shape, effect: Effect, replies: List<Shape> }
+
+pub type Catalog {
+  echo_template: Text,
+  echo_request: Shape,
+  echo_reply: Shape,
+  notices: List<Shape>,
+  kinds: List<Kind>,
 }
 
-// Returns none if the line isn't a declared question. If it fits several entries, it's harmless
-// only if all of them are, so the order of the entries doesn't matter.
+// A line from a clerk that the catalog allows, with the shapes that its reply may have.
+pub data Request { text: List<u8>, effect: Effect, replies: List<Shape> }
+
+pub fn Request.accepts(self, reply: [u8]) -> Bool { @replies.any(shape => shape.fits(reply)) }
+
+pub fn compile(file: CatalogFile) -> Catalog fails BadShape {
+  Catalog {
+    echo_template: file.echo.request,
+    echo_request: compile_echo(file.echo.request),
+    echo_reply: compile_echo(file.echo.reply),
+    notices: file.notices.map(text => shape.parse(text)),
+    kinds: file.questions.map(entry => compile_kind(entry)),
+  }
+}
+
+fn compile_echo(text: Str) -> Shape fails BadShape {
+  echo = shape.parse(text)
+  [name] = echo.names() else fail BadShape { shape: text, problem: "it needs one {marker_word}" }
+  if name != marker_name {
+    fail BadShape { shape: text, problem: "it needs {marker_word}" }
+  }
+
+  echo
+}
+
+fn compile_kind(entry: QuestionEntry) -> Kind fails BadShape {
+  request = shape.parse(entry.request)
+  replies = entry.replies.map(text => {
+    reply = shape.parse(text)
+    if reply.names().first_where(name => not request.names().has(name)) is some(name) {
+      fail BadShape { shape: text, problem: "its request has no word named {name}" }
+    }
+
+    reply
+  })
+
+  Kind { request, effect: entry.effect, replies }
+}
+
+// Returns none if the line isn't a declared question, or is an echo request, which only the relay
+// may send. If it fits several entries, it may get the reply of any of them, and is harmless only
+// if all of them are.
 pub fn Catalog.request(self, line: [u8]) -> Request? {
   kinds = @kinds.filter(kind => kind.request.fits(line))
-  if kinds.is_empty() or line.trim().is_empty() { return none }
-  effect: Effect = if kinds.any(kind => kind.effect is :changes) { :changes } else { :harmless }
-  Request { text: line, effect }
+  if kinds.is_empty() or @echo_request.fits(line) { return none }
+  Request {
+    text: line,
+    effect: if kinds.any(kind => kind.effect is :changes) { :changes } else { :harmless },
+    replies: kinds.flat_map(kind => kind.replies.map(reply => reply.narrowed(kind.request, line))),
+  }
+}
+
+pub fn Catalog.echo_of(self, marker: Str) -> Text { @echo_template.replace(marker_word, marker) }
+
+// Returns the word that's in the marker's place, if the line has an echo's shape.
+pub fn Catalog.echoed_word(self, line: [u8]) -> List<u8>? {
+  if @echo_reply.fits(line) { @echo_reply.word_for(marker_name, line) } else { none }
+}
+
+// What a line from the host can be, going by its shape alone.
+pub type Reading = reply | notice | reply_or_notice | undeclared
+
+pub fn Catalog.reading(self, line: [u8]) -> Reading {
+  fits_reply = @kinds.any(kind => kind.replies.any(reply => reply.fits(line)))
+  reading_of(fits_reply, @notices.any(notice => notice.fits(line)))
+}
+
+table reading_of(fits_reply: Bool, fits_notice: Bool) -> Reading {
+  true  | false => :reply
+  false | true  => :notice
+  true  | true  => :reply_or_notice
+  false | false => :undeclared
 }

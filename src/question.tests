@@ -14,7 +14,7 @@ test "a harmless question is sent three times, and then fails" {
 test "a change that misses its reply is uncertain, and stays so" {
   var question = Question(request("BOOK BA1 ANN"))
   question.miss(question.send(), :line_lost)
-  question.deliver("BOOKED BA1 X")
+  question.deliver("BOOKED X1")
   expect question.outcome() == :uncertain(:line_lost)
 }
 

@@ -56,6 +56,7 @@ fn Word.fits(self, word: [u8]) -> Bool {
   }
 }
 
+// A blank line fits no shape, not even `...`.
 pub fn Shape.fits(self, line: [u8]) -> Bool {
   var count = 0
   for word in line.words() {
@@ -64,9 +65,24 @@ pub fn Shape.fits(self, line: [u8]) -> Bool {
     count += 1
   }
 
-  count == @words.size and not has_control_byte(line)
+  count > 0 and count == @words.size and not has_control_byte(line)
 }
 
 pub fn Shape.names(self) -> List<Text> {
   @words.filter_map(word => if word is :named(name) { some(copy name) } else { none })
+}
+
+// Returns the word that stands for `name` in a line that fits, or none if there's no such name.
+pub fn Shape.word_for(self, name: Str, line: [u8]) -> List<u8>? {
+  copy try line.words().get(try @words.find(:named(name)))
+}
+
+// Narrows a reply's shape to one request: each name has to be the word that the clerk gave for it.
+pub fn Shape.narrowed(self, request: Shape, line: [u8]) -> Shape {
+  var narrow = copy self
+  for edit word in narrow.words {
+    if word is :named(name) and request.word_for(name, line) is some(given) { word = :exact(given) }
+  }
+
+  narrow
 }

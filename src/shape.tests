@@ -13,8 +13,8 @@ test "three dots stand for any number of words" {
   expect not fits("NOTICE * ...", "NOTICE")
 }
 
-test "a line with a control byte fits nothing" {
-  expect not fits(each("...", "A *", "A ..."), each("A\rB", "A B\0", "A\nB"))
+test "a line that's blank or has a control byte fits nothing" {
+  expect not fits(each("...", "A *", "A ..."), each("", " ", "A\rB", "A B\0", "A\nB"))
 }
 
 test "a line needn't be UTF-8" {
