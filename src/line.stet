@@ -1,0 +1,162 @@
+// One line to the host: what was sent down it, and what has come back.
+//
+// Questions go down in batches, with numbered markers among them and one at the end. Replies are
+// held until a marker's echo arrives. By then the host has dealt with all that came before that
+// marker, so those questions are matched with the replies that are held, and settled. A marker
+// that the host skips just joins the stretches on its two sides.
+import ./catalog { Catalog, Reading, Request }
+import ./matching
+
+// One sending of a question. `number` counts that question's attempts from 1.
+pub data Attempt { question: Int, number: Size, request: Request }
+
+// `reply` is none if no reply is certain to be this attempt's.
+pub data Verdict { attempt: Attempt, reply: List<u8>? = none }
+
+// An attempt that isn't settled yet, and the number of the first marker that was sent after it.
+type Open { attempt: Attempt, marker: Int }
+
+pub type Line {
+  // Every marker begins with this. It's random, so no clerk can make the host say one, and an echo
+  // that's left over from an earlier call isn't taken for one.
+  marker_prefix: Text,
+  markers_sent: Int = 0,
+  last_echo: Int = 0,
+  open: List<Open> = [],
+  replies: List<List<u8>> = [],
+  output: List<u8> = [],
+  pub readonly is_ready: Bool = false,  // whether it can take a batch
+}
+
+// What a line of text from the host turned out to be.
+pub type Heard =
+  | held                        // a reply, which waits for the next echo
+  | set_aside(Reading)          // something that may be a notice
+  | stray                       // a reply, when no question is open
+  | settled(List<Verdict>)      // an echo
+  | no_matching(List<Verdict>)  // an echo, after replies that the declared shapes can't explain
+  | out_of_order                // an echo that came twice, or after a later one
+
+// A new line isn't ready until it has echoed a marker. Whatever the host still owed on an earlier
+// call comes before that echo, and so can't be taken for a reply.
+pub fn Line.new(catalog: Catalog, take marker_prefix: Text) -> Line {
+  var line = Line { marker_prefix }
+  line.send_marker(catalog)
+  line
+}
+
+// Returns what has to be written to the host. Nothing is returned twice.
+pub fn Line.take_output(edit self) -> List<u8> { replace(edit @output, []) }
+
+fn Line.send_marker(edit self, catalog: Catalog) {
+  @markers_sent += 1
+  @output.extend("{catalog.echo_of("{@marker_prefix}{@markers_sent}")}\n")
+}
+
+// A change can't be tried again, and a retry has failed once already. So each of those goes between
+// markers of its own, where another question's missing reply can't put it in doubt.
+fn Attempt.goes_alone(self) -> Bool { @request.effect is :changes or @number > 1 }
+
+pub fn Line.send_batch(edit self, catalog: Catalog, take batch: List<Attempt>) {
+  require @is_ready and not batch.is_empty()
+
+  @is_ready = false
+  for at, attempt in batch {
+    @output.extend(attempt.request.text)
+    @output.push('\n')
+    @open.push(Open { attempt, marker: @markers_sent + 1 })
+    shares_marker = batch.get(at + 1) is some(next) and not next.goes_alone()
+    if attempt.goes_alone() or not shares_marker { @send_marker(catalog) }
+  }
+}
+
+pub fn Line.hear(edit self, catalog: Catalog, text: [u8]) -> Heard {
+  if @echoed_marker(catalog, text) is some(marker) { return @hear_echo(marker) }
+
+  // If a line may be a notice, then for each matching that gives it to a question there's another
+  // that doesn't, and is otherwise the same. So it's never certain, and says nothing of the others.
+  reading = catalog.reading(text)
+  if reading is not :reply { return :set_aside(reading) }
+  if @open.is_empty() { return :stray }
+
+  // One reply too many already rules out every matching, so a flood needn't be kept.
+  if @replies.size <= @open.size { @replies.push(text) }
+  :held
+}
+
+fn Line.echoed_marker(self, catalog: Catalog, text: [u8]) -> Int? {
+  word = (try catalog.echoed_word(text)).upper_ascii()
+  (try word.strip_prefix(@marker_prefix)).to_int()
+}
+
+fn Line.hear_echo(edit self, marker: Int) -> Heard {
+  if not @last_echo < marker <= @markers_sent {
+    @replies.clear()  // They mustn't be delivered when the line is closed.
+    return :out_of_order
+  }
+
+  @last_echo = marker
+  attempts = @open.filter(open => open.marker <= marker).map(open => open.attempt)
+  @open.retain(open => open.marker > marker)
+  @is_ready = @open.is_empty()
+  replies = replace(edit @replies, [])
+  :settled(judge(attempts, replies) else return :no_matching(unanswered(attempts)))
+}
+
+// Settles all that's open, since nothing more will arrive.
+pub fn Line.close(take self) -> List<Verdict> {
+  attempts = @open.map(open => open.attempt)
+  judge(attempts, @replies) else unanswered(attempts)
+}
+
+fn unanswered(attempts: [Attempt]) -> List<Verdict> { attempts.map(attempt => Verdict { attempt }) }
+
+// Whether the host, answering in order and in the declared shapes, could have meant each reply for
+// the attempt at `meant[reply]`.
+spec fn could_mean(attempts: [Attempt], replies: [List<u8>], meant: [Size]) -> Bool {
+  meant.size == replies.size
+    and (every reply in 0..replies.size {
+      meant[reply] < attempts.size and attempts[meant[reply]].request.accepts(replies[reply])
+    })
+    and (every reply in 1..replies.size { meant[reply - 1] < meant[reply] })
+}
+
+// Returns a verdict on each attempt, or none if no matching fits.
+fn judge(attempts: [Attempt], replies: [List<u8>]) -> List<Verdict>? {
+  claim (result is not none) == any meant: List<Size> { could_mean(attempts, replies, meant) }
+  claim if result is some(verdicts) {
+    verdicts.size == attempts.size
+      and every at in 0..attempts.size { identical(verdicts[at].attempt, attempts[at]) }
+  }
+
+  // Whatever the host meant, an attempt is only given the reply that was meant for it.
+  claim if result is some(verdicts) {
+    every meant: List<Size> {
+      every at in 0..attempts.size {
+        if could_mean(attempts, replies, meant) and verdicts[at].reply is some(text) {
+          any reply in 0..replies.size { meant[reply] == at and replies[reply] == text }
+        }
+      }
+    }
+  }
+
+  fits = replies.map(reply => accepting(attempts, reply))
+  certain = try matching.certain_questions(fits)
+  List.filled_by(attempts.size, at => {
+    Verdict { attempt: attempts[at], reply: certain.find(at).map(reply => copy replies[reply]) }
+  })
+}
+
+// Returns the positions of the attempts that this reply has the shape for.
+fn accepting(attempts: [Attempt], reply: [u8]) -> List<Size> {
+  claim every at: Size {
+    result.has(at) == (at < attempts.size and attempts[at].request.accepts(reply))
+  }
+
+  var positions = List<Size>()
+  for at, attempt in attempts {
+    if attempt.request.accepts(reply) { positions.push(at) }
+  }
+
+  positions
+}
