@@ -1,8 +1,11 @@
 // Serves a clerk's connection. Each line is a question, and gets one line back, in order.
 import net
+import shared_state
 import tasks
 import server/listener
-import ./catalog { Catalog }
+import ./catalog { Catalog, Request }
+import ./question { Outcome }
+import ./relay { Shared }
 
 const max_question_size = 1024
 
@@ -14,11 +17,11 @@ pub const options: listener.Options = listener.Options {
   limits: tasks.Limits { cpu: :per_slice(10s), memory: 4 << 20 },
 }
 
-pub fn serve(edit connection: listener.Connection, catalog: Catalog) {
+pub fn serve(edit connection: listener.Connection, catalog: Catalog, timeout: Duration) {
   var has_asked = false
   loop {
     connection.mark_idle()
-    if catalog.request(connection.read_line(max_question_size)) is none {
+    request = catalog.request(connection.read_line(max_question_size)) else {
       connection.send("FAILED unknown_question\n")
 
       // A client that begins this way may be speaking another protocol.
@@ -27,7 +30,39 @@ pub fn serve(edit connection: listener.Connection, catalog: Catalog) {
     }
 
     has_asked = true
-    connection.send("FAILED no_line\n")
+    connection.flush()  // The last answer mustn't wait for this one.
+    outcome = ask(edit connection, request, timeout)
+    connection.send(answer_line(outcome))
+  }
+}
+
+// However the wait ends, the relay forgets the question, and so doesn't send it later.
+unique type Ticket { id: Int } cleanup forget(id)
+
+fn forget(id: Int) { shared_state.change(Shared, (relay, _) => relay.forget(id)) }
+
+fn ask(edit connection: listener.Connection, request: Request, timeout: Duration) -> Outcome {
+  deadline = Clock.monotonic() + timeout
+  ticket = Ticket { id: shared_state.change(Shared, (relay, tx) => relay.ask(edit tx, request)) }
+
+  // A clerk who has closed the sending side may still be reading, so that doesn't end the wait.
+  while Clock.monotonic() < deadline {
+    event = connection.wait_for(
+      relay.end_of(ticket.id),
+      deadline - Clock.monotonic(),
+      () => shared_state.read(Shared, relay => relay.has_ended(ticket.id)),
+    )
+    if event is :condition_met { break }
+  }
+
+  shared_state.change(Shared, (relay, _) => relay.conclude(ticket.id))
+}
+
+fn answer_line(outcome: Outcome) -> List<u8> {
+  match outcome {
+    :reply(text) => concat(["OK ", text, "\n"])
+    :failed(reason) => concat(["FAILED {reason.name}\n"])
+    :uncertain(reason) => concat(["UNCERTAIN {reason.name}\n"])
   }
 }
 

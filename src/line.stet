@@ -104,7 +104,7 @@ fn Line.hear_echo(edit self, marker: Int) -> Heard {
 }
 
 // Settles all that's open, since nothing more will arrive.
-pub fn Line.close(take self) -> List<Verdict> {
+pub fn Line.close(self) -> List<Verdict> {
   attempts = @open.map(open => open.attempt)
   judge(attempts, @replies) else unanswered(attempts)
 }

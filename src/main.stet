@@ -1,4 +1,4 @@
-// relay --catalog FILE --clerks HOST:PORT
+// relay --catalog FILE --clerks HOST:PORT --lines HOST:PORT [--timeout 10s]
 //
 // Shares a few lines to an old host among many clerks. README.md has the protocol.
 
@@ -10,10 +10,14 @@ import server/config
 import server/listener
 import ./catalog { Catalog, CatalogFile }
 import ./clerks
+import ./host_lines
+import ./relay { Shared }
 
 data Options is cli.Cli {
-  catalog: cli.File,    // the JSON file that declares the host's questions and replies
-  clerks: net.Address,  // where clerks connect
+  catalog: cli.File,        // the JSON file that declares the host's questions and replies
+  clerks: net.Address,      // where clerks connect
+  lines: net.Address,       // where the host's lines dial in
+  timeout: Duration = 10s,  // how long a clerk waits for an answer
 }
 
 fn load_catalog(file: cli.File) -> Catalog {
@@ -21,17 +25,40 @@ fn load_catalog(file: cli.File) -> Catalog {
   catalog.compile(declared) catch e { fail config.exit_error(2, "{e}") }
 }
 
-// The exit code is 2 for a bad option or catalog, and 1 for any other failure.
-fn main() {
-  options = cli.read<Options>("relay")
-  declared = load_catalog(options.catalog)
+fn serve_clerks(options: Options, declared: Catalog) {
   has_listened = listener.serve(
     options.clerks.host,
     options.clerks.port,
     clerks.options,
     port => Console.line("clerks connect to {options.clerks.line_with_port(port)}"),
-    connection => clerks.serve(edit connection, declared),
+    connection => clerks.serve(edit connection, declared, options.timeout),
     clerks.send_goodbye,
   )
   if not has_listened { tasks.quit(1) }
+}
+
+fn serve_lines(options: Options, declared: Catalog) {
+  has_listened = listener.serve(
+    options.lines.host,
+    options.lines.port,
+    host_lines.options,
+    port => Console.line("lines dial in to {options.lines.line_with_port(port)}"),
+    connection => host_lines.serve(edit connection, declared),
+    // The host would take a goodbye for a request.
+    (_, reason) => Log.line("a line ended: {reason}"),
+  )
+  if not has_listened { tasks.quit(1) }
+}
+
+// The exit code is 2 for a bad option or catalog, and 1 for any other failure.
+fn main() {
+  options = cli.read<Options>("relay")
+  if options.timeout <= 0s {
+    fail config.exit_error(2, "--timeout has to be more than 0s")
+  }
+
+  declared = load_catalog(options.catalog)
+  with Shared = relay.new() {
+    _ = tasks.all(() => serve_lines(options, declared), () => serve_clerks(options, declared))
+  }
 }

@@ -1,11 +1,13 @@
 // These tests run the real main on a simulated network and clock.
-import server/scenarios { run_command, write_bytes }
+import server/scenarios { close, connect_to, run_command, wait, write_bytes }
 import ./helpers { airline_json }
 
 fn with_relay(scenario: fn()) {
   scenarios.run(
     main,
-    settings: ["--catalog", "catalog.json", "--clerks", "127.0.0.1:8090"],
+    settings: [
+      "--catalog", "catalog.json", "--clerks", "127.0.0.1:8090", "--lines", "127.0.0.1:9000",
+    ],
     files: [("catalog.json", airline_json)],
     scenario,
   )
@@ -16,10 +18,102 @@ fn send(connection: Str, text: Str) -> Text {
   write_bytes(connection, text, 10ms).bytes().utf8_lossy()
 }
 
+fn receive(connection: Str) -> Text { send(connection, "") }
+
+// One of the host's lines, played by the test. It writes the marker numbered 2 as `ECHO 2`, and `|`
+// for the end of a line of text.
+data HostLine { name: Text, marker_prefix: Text }
+
+// Dials in, but leaves the first marker for the test to echo.
+fn dial(name: Str) -> HostLine {
+  connect_to(name, 9000)
+  HostLine { name, marker_prefix: receive(name).strip_suffix("1\n") else panic("no marker came") }
+}
+
+fn ready_line(name: Str) -> HostLine {
+  line = dial(name)
+  expect line.say("ECHO 1|") == ""
+  line
+}
+
+// Returns what the relay sends next.
+fn HostLine.say(self, text: Str) -> Text {
+  sent = send(@name, text.replace("ECHO ", @marker_prefix).replace("|", "\r\n"))
+  sent.replace(@marker_prefix, "ECHO ").replace("\n", "|")
+}
+
+fn HostLine.receive(self) -> Text { @say("") }
+
+test "clerks share a line, and each gets the reply to their own question" with scenarios {
+  with_relay(() => {
+    line = dial("line")
+    _ = send("ann", "SEATS BA1\n")
+    _ = send("bob", "SEATS BA2\n")
+    expect line.say("9 SEATS|ECHO 1|") == "SEATS BA1|SEATS BA2|ECHO 2|"
+    expect line.say("1 SEATS|NOTICE CLOSING SOON|2 SE") == ""
+    expect line.say("ATS|ECHO 2|") == ""
+    expect receive("ann") == "OK 1 SEATS\n"
+    expect receive("bob") == "OK 2 SEATS\n"
+  })
+}
+
+test "where several matchings fit, harmless questions are asked again" with scenarios {
+  with_relay(() => {
+    line = dial("line")
+    _ = send("ann", "SEATS BA1\n")
+    _ = send("bob", "SEATS BA2\n")
+    _ = line.say("ECHO 1|")
+    expect line.say("2 SEATS|ECHO 2|") == "SEATS BA1|ECHO 3|SEATS BA2|ECHO 4|"
+    expect line.say("1 SEATS|ECHO 3|2 SEATS|ECHO 4|") == ""
+    expect receive("ann") == "OK 1 SEATS\n"
+    expect receive("bob") == "OK 2 SEATS\n"
+  })
+}
+
+test "where several matchings fit, changes are uncertain and aren't sent again" with scenarios {
+  with_relay(() => {
+    line = dial("line")
+    _ = send("ann", "BOOK BA1 ANN\n")
+    _ = send("bob", "BOOK BA1 BOB\n")
+    expect line.say("ECHO 1|") == "BOOK BA1 ANN|ECHO 2|BOOK BA1 BOB|ECHO 3|"
+    expect line.say("BOOKED X1|ECHO 3|") == ""
+    expect receive("ann") == "UNCERTAIN unmatched\n"
+    expect receive("bob") == "UNCERTAIN unmatched\n"
+  })
+}
+
+test "when a line is lost, only its harmless questions move to another" with scenarios {
+  with_relay(() => {
+    first = dial("first")
+    _ = send("ann", "BOOK BA1 ANN\n")
+    _ = send("bob", "SEATS BA2\n")
+    _ = first.say("ECHO 1|")
+    second = ready_line("second")
+    match each(0..3) {
+      0 => close("first")
+      1 => _ = first.say("BOOKED X1|ECHO 1|")
+      else => _ = first.say("A".repeat(20_000))
+    }
+
+    expect receive("ann") == "UNCERTAIN line_lost\n"
+    expect second.receive() == "SEATS BA2|ECHO 2|"
+  })
+}
+
+test "a change that found no line fails, and isn't sent afterward" with scenarios {
+  with_relay(() => {
+    _ = send("ann", "BOOK BA1 ANN\n")
+    wait(10s)
+    expect receive("ann") == "FAILED no_line\n"
+    _ = ready_line("line")
+  })
+}
+
 test "an unknown question fails, and ends the connection only if it comes first" with scenarios {
   with_relay(() => {
-    expect send("ann", "STATUS BA1\nHELLO\nSTATUS BA2\n")
-      == "FAILED no_line\nFAILED unknown_question\nFAILED no_line\n"
+    _ = send("ann", "STATUS BA1\nHELLO\nSTATUS BA2\n")
+    wait(21s)
+    expect receive("ann") == "FAILED no_line\nFAILED unknown_question\nFAILED no_line\n"
 
     reply = write_bytes("bob", "HELLO\nBOOK BA1 BOB\n", 1s)
     expect reply.bytes() == "FAILED unknown_question\n"
@@ -38,7 +132,7 @@ test "a question that's too long fails, and ends the connection" with scenarios 
 test "a bad catalog stops the relay from starting" with scenarios {
   bad = airline_json.replace(`STATUS {flight}`, `STATUS {flight`)
   scenarios.run(main, autostart: false, files: [("bad.json", bad)], () => {
-    result = run_command("--catalog bad.json --clerks 127.0.0.1:8090")
+    result = run_command("--catalog bad.json --clerks 127.0.0.1:8090 --lines 127.0.0.1:9000")
     expect result.exit_code == 2
     expect result.stderr.contains("can't stand there")
   })

@@ -1,0 +1,56 @@
+// Serves a line that the host has dialed in on.
+import codec
+import shared_state
+import tasks
+import server/listener
+import ./catalog { Catalog }
+import ./relay { Shared }
+
+const max_reply_size = 16 << 10
+
+pub const options: listener.Options = listener.Options {
+  max_connections: 256,
+  idle_timeout: forever,
+  shutdown_timeout: 4s,
+  files_per_connection: 0,
+  memory_per_connection: 256 << 10,
+  limits: tasks.Limits { cpu: :per_slice(10s), memory: 16 << 20 },
+}
+
+// However the connection ends, even in a panic, its open questions are settled.
+unique type Call { line_id: Int } cleanup hang_up(line_id)
+
+fn hang_up(line_id: Int) {
+  shared_state.change(Shared, (relay, tx) => relay.disconnect(edit tx, line_id))
+}
+
+pub fn serve(edit connection: listener.Connection, catalog: Catalog) {
+  prefix = "M{codec.hex(Random.bytes(8)).upper_ascii()}N"
+  call = Call {
+    line_id: shared_state.change(Shared, (relay, tx) => relay.connect(edit tx, catalog, prefix)),
+  }
+
+  loop {
+    output = shared_state.change(Shared, (relay, _) => relay.next_output(catalog, call.line_id))
+    connection.send(output)
+    connection.flush()
+    event = connection.wait_for_more_input_or(
+      relay.question_queued,
+      forever,
+      () => shared_state.read(Shared, relay => relay.has_batch_for(call.line_id)),
+    )
+    if event is :input and not hear_buffered(edit connection, catalog, call.line_id) { return }
+  }
+}
+
+// Passes on each whole line of text that has arrived. Returns false if the line has to be closed.
+fn hear_buffered(edit connection: listener.Connection, catalog: Catalog, line_id: Int) -> Bool {
+  while connection.buffered().has('\n') or connection.buffered_size() > max_reply_size + 1 {
+    text = connection.read_line(max_reply_size)
+    if not shared_state.change(Shared, (relay, tx) => relay.hear(edit tx, catalog, line_id, text)) {
+      return false
+    }
+  }
+
+  true
+}

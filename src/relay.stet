@@ -1,0 +1,145 @@
+// The state that all connections share: the questions, the queue of those that wait, and the lines.
+import shared_state { KeyQueue, SharedState, Table, Tx, Visitor }
+import tasks
+import ./catalog { Catalog, Request }
+import ./line { Attempt, Line, Verdict }
+import ./question { Outcome, Question, Reason }
+
+const max_batch_size = 8
+
+pub const question_queued = tasks.Notify.new()
+const question_ended = tasks.Notify.new()
+
+pub fn end_of(question_id: Int) -> tasks.Notify { question_ended.derive(question_id) }
+
+pub shared port Shared = SharedState<Relay>
+
+// A question is kept only while its clerk waits, so a line may have news of one that's gone. Ids
+// are never used again, so that news can't reach another question.
+pub type Relay {
+  questions: Table<Int, Question> = Table(),
+  queue: KeyQueue<Int> = KeyQueue(),  // exactly the questions whose stage is :waiting
+  lines: Table<Int, Line> = Table(),
+  last_id: Int = 0,
+}
+
+fn Relay.visit_tables(edit self, edit visitor: Visitor) {
+  @questions.visit(edit visitor)
+  @queue.visit(edit visitor)
+  @lines.visit(edit visitor)
+}
+
+pub fn new() -> SharedState<Relay> { shared_state.new(Relay {}, Relay.visit_tables) }
+
+// Queues a question, and returns its id.
+pub fn Relay.ask(edit self, edit tx: Tx, take request: Request) -> Int {
+  @last_id += 1
+  @questions.put(@last_id, Question(request))
+  @queue.push_back(@last_id)
+  tx.wake_all(question_queued)
+  @last_id
+}
+
+pub fn Relay.has_ended(self, id: Int) -> Bool { @questions.at(id).stage is :ended(_) }
+
+// Returns the question's outcome. If it has none yet, its time has run out, and it ends now.
+pub fn Relay.conclude(edit self, id: Int) -> Outcome {
+  edit question = @questions.at_to_edit(id)
+  question.give_up(if question.sends == 0 { :no_line } else { :timeout })
+  @queue.remove(id)
+  question.outcome() else panic("a question that's given up has ended")
+}
+
+pub fn Relay.forget(edit self, id: Int) {
+  @questions.remove(id)
+  @queue.remove(id)
+}
+
+// Changes a question if it's still here, and keeps the queue and its clerk up to date.
+fn Relay.update(edit self, edit tx: Tx, id: Int, change: fn(edit Question)) {
+  edit question = @questions.get_to_edit(id) else return
+  change(edit question)
+  match question.stage {
+    :waiting => if not @queue.has(id) {
+      @queue.push_front(id)  // It has had its turn in the queue already.
+      tx.wake_all(question_queued)
+    }
+    :sent => {}
+    :ended(_) => {
+      @queue.remove(id)
+      tx.wake_all(end_of(id))
+    }
+  }
+}
+
+fn Relay.settle(edit self, edit tx: Tx, verdicts: [Verdict], reason: Reason) {
+  for verdict in reverse verdicts {
+    @update(edit tx, verdict.attempt.question, question => match verdict.reply {
+      some(reply) => question.deliver(reply)
+      none => question.miss(verdict.attempt.number, reason)
+    })
+  }
+}
+
+// Adds a line that has dialed in, and returns its id.
+pub fn Relay.connect(edit self, edit tx: Tx, catalog: Catalog, marker_prefix: Str) -> Int {
+  @last_id += 1
+  @lines.put(@last_id, Line(catalog, marker_prefix))
+  tx.log_after_commit("line {@last_id} dialed in")
+  @last_id
+}
+
+pub fn Relay.disconnect(edit self, edit tx: Tx, line_id: Int) {
+  verdicts = (@lines.get(line_id) else return).close()
+  @lines.remove(line_id)
+  @settle(edit tx, verdicts, :line_lost)
+  tx.log_after_commit("line {line_id} closed")
+}
+
+pub fn Relay.has_batch_for(self, line_id: Int) -> Bool {
+  @lines.at(line_id).is_ready and not @queue.is_empty()
+}
+
+// Gives the line a batch if it can take one, and returns what to write to it. The questions count
+// as sent from now on, even if that write fails.
+pub fn Relay.next_output(edit self, catalog: Catalog, line_id: Int) -> List<u8> {
+  if @has_batch_for(line_id) {
+    batch = @take_batch()
+    @lines.at_to_edit(line_id).send_batch(catalog, batch)
+  }
+
+  @lines.at_to_edit(line_id).take_output()
+}
+
+fn Relay.take_batch(edit self) -> List<Attempt> {
+  var batch = List<Attempt>()
+  while batch.size < max_batch_size and @queue.pop_front() is some(id) {
+    edit question = @questions.at_to_edit(id)
+    number = question.send()
+    batch.push(Attempt { question: id, number, request: question.request })
+  }
+
+  batch
+}
+
+// Takes one line of text from the host. Returns false if the line has to be closed. A line that may
+// be a reply isn't logged, since it may name a passenger.
+pub fn Relay.hear(edit self, edit tx: Tx, catalog: Catalog, line_id: Int, text: [u8]) -> Bool {
+  match @lines.at_to_edit(line_id).hear(catalog, text) {
+    :held => {}
+    :settled(verdicts) => @settle(edit tx, verdicts, :unmatched)
+    :no_matching(verdicts) => {
+      tx.log_after_commit("line {line_id}: no matching fits the replies, so check the catalog")
+      @settle(edit tx, verdicts, :unmatched)
+    }
+    :set_aside(:notice) => tx.log_after_commit("line {line_id}: notice {text.utf8_lossy()}")
+    :set_aside(reading) => tx.log_after_commit("line {line_id}: dropped a line ({reading.name})")
+    :stray => tx.log_after_commit("line {line_id}: dropped a reply, as no question is open")
+    :out_of_order => {
+      tx.log_after_commit("line {line_id}: an echo came out of order")
+      return false
+    }
+  }
+
+  true
+}
