@@ -24,22 +24,25 @@ fn hang_up(line_id: Int) {
   shared_state.change(Shared, (relay, tx) => relay.disconnect(edit tx, line_id))
 }
 
-pub fn serve(edit connection: listener.Connection, catalog: Catalog) {
+pub fn serve(edit connection: listener.Connection, catalog: Catalog, timeout: Duration) {
   prefix = "M{codec.hex(Random.bytes(8)).upper_ascii()}N"
   call = Call {
-    line_id: shared_state.change(Shared, (relay, tx) => relay.connect(edit tx, catalog, prefix)),
+    line_id: shared_state.change(
+      Shared,
+      (relay, tx) => relay.connect(edit tx, catalog, prefix, timeout),
+    ),
   }
 
-  loop {
-    output = shared_state.change(Shared, (relay, _) => relay.next_output(catalog, call.line_id))
-    connection.send(output)
+  line_id = call.line_id
+  while shared_state.change(Shared, (relay, tx) => relay.sound_alarms(edit tx, catalog, line_id)) {
+    connection.send(shared_state.change(Shared, (relay, _) => relay.next_output(catalog, line_id)))
     connection.flush()
     event = connection.wait_for_more_input_or(
       relay.question_queued,
-      forever,
-      () => shared_state.read(Shared, relay => relay.has_batch_for(call.line_id)),
+      shared_state.read(Shared, relay => relay.next_alarm_at(line_id)) - Clock.monotonic(),
+      () => shared_state.read(Shared, relay => relay.has_batch_for(line_id)),
     )
-    if event is :input and not hear_buffered(edit connection, catalog, call.line_id) { return }
+    if event is :input and not hear_buffered(edit connection, catalog, line_id) { return }
   }
 }
 

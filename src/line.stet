@@ -6,6 +6,7 @@
 // that the host skips just joins the stretches on its two sides.
 import ./catalog { Catalog, Reading, Request }
 import ./matching
+import ./watchdog { Alarm, Watchdog }
 
 // One sending of a question. `number` counts that question's attempts from 1.
 pub data Attempt { question: Int, number: Size, request: Request }
@@ -25,7 +26,7 @@ pub type Line {
   open: List<Open> = [],
   replies: List<List<u8>> = [],
   output: List<u8> = [],
-  pub readonly is_ready: Bool = false,  // whether it can take a batch
+  watchdog: Watchdog,
 }
 
 // What a line of text from the host turned out to be.
@@ -39,10 +40,29 @@ pub type Heard =
 
 // A new line isn't ready until it has echoed a marker. Whatever the host still owed on an earlier
 // call comes before that echo, and so can't be taken for a reply.
-pub fn Line.new(catalog: Catalog, take marker_prefix: Text) -> Line {
-  var line = Line { marker_prefix }
+pub fn Line.new(
+  catalog: Catalog,
+  take marker_prefix: Text,
+  timeout: Duration,
+  now: MonotonicTime,
+) -> Line {
+  var line = Line { marker_prefix, watchdog: Watchdog(timeout, now) }
   line.send_marker(catalog)
   line
+}
+
+// Whether it can take a batch.
+pub fn Line.is_ready(self) -> Bool { @watchdog.is_ready }
+
+pub fn Line.open_attempts(self) -> List<Attempt> { @open.map(open => open.attempt) }
+
+pub fn Line.next_alarm_at(self) -> MonotonicTime { @watchdog.next_alarm_at() }
+
+// Returns an alarm that's due. If it's a probe, the marker has been added to the output.
+pub fn Line.take_alarm(edit self, catalog: Catalog, now: MonotonicTime) -> Alarm? {
+  alarm = try @watchdog.take_alarm(now)
+  if alarm is :probe { @send_marker(catalog) }
+  alarm
 }
 
 // Returns what has to be written to the host. Nothing is returned twice.
@@ -57,10 +77,10 @@ fn Line.send_marker(edit self, catalog: Catalog) {
 // markers of its own, where another question's missing reply can't put it in doubt.
 fn Attempt.goes_alone(self) -> Bool { @request.effect is :changes or @number > 1 }
 
-pub fn Line.send_batch(edit self, catalog: Catalog, take batch: List<Attempt>) {
-  require @is_ready and not batch.is_empty()
+pub fn Line.send_batch(edit self, catalog: Catalog, take batch: List<Attempt>, now: MonotonicTime) {
+  require @is_ready() and not batch.is_empty()
 
-  @is_ready = false
+  @watchdog.expect_echo(now)
   for at, attempt in batch {
     @output.extend(attempt.request.text)
     @output.push('\n')
@@ -70,8 +90,8 @@ pub fn Line.send_batch(edit self, catalog: Catalog, take batch: List<Attempt>) {
   }
 }
 
-pub fn Line.hear(edit self, catalog: Catalog, text: [u8]) -> Heard {
-  if @echoed_marker(catalog, text) is some(marker) { return @hear_echo(marker) }
+pub fn Line.hear(edit self, catalog: Catalog, text: [u8], now: MonotonicTime) -> Heard {
+  if @echoed_marker(catalog, text) is some(marker) { return @hear_echo(marker, now) }
 
   // If a line may be a notice, then for each matching that gives it to a question there's another
   // that doesn't, and is otherwise the same. So it's never certain, and says nothing of the others.
@@ -89,7 +109,7 @@ fn Line.echoed_marker(self, catalog: Catalog, text: [u8]) -> Int? {
   (try word.strip_prefix(@marker_prefix)).to_int()
 }
 
-fn Line.hear_echo(edit self, marker: Int) -> Heard {
+fn Line.hear_echo(edit self, marker: Int, now: MonotonicTime) -> Heard {
   if not @last_echo < marker <= @markers_sent {
     @replies.clear()  // They mustn't be delivered when the line is closed.
     return :out_of_order
@@ -98,14 +118,14 @@ fn Line.hear_echo(edit self, marker: Int) -> Heard {
   @last_echo = marker
   attempts = @open.filter(open => open.marker <= marker).map(open => open.attempt)
   @open.retain(open => open.marker > marker)
-  @is_ready = @open.is_empty()
+  if @open.is_empty() { @watchdog.rest(now) }
   replies = replace(edit @replies, [])
   :settled(judge(attempts, replies) else return :no_matching(unanswered(attempts)))
 }
 
 // Settles all that's open, since nothing more will arrive.
 pub fn Line.close(self) -> List<Verdict> {
-  attempts = @open.map(open => open.attempt)
+  attempts = @open_attempts()
   judge(attempts, @replies) else unanswered(attempts)
 }
 

@@ -6,17 +6,19 @@ fn attempts_of(questions: [Str]) -> List<Attempt> {
   })
 }
 
+fn Line.hear_now(edit self, text: Str) -> Heard { @hear(airline(), text, Clock.monotonic()) }
+
 fn ready_line() -> Line {
-  var line = Line(airline(), "M")
+  var line = Line(airline(), "M", 10s, Clock.monotonic())
   _ = line.take_output()
-  _ = line.hear(airline(), "ECHO M1")
+  _ = line.hear_now("ECHO M1")
   line
 }
 
 // Returns a line that has just sent these questions. Its next marker was M2.
 fn asking(questions: [Str]) -> Line {
   var line = ready_line()
-  line.send_batch(airline(), attempts_of(questions))
+  line.send_batch(airline(), attempts_of(questions), Clock.monotonic())
   line
 }
 
@@ -28,7 +30,7 @@ fn show(verdicts: [Verdict]) -> List<Text> {
 fn Line.hear_all(edit self, said: Str) -> List<Text> {
   var shown = List<Text>()
   for text in said.split('|') {
-    if @hear(airline(), text) is :settled(verdicts) | :no_matching(verdicts) {
+    if @hear_now(text) is :settled(verdicts) | :no_matching(verdicts) {
       shown.append(show(verdicts))
     }
   }
@@ -42,20 +44,20 @@ fn outcome(questions: [Str], said: Str) -> List<Text> {
 }
 
 test "a new line ignores what's left from an earlier call" {
-  var line = Line(airline(), "M")
+  var line = Line(airline(), "M", 10s, Clock.monotonic())
   expect line.take_output() == "ECHO M1\n"
-  expect line.hear(airline(), "12 SEATS") == :stray
-  expect line.hear(airline(), "ECHO OLD1") == :set_aside(:undeclared)
-  expect not line.is_ready
-  _ = line.hear(airline(), "echo m1")
-  expect line.is_ready
+  expect line.hear_now("12 SEATS") == :stray
+  expect line.hear_now("ECHO OLD1") == :set_aside(:undeclared)
+  expect not line.is_ready()
+  _ = line.hear_now("echo m1")
+  expect line.is_ready()
 }
 
 test "first tries share a marker, and a change or a retry has its own" {
   var line = ready_line()
   var batch = attempts_of(["SEATS A", "SEATS B", "BOOK C ANN", "SEATS D", "SEATS E", "SEATS F"])
   batch[5].number = 2
-  line.send_batch(airline(), batch)
+  line.send_batch(airline(), batch, Clock.monotonic())
   expect line.take_output().utf8_lossy().replace("\n", "|")
     == "SEATS A|SEATS B|ECHO M2|BOOK C ANN|ECHO M3|SEATS D|SEATS E|ECHO M4|SEATS F|ECHO M5|"
   expect line.take_output() == ""
@@ -65,7 +67,7 @@ test "replies are held until the marker, and notices are passed over" {
   var line = asking(["SEATS A", "SEATS B"])
   expect line.hear_all("NOTICE HI|1 SEATS|@#!|2 SEATS") == []
   expect line.hear_all("ECHO M2") == ["1 SEATS", "2 SEATS"]
-  expect line.is_ready
+  expect line.is_ready()
 }
 
 test "a skipped reply puts in doubt only those that look like it" {
@@ -102,6 +104,15 @@ test "a line that closes delivers what's certain so far" {
 test "after an echo that's out of order, nothing is delivered" {
   var line = asking(["SEATS A"])
   _ = line.hear_all("1 SEATS")
-  expect line.hear(airline(), each("ECHO M1", "ECHO M3")) == :out_of_order
+  expect line.hear_now(each("ECHO M1", "ECHO M3")) == :out_of_order
   expect show(line.close()) == ["-"]
+}
+
+test "the echo of a spare probe settles none of the next batch" {
+  var line = asking(["SEATS A"])
+  expect line.take_alarm(airline(), line.next_alarm_at()) == :probe
+  expect line.hear_all("1 SEATS|ECHO M2") == ["1 SEATS"]
+  line.send_batch(airline(), attempts_of(["SEATS B"]), Clock.monotonic())
+  expect line.hear_all("ECHO M3") == [] and not line.is_ready()
+  expect line.hear_all("2 SEATS|ECHO M4") == ["2 SEATS"]
 }

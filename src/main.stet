@@ -43,7 +43,7 @@ fn serve_lines(options: Options, declared: Catalog) {
     options.lines.port,
     host_lines.options,
     port => Console.line("lines dial in to {options.lines.line_with_port(port)}"),
-    connection => host_lines.serve(edit connection, declared),
+    connection => host_lines.serve(edit connection, declared, options.timeout),
     // The host would take a goodbye for a request.
     (_, reason) => Log.line("a line ended: {reason}"),
   )
@@ -53,8 +53,8 @@ fn serve_lines(options: Options, declared: Catalog) {
 // The exit code is 2 for a bad option or catalog, and 1 for any other failure.
 fn main() {
   options = cli.read<Options>("relay")
-  if options.timeout <= 0s {
-    fail config.exit_error(2, "--timeout has to be more than 0s")
+  if options.timeout < 10ms {
+    fail config.exit_error(2, "--timeout has to be 10ms or more")
   }
 
   declared = load_catalog(options.catalog)

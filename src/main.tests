@@ -100,6 +100,70 @@ test "when a line is lost, only its harmless questions move to another" with sce
   })
 }
 
+test "a skipped marker is followed by another" with scenarios {
+  with_relay(() => {
+    line = ready_line("line")
+    _ = send("ann", "BOOK BA1 ANN\n")
+    expect line.say("BOOKED X1|") == "BOOK BA1 ANN|ECHO 2|"
+    wait(1s)
+    expect line.receive() == "ECHO 3|"
+    _ = line.say("ECHO 3|")
+    expect receive("ann") == "OK BOOKED X1\n"
+  })
+}
+
+test "a late reply is delivered if its clerk is still waiting" with scenarios {
+  with_relay(() => {
+    line = ready_line("line")
+    _ = send("ann", each("SEATS XX1\n", "BOOK XX1 ANN\n"))
+    _ = line.receive()
+    wait(8s)
+    expect line.say("NO SUCH FLIGHT|ECHO 2|") == "ECHO 3|ECHO 4|ECHO 5|"
+    expect receive("ann") == "OK NO SUCH FLIGHT\n"
+  })
+}
+
+test "a reply that's too late doesn't go to the clerk's next question" with scenarios {
+  with_relay(() => {
+    line = ready_line("line")
+    _ = send("ann", "BOOK BA1 ANN\nBOOK BA2 ANN\n")
+    wait(11s)
+    expect receive("ann") == "UNCERTAIN timeout\n"
+    expect line.receive() == "BOOK BA1 ANN|ECHO 2|ECHO 3|ECHO 4|ECHO 5|"
+    expect line.say("BOOKED X1|ECHO 2|ECHO 3|ECHO 4|ECHO 5|") == "BOOK BA2 ANN|ECHO 6|"
+    _ = line.say("BOOKED X2|ECHO 6|")
+    expect receive("ann") == "OK BOOKED X2\n"
+  })
+}
+
+test "an overdue harmless question is tried on another line, and answered once" with scenarios {
+  with_relay(() => {
+    slow = dial("slow")
+    _ = send("ann", "SEATS BA1\n")
+    _ = send("bob", "BOOK BA1 BOB\n")
+    _ = slow.say("ECHO 1|")
+    quick = ready_line("quick")
+    wait(3s)
+    expect quick.receive() == "SEATS BA1|ECHO 2|"
+    _ = quick.say("2 SEATS|ECHO 2|")
+    _ = slow.say("1 SEATS|ECHO 2|FULL|ECHO 3|")
+    expect receive("ann") == "OK 2 SEATS\n"
+    expect receive("bob") == "OK FULL\n"
+  })
+}
+
+test "a line that has died while idle is given no change, and is hung up" with scenarios {
+  with_relay(() => {
+    line = ready_line("line")
+    wait(10s)
+    _ = send("ann", "BOOK BA1 ANN\n")
+    wait(28s)
+    expect receive("ann") == "FAILED no_line\n"
+    expect line.receive() == "ECHO 2|ECHO 3|ECHO 4|ECHO 5|ECHO 6|"
+    expect write_bytes("line", "", 3s).is_closed()
+  })
+}
+
 test "a change that found no line fails, and isn't sent afterward" with scenarios {
   with_relay(() => {
     _ = send("ann", "BOOK BA1 ANN\n")

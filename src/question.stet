@@ -81,6 +81,14 @@ pub fn Question.miss(edit self, attempt: Size, reason: Reason) {
   if @may_send_again() { @stage = :waiting } else { @give_up(reason) }
 }
 
+// Records that an attempt is overdue, so that another line can try if that's safe. Otherwise the
+// question goes on waiting for this attempt's reply.
+pub fn Question.hurry(edit self, attempt: Size) {
+  claim if old @stage is not :ended(_) { @stage is not :ended(_) }
+
+  if @is_relying_on(attempt) and @may_send_again() { @stage = :waiting }
+}
+
 // Ends the question now, unless it has already ended.
 pub fn Question.give_up(edit self, reason: Reason) {
   claim @stage is :ended(_)

@@ -82,9 +82,15 @@ fn Relay.settle(edit self, edit tx: Tx, verdicts: [Verdict], reason: Reason) {
 }
 
 // Adds a line that has dialed in, and returns its id.
-pub fn Relay.connect(edit self, edit tx: Tx, catalog: Catalog, marker_prefix: Str) -> Int {
+pub fn Relay.connect(
+  edit self,
+  edit tx: Tx,
+  catalog: Catalog,
+  marker_prefix: Str,
+  timeout: Duration,
+) -> Int {
   @last_id += 1
-  @lines.put(@last_id, Line(catalog, marker_prefix))
+  @lines.put(@last_id, Line(catalog, marker_prefix, timeout, Clock.monotonic()))
   tx.log_after_commit("line {@last_id} dialed in")
   @last_id
 }
@@ -96,8 +102,31 @@ pub fn Relay.disconnect(edit self, edit tx: Tx, line_id: Int) {
   tx.log_after_commit("line {line_id} closed")
 }
 
+pub fn Relay.next_alarm_at(self, line_id: Int) -> MonotonicTime {
+  @lines.at(line_id).next_alarm_at()
+}
+
+// Acts on the line's alarms that are due. Returns false if the line has to be closed.
+pub fn Relay.sound_alarms(edit self, edit tx: Tx, catalog: Catalog, line_id: Int) -> Bool {
+  while @lines.at_to_edit(line_id).take_alarm(catalog, Clock.monotonic()) is some(alarm) {
+    match alarm {
+      :probe => {}
+      // They stay open on this line too, so that a late reply is still known for what it is.
+      :late => for attempt in reverse @lines.at(line_id).open_attempts() {
+        @update(edit tx, attempt.question, question => question.hurry(attempt.number))
+      }
+      :dead => {
+        tx.log_after_commit("line {line_id}: no echo for too long")
+        return false
+      }
+    }
+  }
+
+  true
+}
+
 pub fn Relay.has_batch_for(self, line_id: Int) -> Bool {
-  @lines.at(line_id).is_ready and not @queue.is_empty()
+  @lines.at(line_id).is_ready() and not @queue.is_empty()
 }
 
 // Gives the line a batch if it can take one, and returns what to write to it. The questions count
@@ -105,7 +134,7 @@ pub fn Relay.has_batch_for(self, line_id: Int) -> Bool {
 pub fn Relay.next_output(edit self, catalog: Catalog, line_id: Int) -> List<u8> {
   if @has_batch_for(line_id) {
     batch = @take_batch()
-    @lines.at_to_edit(line_id).send_batch(catalog, batch)
+    @lines.at_to_edit(line_id).send_batch(catalog, batch, Clock.monotonic())
   }
 
   @lines.at_to_edit(line_id).take_output()
@@ -125,7 +154,7 @@ fn Relay.take_batch(edit self) -> List<Attempt> {
 // Takes one line of text from the host. Returns false if the line has to be closed. A line that may
 // be a reply isn't logged, since it may name a passenger.
 pub fn Relay.hear(edit self, edit tx: Tx, catalog: Catalog, line_id: Int, text: [u8]) -> Bool {
-  match @lines.at_to_edit(line_id).hear(catalog, text) {
+  match @lines.at_to_edit(line_id).hear(catalog, text, Clock.monotonic()) {
     :held => {}
     :settled(verdicts) => @settle(edit tx, verdicts, :unmatched)
     :no_matching(verdicts) => {
