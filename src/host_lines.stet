@@ -33,16 +33,21 @@ pub fn serve(edit connection: listener.Connection, catalog: Catalog, timeout: Du
     ),
   }
 
+  // This never calls `mark_idle`, or a shutdown could drop the line while a reply is on its way.
   line_id = call.line_id
   while shared_state.change(Shared, (relay, tx) => relay.sound_alarms(edit tx, catalog, line_id)) {
     connection.send(shared_state.change(Shared, (relay, _) => relay.next_output(catalog, line_id)))
     connection.flush()
     event = connection.wait_for_more_input_or(
-      relay.question_queued,
+      relay.news_for_lines,
       shared_state.read(Shared, relay => relay.next_alarm_at(line_id)) - Clock.monotonic(),
-      () => shared_state.read(Shared, relay => relay.has_batch_for(line_id)),
+      () => shared_state.read(
+        Shared,
+        relay => relay.has_batch_for(line_id) or relay.is_done_with(line_id),
+      ),
     )
     if event is :input and not hear_buffered(edit connection, catalog, line_id) { return }
+    if shared_state.read(Shared, relay => relay.is_done_with(line_id)) { return }
   }
 }
 

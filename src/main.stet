@@ -5,6 +5,7 @@
 import cli
 import net
 import settings
+import shared_state
 import tasks
 import server/config
 import server/listener
@@ -12,6 +13,9 @@ import ./catalog { Catalog, CatalogFile }
 import ./clerks
 import ./host_lines
 import ./relay { Shared }
+
+// This has to be well inside the listeners' `shutdown_timeout`, so that clerks get their answers.
+const shutdown_grace = 2s
 
 data Options is cli.Cli {
   catalog: cli.File,        // the JSON file that declares the host's questions and replies
@@ -50,6 +54,18 @@ fn serve_lines(options: Options, declared: Catalog) {
   if not has_listened { tasks.quit(1) }
 }
 
+// Runs until it's canceled, and takes the relay through a shutdown once the listeners begin one.
+fn watch_for_shutdown() {
+  while not listener.is_draining() {
+    if tasks.sleep(200ms) is not :woke { return }
+  }
+
+  shared_state.change(Shared, (relay, tx) => relay.enter(edit tx, :draining))
+  if tasks.sleep(shutdown_grace) is not :woke { return }
+  shared_state.change(Shared, (relay, tx) => relay.enter(edit tx, :closing))
+  _ = tasks.sleep(forever)
+}
+
 // The exit code is 2 for a bad option or catalog, and 1 for any other failure.
 fn main() {
   options = cli.read<Options>("relay")
@@ -59,6 +75,9 @@ fn main() {
 
   declared = load_catalog(options.catalog)
   with Shared = relay.new() {
-    _ = tasks.all(() => serve_lines(options, declared), () => serve_clerks(options, declared))
+    _ = tasks.cancel_when(
+      () => tasks.all(() => serve_lines(options, declared), () => serve_clerks(options, declared)),
+      watch_for_shutdown,
+    )
   }
 }

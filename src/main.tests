@@ -1,5 +1,8 @@
 // These tests run the real main on a simulated network and clock.
-import server/scenarios { close, connect_to, run_command, wait, write_bytes }
+import tasks
+import server/scenarios {
+  checkpoint, close, connect_to, run_command, send_sigterm, wait, write_bytes,
+}
 import ./helpers { airline_json }
 
 fn with_relay(scenario: fn()) {
@@ -170,6 +173,40 @@ test "a change that found no line fails, and isn't sent afterward" with scenario
     wait(10s)
     expect receive("ann") == "FAILED no_line\n"
     _ = ready_line("line")
+  })
+}
+
+test "a shutdown lets the host finish, and gives every question an answer" with scenarios {
+  with_relay(() => {
+    line = dial("line")
+    _ = send("ann", "BOOK BA1 ANN\n")
+    _ = send("bob", "BOOK BA1 BOB\n")
+    _ = send("cat", "SEATS BA1\n")
+    _ = line.say("ECHO 1|")
+    _ = send("dan", "BOOK BA1 DAN\nBOOK BA2 DAN\n")
+    since = checkpoint()
+    _ = tasks.all(send_sigterm, () => {
+      wait(1s)
+      _ = line.say("BOOKED X1|ECHO 2|")
+    })
+
+    expect since.exit_codes() == [0]
+    expect receive("ann") == "OK BOOKED X1\n"
+    expect receive("bob") == "UNCERTAIN line_lost\n"
+    expect receive("cat") == "FAILED stopping\n"
+    expect receive("dan") == "FAILED stopping\nFAILED stopping\n"
+  })
+}
+
+test "a shutdown doesn't wait for idle clerks or lines" with scenarios {
+  with_relay(() => {
+    line = ready_line("line")
+    _ = send("ann", "SEATS BA1\n")
+    _ = line.say("1 SEATS|ECHO 2|")
+    since = checkpoint()
+    send_sigterm()
+    expect since.exit_codes() == [0]
+    expect checkpoint().at - since.at < 1000
   })
 }
 

@@ -7,12 +7,15 @@ import ./question { Outcome, Question, Reason }
 
 const max_batch_size = 8
 
-pub const question_queued = tasks.Notify.new()
+pub const news_for_lines = tasks.Notify.new()
 const question_ended = tasks.Notify.new()
 
 pub fn end_of(question_id: Int) -> tasks.Notify { question_ended.derive(question_id) }
 
 pub shared port Shared = SharedState<Relay>
+
+// In a shutdown, no more is sent. Lines first wait for what's open, and then hang up regardless.
+pub type Phase = serving | draining | closing
 
 // A question is kept only while its clerk waits, so a line may have news of one that's gone. Ids
 // are never used again, so that news can't reach another question.
@@ -21,6 +24,7 @@ pub type Relay {
   queue: KeyQueue<Int> = KeyQueue(),  // exactly the questions whose stage is :waiting
   lines: Table<Int, Line> = Table(),
   last_id: Int = 0,
+  phase: Phase = :serving,
 }
 
 fn Relay.visit_tables(edit self, edit visitor: Visitor) {
@@ -36,8 +40,22 @@ pub fn Relay.ask(edit self, edit tx: Tx, take request: Request) -> Int {
   @last_id += 1
   @questions.put(@last_id, Question(request))
   @queue.push_back(@last_id)
-  tx.wake_all(question_queued)
+  @offer_queue(edit tx)
   @last_id
+}
+
+pub fn Relay.enter(edit self, edit tx: Tx, phase: Phase) {
+  @phase = phase
+  @offer_queue(edit tx)
+}
+
+// Tells the lines to look at the queue. In a shutdown, its questions end instead.
+fn Relay.offer_queue(edit self, edit tx: Tx) {
+  tx.wake_all(news_for_lines)
+  while @phase is not :serving and @queue.pop_front() is some(id) {
+    @questions.at_to_edit(id).give_up(:stopping)
+    tx.wake_all(end_of(id))
+  }
 }
 
 pub fn Relay.has_ended(self, id: Int) -> Bool { @questions.at(id).stage is :ended(_) }
@@ -62,7 +80,7 @@ fn Relay.update(edit self, edit tx: Tx, id: Int, change: fn(edit Question)) {
   match question.stage {
     :waiting => if not @queue.has(id) {
       @queue.push_front(id)  // It has had its turn in the queue already.
-      tx.wake_all(question_queued)
+      @offer_queue(edit tx)
     }
     :sent => {}
     :ended(_) => {
@@ -123,6 +141,14 @@ pub fn Relay.sound_alarms(edit self, edit tx: Tx, catalog: Catalog, line_id: Int
   }
 
   true
+}
+
+pub fn Relay.is_done_with(self, line_id: Int) -> Bool {
+  match @phase {
+    :serving => false
+    :draining => @lines.at(line_id).open_attempts().is_empty()
+    :closing => true
+  }
 }
 
 pub fn Relay.has_batch_for(self, line_id: Int) -> Bool {
