@@ -1,3 +1,4 @@
+import random
 import ./helpers { airline, request }
 
 fn attempts_of(questions: [Str]) -> List<Attempt> {
@@ -115,4 +116,94 @@ test "the echo of a spare probe settles none of the next batch" {
   line.send_batch(airline(), attempts_of(["SEATS B"]), Clock.monotonic())
   expect line.hear_all("ECHO M3") == [] and not line.is_ready()
   expect line.hear_all("2 SEATS|ECHO M4") == ["2 SEATS"]
+}
+
+// A slow model, from the spec's words. It lists every way to explain all that the host said, with
+// notices and markers included, and shares no code with the line.
+
+type Asked = seats | status_a | status_b | booking
+type Sent = question(Asked) | marker(Text)
+
+table Asked.line(self) -> Str {
+  :seats    => "SEATS A"
+  :status_a => "STATUS A"
+  :status_b => "STATUS B"
+  :booking  => "BOOK A ANN"
+}
+
+fn may_answer(sent: Sent, text: Str) -> Bool {
+  match sent {
+    :marker(echo) => text == echo
+    :question(_) if text == "NO SUCH FLIGHT" => true
+    :question(:seats) => text.ends_with("SEATS")
+    :question(:status_a) => text.starts_with("FLT A")
+    :question(:status_b) => text.starts_with("FLT B")
+    :question(:booking) => text.starts_with("BOOKED")
+  }
+}
+
+// Each matching gives each of the host's lines a position in `sent`, or none for a notice.
+fn all_matchings(sent: [Sent], said: [Text], from: Int) -> List<List<Int?>> {
+  text = said.first() else return [[]]
+  var found = List<List<Int?>>()
+  if text.starts_with("NOTICE") or text.contains("DIVERTED") or text == "@#!" {
+    for rest in all_matchings(sent, said[1..], from) { found.push([none] + rest) }
+  }
+
+  for at in from..sent.size {
+    if not may_answer(sent[at], text) { continue }
+    for rest in all_matchings(sent, said[1..], at + 1) { found.push([some(at)] + rest) }
+  }
+
+  found
+}
+
+fn model_outcome(sent: [Sent], said: [Text], matchings: [List<Int?>]) -> List<Text> {
+  var shown = List<Text>()
+  for at, entry in sent {
+    if entry is :marker(_) { continue }
+    certain = List.filled_by(said.size, i => i).first_where(i => matchings.all(m => m[i] == at))
+    shown.push(if certain is some(i) { copy said[i] } else { "-" })
+  }
+
+  shown
+}
+
+// Returns what a host might say to one request: perhaps a notice, and then perhaps its reply.
+fn some_response(sent: Sent, serial: Int, edit rng: random.Rng) -> List<Text> {
+  var said = List<Text>()
+  if rng.below(4) == 0 {
+    said.push(["NOTICE HI", "FLT A DIVERTED", "@#!"][rng.below(3)])
+  }
+
+  if rng.below(4) == 0 { return said }
+  said.push(match sent {
+    :marker(echo) => copy echo
+    :question(_) if rng.below(4) == 0 => "NO SUCH FLIGHT"
+    :question(:seats) => "{serial} SEATS"
+    :question(:status_a) => if rng.below(4) == 0 { "FLT A DIVERTED" } else { "FLT A GATE {serial}" }
+    :question(:status_b) => "FLT B GATE {serial}"
+    :question(:booking) => "BOOKED X{serial}"
+  })
+
+  said
+}
+
+test "a line delivers exactly the replies that all matchings agree on" (seed: u32) {
+  var rng = random.new(seed)
+  for _ in 0..20 {
+    asked = List.filled_by(1 + rng.below(8), _ => Asked.all[rng.below(4)])
+    var line = asking(asked.map(each => each.line()))
+    sent: List<Sent> = line.take_output().utf8_lossy().lines().map(text => {
+      kind = Asked.all.first_where(each => each.line() == text) else return Sent.marker(text)
+      Sent.question(kind)
+    })
+
+    var said = List<Text>()
+    for serial, entry in sent { said.append(some_response(entry, serial, edit rng)) }
+    delivered = line.hear_all(said.join("|")) + show(line.close())
+    matchings = all_matchings(sent, said, 0)
+    expect not matchings.is_empty()
+    expect delivered == model_outcome(sent, said, matchings)
+  }
 }
