@@ -1,8 +1,9 @@
 // These tests run the real main on a simulated network and clock.
 import tasks
 import server/scenarios {
-  checkpoint, close, connect_to, run_command, send_sigterm, wait, write_bytes,
+  checkpoint, close, connect_to, run_command, send_sigterm, wait, write_bytes, write_bytes_until,
 }
+import ../demo/fake_host { FakeHost, true_reply }
 import ./helpers { airline_json }
 
 fn with_relay(scenario: fn()) {
@@ -236,5 +237,104 @@ test "a bad catalog stops the relay from starting" with scenarios {
     result = run_command("--catalog bad.json --clerks 127.0.0.1:8090 --lines 127.0.0.1:9000")
     expect result.exit_code == 2
     expect result.stderr.contains("can't stand there")
+  })
+}
+
+shared port Host = FakeHost { respond, times_booked }
+
+// A scene's waits can't be canceled, so this tells the lines when to stop.
+shared port Play = Progress { finish, is_finished }
+
+type Progress { is_over: Bool = false }
+
+fn Progress.finish(edit self) { @is_over = true }
+
+fn Progress.is_finished(self) -> Bool { @is_over }
+
+// Plays one of the host's lines until the play is over, and dials again whenever the line closes.
+fn play_line(name: Str) {
+  connect_to(name, 9000)
+  var heard = "", to_say = ""
+  while not Play.is_finished() {
+    arrived = write_bytes(name, replace(edit to_say, ""), 500ms)
+    heard.add(arrived.bytes().utf8_lossy())
+    var is_over = arrived.is_closed()
+    while not is_over and heard.cut('\n') is (request, some(rest)) {
+      response = Host.respond(request)
+      if response.is_late {
+        _ = tasks.sleep(if request.size % 2 == 0 { 4s } else { 12s })
+      }
+
+      to_say.add(response.text)
+      is_over = response.hangs_up
+      heard = copy rest
+    }
+
+    if is_over {
+      _ = send(name, replace(edit to_say, ""))
+      close(name)
+      heard.clear()
+    }
+  }
+}
+
+data Exchange { clerk: Text, question: Text, answer: Text }
+
+fn play_clerk(number: Int) -> List<Exchange> {
+  clerk = "PAX{number}"
+  questions: List<Text> = ["SEATS BA{number}", "STATUS BA{number}", "BOOK BA1 {clerk}"]
+  List.filled_by(3, turn => {
+    question = questions[(number + turn) % 3]
+    reply = write_bytes_until(clerk, "{question}\n", 11s, reply => reply.bytes().has('\n'))
+    Exchange { clerk, question, answer: reply.bytes().utf8_lossy() }
+  })
+}
+
+// Runs the clerks at the same time over two lines, and then gives the host time to catch up.
+fn play_all(clerk_count: Int, catch_up: Duration) -> List<Exchange> {
+  tasks.all(
+    () => {
+      exchanges = tasks.map_index(clerk_count, number => play_clerk(number))
+      _ = tasks.sleep(catch_up)
+      Play.finish()
+      exchanges.flat_map(each => copy each)
+    },
+    () => tasks.each_index(2, line => play_line("line-{line}")),
+  ).0
+}
+
+fn check_exchange(exchange: Exchange) {
+  is_booking = exchange.question.starts_with("BOOK")
+  times_booked = Host.times_booked(exchange.clerk)
+  match exchange.answer.words().list() {
+    ["FAILED", _] => expect not is_booking or times_booked == 0
+    ["UNCERTAIN", _] => expect is_booking and times_booked <= 1
+    else => {
+      expect exchange.answer == "OK {true_reply(exchange.question)}\n"
+      expect not is_booking or times_booked == 1
+    }
+  }
+
+  expect receive(exchange.clerk) == ""
+}
+
+test "clerks who ask at once get only their own replies from an unreliable host"
+    with scenarios, Host = FakeHost(each(0..40), 25), Play = Progress {} {
+  set_time_limit(120s)
+  with_relay(() => {
+    exchanges = play_all(12, catch_up: 30s)
+    for exchange in exchanges { check_exchange(exchange) }
+    expect exchanges.any(exchange => exchange.answer.starts_with("OK"))
+  })
+}
+
+test "whatever order the tasks run in, a sound host's replies all arrive"
+    with scenarios, Host = FakeHost(0, 0), Play = Progress {} {
+  set_time_limit(120s)
+  with_relay(() => {
+    for exchange in simulate(only: [], () => play_all(4, catch_up: 0s)) {
+      check_exchange(exchange)
+      expect exchange.answer.starts_with("OK")
+    }
   })
 }

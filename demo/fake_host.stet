@@ -1,0 +1,38 @@
+// An unreliable host that speaks catalog.json, for the demo and the tests. A flight has as many
+// seats as its number, and a booking's reference is the passenger's name, so that anyone can see
+// whose reply is whose.
+import random
+
+pub type FakeHost { rng: random.Rng, trouble_percent: Int, bookings: Map<Text, Int> = Map() }
+
+pub fn FakeHost.new(seed: Int, trouble_percent: Int) -> FakeHost {
+  FakeHost { rng: random.new(seed), trouble_percent }
+}
+
+pub fn FakeHost.times_booked(self, name: Str) -> Int { @bookings.get(name) else 0 }
+
+// What the host does about one request, in this order.
+pub data Response { is_late: Bool = false, text: Text = "", hangs_up: Bool = false }
+
+pub fn true_reply(request: Str) -> Text {
+  match request.words().list() {
+    ["ECHO", marker] => "ECHO {marker}"
+    ["STATUS", flight] => "FLT {flight} ON TIME"
+    ["SEATS", flight] if flight.strip_prefix("BA")?.to_u64() is some(number) => "{number} SEATS"
+    ["BOOK", _, name] => "BOOKED {name}"
+    else => "NO SUCH FLIGHT"
+  }
+}
+
+pub fn FakeHost.respond(edit self, request: Str) -> Response {
+  if request.words().list() is ["BOOK", _, name] { @bookings.increment(name) }
+  reply = "{true_reply(request)}\r\n"
+  if @rng.below(100) >= @trouble_percent { return Response { text: reply } }
+  match @rng.below(20) {
+    0..=9 => Response {}
+    10..=13 => Response { text: "NOTICE SYSTEM CLOSES AT 2300\r\n{reply}" }
+    14..=16 => Response { text: "FLT BA1 DIVERTED TO LGW\r\n{reply}" }
+    17 | 18 => Response { is_late: true, text: reply }
+    else => Response { hangs_up: true }
+  }
+}
