@@ -1,7 +1,10 @@
 // An unreliable host that speaks catalog.json, for the demo and the tests. A flight has as many
 // seats as its number, and a booking's reference is the passenger's name, so that anyone can see
 // whose reply is whose.
+import net
 import random
+import tasks
+import server/listener
 
 pub type FakeHost { rng: random.Rng, trouble_percent: Int, bookings: Map<Text, Int> = Map() }
 
@@ -34,5 +37,27 @@ pub fn FakeHost.respond(edit self, request: Str) -> Response {
     14..=16 => Response { text: "FLT BA1 DIVERTED TO LGW\r\n{reply}" }
     17 | 18 => Response { is_late: true, text: reply }
     else => Response { hangs_up: true }
+  }
+}
+
+pub shared port Host = FakeHost { respond, times_booked }
+
+// Keeps one line dialed in to the relay until it's canceled. A late reply is `delay` late.
+pub fn keep_line(host: net.Host, port: net.Port, delay: Duration) {
+  while not tasks.is_canceled() {
+    answer_call(host, port, delay) catch _ {}  // The relay is down or has hung up, so dial again.
+    _ = tasks.sleep(100ms)
+  }
+}
+
+fn answer_call(host: net.Host, port: net.Port, delay: Duration) {
+  socket = net.connect(host, port)
+  var connection = listener.wrap_outgoing(socket.id(), forever)
+  loop {
+    response = Host.respond(connection.read_line(2048).utf8_lossy())
+    if response.is_late or response.hangs_up { connection.flush() }
+    if response.hangs_up { return }
+    if response.is_late { _ = tasks.sleep(delay) }
+    connection.send(response.text)
   }
 }

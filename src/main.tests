@@ -3,7 +3,7 @@ import tasks
 import server/scenarios {
   checkpoint, close, connect_to, run_command, send_sigterm, wait, write_bytes, write_bytes_until,
 }
-import ../demo/fake_host { FakeHost, true_reply }
+import ../demo/fake_host { FakeHost, Host, true_reply }
 import ./helpers { airline_json }
 
 fn with_relay(scenario: fn()) {
@@ -239,8 +239,6 @@ test "a bad catalog stops the relay from starting" with scenarios {
     expect result.stderr.contains("can't stand there")
   })
 }
-
-shared port Host = FakeHost { respond, times_booked }
 
 // A scene's waits can't be canceled, so this tells the lines when to stop.
 shared port Play = Progress { finish, is_finished }

@@ -1,24 +1,65 @@
-// Runs the built relay on real sockets.
+// Runs the built relay on real sockets, with many clerks and questions of the largest size. The
+// host is first sound, and then unreliable.
 import exec
 import io
 import net
 import settings
+import tasks
+import server/listener
+import ../demo/fake_host { FakeHost, Host, true_reply }
 
 const catalog_json: [u8] = embed "../demo/catalog.json"
+const largest_question = 1024
 
-fn main() {
+data Exchange { question: Text, answer: Text }
+
+fn question_for(clerk: Int, turn: Int) -> Text {
+  serial = clerk * 1000 + turn
+  match serial % 4 {
+    0 => "BOOK BA1 PAX{serial}"
+    1 => "STATUS BA{serial}".pad_end(largest_question, 'X')
+    else => "SEATS BA{serial}"
+  }
+}
+
+fn play_clerk(port: net.Port, clerk: Int, turns: Int) -> List<Exchange> {
+  socket = net.connect("127.0.0.1", port)
+  var connection = listener.wrap_outgoing(socket.id(), 60s)
+  List.filled_by(turns, turn => {
+    question = question_for(clerk, turn)
+    connection.send("{question}\n")
+    Exchange { question, answer: connection.read_line(2048).utf8_lossy() }
+  })
+}
+
+// Panics if the answer breaks a rule. Returns whether it's a reply.
+fn check(exchange: Exchange) -> Bool {
+  is_reply = exchange.answer == "OK {true_reply(exchange.question)}"
+  is_failure = exchange.answer.starts_with("FAILED ")
+  is_right = if exchange.question.words().list() is ["BOOK", _, name] {
+    match Host.times_booked(name) {
+      0 => is_failure or exchange.answer.starts_with("UNCERTAIN ")
+      1 => is_reply or exchange.answer.starts_with("UNCERTAIN ")
+      else => false
+    }
+  } else {
+    is_reply or is_failure
+  }
+
+  if not is_right { panic("{exchange.question} got {exchange.answer}") }
+  is_reply
+}
+
+// Returns the number of questions that got a reply.
+fn run_relay(timeout: Duration, trouble_percent: Int, clerks: Int, turns: Int) -> Int {
   program = Env.get("PROGRAM") else panic("PROGRAM isn't set")
   port = settings.port("PORT") else panic("PORT isn't set")
-  io.save("catalog.json", catalog_json)
+  line_port = net.Port.of(port.number() + 1) else panic("PORT is too high")
   command = exec.any_program(program, [
-    "--catalog",
-    "catalog.json",
-    "--clerks",
-    "127.0.0.1:{port}",
-    "--lines",
-    "127.0.0.1:{port + 1}",
-    "--timeout",
-    "100ms",
+    "--catalog=catalog.json",
+    "--clerks=127.0.0.1:{port}",
+    "--lines=127.0.0.1:{line_port}",
+    "--timeout={timeout}",
   ])
   :started(relay) = exec.start(command, exec.Start { output: :pipe, error: :inherit })
     else panic("the relay didn't start")
@@ -27,8 +68,28 @@ fn main() {
     said.extend(Exec.stream(relay, :output)?.next() else panic("the relay didn't start"))
   }
 
-  clerk = net.connect("127.0.0.1", port)
-  clerk.add("STATUS BA117\n".bytes)
-  if (clerk.next() else []) != "FAILED no_line\n" { panic("wrong answer") }
+  var replies = 0
+  with Host = FakeHost(1, trouble_percent) {
+    started = Clock.monotonic()
+    exchanges = tasks.cancel_when(
+      () => tasks.map_index(clerks, clerk => play_clerk(port, clerk, turns)),
+      () => tasks.each_index(4, _ => fake_host.keep_line("127.0.0.1", line_port, timeout / 2)),
+    )
+    replies = exchanges.sum(each => each.count(exchange => check(exchange)))
+    Log.line("{replies} replies to {clerks * turns} questions in {Clock.monotonic() - started}")
+  }
+
   if exec.stop(relay, :term, 10s) is not :exited(0) { panic("the relay didn't stop cleanly") }
+  replies
+}
+
+fn main() {
+  io.save("catalog.json", catalog_json)
+  if run_relay(30s, trouble_percent: 0, clerks: 400, turns: 100) != 40_000 {
+    panic("a sound host's reply was lost")
+  }
+
+  if run_relay(1s, trouble_percent: 10, clerks: 40, turns: 25) < 500 {
+    panic("the relay didn't recover")
+  }
 }
