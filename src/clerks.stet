@@ -22,7 +22,7 @@ pub fn serve(edit connection: listener.Connection, catalog: Catalog, timeout: Du
   loop {
     connection.mark_idle()
     request = catalog.request(connection.read_line(max_question_size)) else {
-      connection.send("FAILED unknown_question\n")
+      tell(edit connection, "FAILED unknown_question\n")
 
       // A client that begins this way may be speaking another protocol.
       if not has_asked { return }
@@ -30,10 +30,25 @@ pub fn serve(edit connection: listener.Connection, catalog: Catalog, timeout: Du
     }
 
     has_asked = true
-    connection.flush()  // The last answer mustn't wait for this one.
-    outcome = ask(edit connection, request, timeout)
-    connection.send(answer_line(outcome))
+    answer(edit connection, request, timeout)
   }
+}
+
+fn answer(edit connection: listener.Connection, request: Request, timeout: Duration) {
+  // The clerk is sent one answer, unless the connection breaks.
+  claim if succeeds { listener.Connection.send.calls.size == 1 }
+
+  // After any other failure, `send_goodbye` might say FAILED of a change that was sent.
+  claim if fails { fails :aborted }
+
+  outcome = ask(edit connection, request, timeout)
+  tell(edit connection, answer_line(outcome))
+}
+
+// Sends at once, so that an answer isn't held up by the next question, or overtaken by a goodbye.
+fn tell(edit connection: listener.Connection, line: [u8]) {
+  connection.send(line) catch _ { fail listener.EndReason.aborted }
+  connection.flush()
 }
 
 // However the wait ends, the relay forgets the question, and so doesn't send it later.
@@ -51,7 +66,10 @@ fn ask(edit connection: listener.Connection, request: Request, timeout: Duration
       relay.end_of(ticket.id),
       deadline - Clock.monotonic(),
       () => shared_state.read(Shared, relay => relay.has_ended(ticket.id)),
-    )
+    ) catch _ {
+      break
+    }  // The connection can't wait any longer, so the question's time is up.
+
     if event is :condition_met { break }
   }
 

@@ -231,6 +231,25 @@ test "a question that's too long fails, and ends the connection" with scenarios 
   })
 }
 
+test "a goodbye comes after the answers that were due" with scenarios {
+  with_relay(() => {
+    line = ready_line("line")
+    _ = send("ann", "BOOK BA1 ANN\n{"A".repeat(2000)}\n")
+    _ = line.say("BOOKED X1|ECHO 2|")
+    expect receive("ann") == "OK BOOKED X1\nFAILED too_long\n"
+  })
+}
+
+test "a reply of the largest size is passed on unchanged" with scenarios {
+  with_relay(() => {
+    line = ready_line("line")
+    _ = send("ann", "STATUS BA1\n")
+    reply = "flt  BA1 ".pad_end(16 << 10, 'x')
+    _ = line.say("{reply}|ECHO 2|")
+    expect receive("ann") == "OK {reply}\n"
+  })
+}
+
 test "a bad catalog stops the relay from starting" with scenarios {
   bad = airline_json.replace(`STATUS {flight}`, `STATUS {flight`)
   scenarios.run(main, autostart: false, files: [("bad.json", bad)], () => {
