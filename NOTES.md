@@ -16,3 +16,22 @@
 4. If I'm told that my booking failed, it never reached the host. If it may have, I'm told that it's uncertain.
 5. A harmless question whose reply is missing or in doubt is asked again for me.
 6. A skipped or late reply doesn't spoil the line for the questions that come after it.
+
+## Other rules that a user would notice
+
+Times are for the default `--timeout` of 10 s, and scale with it. It can't be under 10 ms.
+
+- A clerk's next question starts only when the last has been answered, so a clerk's questions reach the host in order unless one times out.
+- A line takes one batch at a time, of up to 8 questions. A change or a retry has a marker on each side.
+- A harmless question is sent three times at most, and a retry goes to the front of the queue.
+- A new line gets no questions until it has echoed a marker, and whatever it says before that is dropped.
+- While a line owes an echo, it's sent another marker after 1, 3, 7 and 15 s, and is hung up after 30 s. An idle line is sent one every 10 s, and takes no questions until it echoes.
+- After 3 s, a line's open harmless questions are offered to the other lines. The first certain reply is delivered. A reply that comes after its question has ended is dropped.
+- When a line closes, the replies that are certain by then are delivered.
+- If no matching fits the replies before a marker, none of them is delivered, and the line carries on from that marker. If a marker is echoed twice or out of order, or the host sends a line of over 16 KiB, the line is hung up. At most 256 lines may be dialed in.
+- Notices go to the log, and not to clerks. The text of a line that may be a reply, or has no declared shape, isn't logged.
+- A question that fits several catalog entries is a change if any of them is. A clerk can't send an echo request.
+- A line of text that's blank or has a control character other than a tab fits no shape. The relay ends its lines with LF, and accepts LF or CR LF.
+- An unknown question closes the connection only if no known one came before it. A clerk who's silent for an hour, or takes over a minute to send one line, is disconnected.
+- A question is withdrawn if its clerk's connection is reset before it's sent. An ordinary close doesn't withdraw it, since the clerk may still be reading.
+- In a shutdown, queued questions fail, and those that were sent get 2 s more, whatever the timeout. Nothing is saved, so nothing is sent again after a restart.
