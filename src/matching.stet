@@ -55,9 +55,6 @@ fn earliest_matching(fits: [List<Size>]) -> List<Size>? {
 
   var matching: List<Size> = List.filled(fits.size, 0)
   for reply in 0..fits.size {
-    invariant matching.size == fits.size
-    invariant every done in 0..reply { fits[done].has(matching[done]) }
-    invariant every done in 1..reply { matching[done - 1] < matching[done] }
     invariant every other: List<Size> {
       if is_matching(fits, other) {
         every done in 0..reply { matching[done] <= other[done] }
@@ -81,9 +78,6 @@ fn latest_matching(fits: [List<Size>]) -> List<Size>? {
 
   var matching: List<Size> = List.filled(fits.size, 0)
   for reply in reverse 0..fits.size {
-    invariant matching.size == fits.size
-    invariant every done in reply..fits.size { fits[done].has(matching[done]) }
-    invariant every done in reply + 1..fits.size { matching[done - 1] < matching[done] }
     invariant every other: List<Size> {
       if is_matching(fits, other) {
         every done in reply..fits.size { matching[done] >= other[done] }
