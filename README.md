@@ -71,7 +71,7 @@ The relay can only be as right as the catalog, so declare every reply and notice
 ## What's proved, and what's tested
 
 Proved:
-- Given the questions before a marker and the replies that are held for them, a question gets a reply only if every matching gives it that reply, and nothing is delivered if no matching fits. The matcher holds a reply back only if two matchings disagree about it.
+- Given the questions before a marker and the replies that are held for them, a question is given a reply only if some matching fits, and every one that fits gives it that reply. The matcher holds a reply back only if two matchings disagree about it.
 - A question's record allows one send for a change, and three for a harmless question. When the latest attempt gets no reply, a change becomes uncertain, and a harmless question waits for another try if it has one left.
 - That record never shows a change as failed once it's been sent, and never changes once it has ended.
 - For a question that the relay accepts, the code that answers the clerk sends once if it finishes, and can otherwise only fail as a broken connection.
