@@ -27,6 +27,9 @@ pub type Question {
   // Only a change that was sent is ever uncertain.
   claim if @stage is :ended(:uncertain(_)) { @request.effect is :changes and @sends == 1 }
 
+  // A question that was never sent has no reply.
+  claim if @stage is :ended(:reply(_)) { @sends > 0 }
+
   claim @sends <= max_sends
   claim if @stage is :waiting {
     @sends == 0 or (@request.effect is :harmless and @sends < max_sends)
@@ -39,7 +42,14 @@ pub type Question {
   }
   claim every method { @sends >= old @sends and identical(@request, old @request) }
 
-pub fn Question.new(take request: Request) -> Question { Question { request } }
+  // No try is used up except by sending it.
+  claim every method except [send] { @sends == old @sends }
+
+pub fn Question.new(take request: Request) -> Question {
+  claim identical(result.request, request) and result.sends == 0 and result.stage is :waiting
+
+  Question { request }
+}
 
 pub fn Question.outcome(self) -> Outcome? {
   if @stage is :ended(outcome) { outcome } else { none }
@@ -57,6 +67,7 @@ pub fn Question.send(edit self) -> Size {
 
 // Takes a reply to any attempt, since they all asked the same thing.
 pub fn Question.deliver(edit self, take reply: List<u8>) {
+  require @sends > 0
   claim if old @stage is not :ended(_) { @stage is :ended(:reply(given)) and given == reply }
 
   if @stage is not :ended(_) { @stage = :ended(:reply(reply)) }
@@ -85,6 +96,14 @@ pub fn Question.miss(edit self, attempt: Size, reason: Reason) {
 // question goes on waiting for this attempt's reply.
 pub fn Question.hurry(edit self, attempt: Size) {
   claim if old @stage is not :ended(_) { @stage is not :ended(_) }
+  claim if old @stage is :sent
+      and attempt == old @sends
+      and @request.effect is :harmless
+      and attempt < 3 {
+    @stage is :waiting
+  } else {
+    identical(self, old self)
+  }
 
   if @is_relying_on(attempt) and @may_send_again() { @stage = :waiting }
 }
@@ -92,7 +111,9 @@ pub fn Question.hurry(edit self, attempt: Size) {
 // Ends the question now, unless it has already ended.
 pub fn Question.give_up(edit self, reason: Reason) {
   claim @stage is :ended(_)
-  claim if old @stage is not :ended(_) { @stage is not :ended(:reply(_)) }
+  claim if old @stage is not :ended(_) {
+    @stage == :ended(:failed(reason)) or @stage == :ended(:uncertain(reason))
+  }
 
   if @stage is :ended(_) { return }
   may_have_changed = @request.effect is :changes and @sends > 0

@@ -32,3 +32,26 @@ test "news of an earlier attempt doesn't disturb a later one" {
   question.miss(first, :line_lost)
   expect question.stage == :sent
 }
+
+test "only a harmless question's latest attempt is hurried, and only while it has tries left" {
+  var booking = Question(request("BOOK BA1 ANN"))
+  booking.hurry(booking.send())
+  expect booking.stage == :sent
+
+  var question = Question(request("STATUS BA1"))
+  question.hurry(question.send())
+  expect question.stage == :waiting
+  second = question.send()
+  question.hurry(second - 1)
+  expect question.stage == :sent
+  question.hurry(second)
+  question.hurry(question.send())
+  expect question.stage == :sent
+}
+
+test "a question that waits for another try still takes the reply to its last" {
+  var question = Question(request("STATUS BA1"))
+  question.hurry(question.send())
+  question.deliver("FLT BA1 LATE")
+  expect question.outcome() == :reply("FLT BA1 LATE")
+}
