@@ -36,6 +36,15 @@ pub data Request { text: List<u8>, effect: Effect, replies: List<Shape> }
 pub fn Request.accepts(self, reply: [u8]) -> Bool { @replies.any(shape => shape.fits(reply)) }
 
 pub fn compile(file: CatalogFile) -> Catalog fails BadShape {
+  // Each question keeps the effect that the operator gave it, and none is left out.
+  claim if succeeds {
+    result.kinds.size == file.questions.size and every at, entry in file.questions {
+      result.kinds[at].effect == entry.effect
+        and shape.parse(entry.request) returns request
+        and identical(result.kinds[at].request, request)
+    }
+  }
+
   Catalog {
     echo_template: file.echo.request,
     echo_request: compile_echo(file.echo.request),
@@ -73,6 +82,28 @@ fn compile_kind(entry: QuestionEntry) -> Kind fails BadShape {
 // may send. If it fits several entries, it may get the reply of any of them, and is harmless only
 // if all of them are.
 pub fn Catalog.request(self, line: [u8]) -> Request? {
+  claim (result is not none)
+    == ((any kind in @kinds { kind.request.fits(line) }) and not @echo_request.fits(line))
+
+  // A line that any entry calls a change is never taken for harmless, and no other is a change.
+  claim if result is some(request) {
+    (request.effect is :changes)
+      == any kind in @kinds { kind.effect is :changes and kind.request.fits(line) }
+  }
+
+  // The host is to get the clerk's own text, and no second request can hide in it.
+  claim if result is some(request) { request.text == line and shape.is_one_line(request.text) }
+
+  // Its reply may have any shape that's declared for it. Without one, another question could seem
+  // to be the only one that a reply fits.
+  claim if result is some(request) {
+    every kind in @kinds {
+      if kind.request.fits(line) {
+        every reply in kind.replies { request.replies.has(reply.narrowed(kind.request, line)) }
+      }
+    }
+  }
+
   kinds = @kinds.filter(kind => kind.request.fits(line))
   if kinds.is_empty() or @echo_request.fits(line) { return none }
   Request {
@@ -93,6 +124,14 @@ pub fn Catalog.echoed_word(self, line: [u8]) -> List<u8>? {
 pub type Reading = reply | notice | reply_or_notice | undeclared
 
 pub fn Catalog.reading(self, line: [u8]) -> Reading {
+  // A line counts as a reply just if it has a reply's shape, and can't be a notice.
+  claim (result is :reply)
+    == ((any kind in @kinds {
+      any reply in kind.replies { reply.fits(line) }
+    }) and every notice in @notices { not notice.fits(line) })
+
+  claim if result is :reply { shape.is_one_line(line) }
+
   fits_reply = @kinds.any(kind => kind.replies.any(reply => reply.fits(line)))
   reading_of(fits_reply, @notices.any(notice => notice.fits(line)))
 }

@@ -48,6 +48,11 @@ fn has_control_byte(line: [u8]) -> Bool {
   line.any(byte => byte < ' ' and byte != '\t' or byte == 127)
 }
 
+// Whether the other end would take these bytes for one line of text, whatever it ends lines with.
+pub spec fn is_one_line(text: [u8]) -> Bool {
+  every byte in text { byte != '\n' and byte != '\r' }
+}
+
 fn Word.fits(self, word: [u8]) -> Bool {
   match self {
     :exact(expected) => word.equals_no_case_ascii(expected)
@@ -58,8 +63,19 @@ fn Word.fits(self, word: [u8]) -> Bool {
 
 // A blank line fits no shape, not even `...`.
 pub fn Shape.fits(self, line: [u8]) -> Bool {
+  spec words = line.word_list()
+  claim result
+    == (words.size > 0
+      and not has_control_byte(line)
+      and (words.size == @words.size or (@allows_more and words.size > @words.size))
+      and every at in 0..@words.size { @words[at].fits(words[at]) })
+  claim if result { is_one_line(line) }
+
   var count = 0
   for word in line.words() {
+    invariant count <= @words.size and count <= words.size and _rest.remaining() == words[count..]
+    invariant every at in 0..count { @words[at].fits(words[at]) }
+
     expected = @words.get(count) else return @allows_more and not has_control_byte(line)
     if not expected.fits(word) { return false }
     count += 1
