@@ -18,6 +18,18 @@ pub const options: listener.Options = listener.Options {
 }
 
 pub fn serve(edit connection: listener.Connection, catalog: Catalog, timeout: Duration) {
+  // Each line is answered once before the next is read, and is asked as the catalog reads it.
+  claim before listener.Connection.read_line(_, _) {
+    tell.calls.size == listener.Connection.read_line.calls.size
+  }
+
+  claim before tell(_, _) { tell.calls.size < listener.Connection.read_line.calls.size }
+  claim never uses listener.Connection.send except [tell]
+  claim before answer(request: asked) {
+    last listener.Connection.read_line returned line
+      and identical(catalog.request(line), some(asked))
+  }
+
   var has_asked = false
   loop {
     connection.mark_idle()
@@ -41,6 +53,13 @@ fn answer(edit connection: listener.Connection, request: Request, timeout: Durat
   // After any other failure, `send_goodbye` might say FAILED of a change that was sent.
   claim if fails { fails :aborted }
 
+  // The question is asked once, and the answer is how that ended.
+  claim ask.calls.size <= 1
+  claim before ask(request: asked) { identical(asked, request) }
+  claim before listener.Connection.send(_, line) {
+    last ask returned outcome and line == answer_line(outcome)
+  }
+
   outcome = ask(edit connection, request, timeout)
   tell(edit connection, answer_line(outcome))
 }
@@ -57,6 +76,14 @@ unique type Ticket { id: Int } cleanup forget(id)
 fn forget(id: Int) { shared_state.change(Shared, (relay, _) => relay.forget(id)) }
 
 fn ask(edit connection: listener.Connection, request: Request, timeout: Duration) -> Outcome {
+  // Only the first change queues the request. Calls can't be counted, as a draft may be made again.
+  claim before relay.Relay.ask(request: queued) {
+    identical(queued, request) and not shared_state.change called
+  }
+
+  // The outcome is that question's, and no other's.
+  claim last relay.Relay.ask returned id and last relay.Relay.conclude(_, id) returned result
+
   deadline = Clock.monotonic() + timeout
   ticket = Ticket { id: shared_state.change(Shared, (relay, tx) => relay.ask(edit tx, request)) }
 
@@ -77,6 +104,12 @@ fn ask(edit connection: listener.Connection, request: Request, timeout: Duration
 }
 
 fn answer_line(outcome: Outcome) -> List<u8> {
+  // A clerk acts on the first word, so FAILED is never said of something that may have happened.
+  claim result.starts_with("OK ") == (outcome is :reply(_))
+  claim result.starts_with("FAILED ") == (outcome is :failed(_))
+  claim result.starts_with("UNCERTAIN ") == (outcome is :uncertain(_))
+  claim if outcome is :reply(text) { result == "OK " + text + "\n" }
+
   match outcome {
     :reply(text) => concat(["OK ", text, "\n"])
     :failed(reason) => concat(["FAILED {reason.name}\n"])
@@ -85,6 +118,9 @@ fn answer_line(outcome: Outcome) -> List<u8> {
 }
 
 pub fn send_goodbye(socket: net.Conn, reason: listener.EndReason) {
+  // These are the ways for a connection to end while its question is with the host.
+  claim if reason is :aborted | :stopped(_) { Net.write never called }
+
   match reason {
     :full => _ = Net.write(socket, "FAILED busy\n")
     :too_long => _ = Net.write(socket, "FAILED too_long\n")
