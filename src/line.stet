@@ -141,6 +141,28 @@ spec fn could_mean(attempts: [Attempt], replies: [List<u8>], meant: [Size]) -> B
     and (every reply in 1..replies.size { meant[reply - 1] < meant[reply] })
 }
 
+// Whether some matching fits, and every one that does gives this reply to the attempt at `at`.
+spec fn belongs_to(attempts: [Attempt], replies: [List<u8>], reply: Int, at: Int) -> Bool {
+  0 <= reply < replies.size
+    and (any meant: List<Size> { could_mean(attempts, replies, meant) })
+    and every meant: List<Size> {
+      if could_mean(attempts, replies, meant) { meant[reply] == at }
+    }
+}
+
+// Whether each attempt has a verdict, with the reply that belongs to it if there's one, and no
+// other.
+pub spec fn are_right(verdicts: [Verdict], attempts: [Attempt], replies: [List<u8>]) -> Bool {
+  verdicts.size == attempts.size and every at, verdict in verdicts {
+    verdict.attempt == attempts[at] and match verdict.reply {
+      some(text) => any reply in 0..replies.size {
+        replies[reply] == text and belongs_to(attempts, replies, reply, at)
+      }
+      none => every reply in 0..replies.size { not belongs_to(attempts, replies, reply, at) }
+    }
+  }
+}
+
 // Returns a verdict on each attempt, or none if no matching fits.
 fn judge(attempts: [Attempt], replies: [List<u8>]) -> List<Verdict>? {
   claim (result is not none) == any meant: List<Size> { could_mean(attempts, replies, meant) }
@@ -148,6 +170,9 @@ fn judge(attempts: [Attempt], replies: [List<u8>]) -> List<Verdict>? {
     verdicts.size == attempts.size
       and every at in 0..attempts.size { identical(verdicts[at].attempt, attempts[at]) }
   }
+
+  // A reply that's certain is never held back.
+  claim if result is some(verdicts) { are_right(verdicts, attempts, replies) }
 
   // Whatever the host meant, an attempt is only given the reply that was meant for it.
   claim if result is some(verdicts) {
