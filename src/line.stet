@@ -25,9 +25,33 @@ pub type Line {
   last_echo: Int = 0,
   open: List<Open> = [],
   replies: List<List<u8>> = [],
+  // Every reply since the last echo, including those that `replies` has no room for.
+  pub readonly heard: ProofOnly<List<List<u8>>> = proof_only([]),
   output: List<u8> = [],
   watchdog: Watchdog,
 }
+  // A reply is left out only when there are already more replies than questions.
+  claim @replies == @heard or (@replies.size > @open.size and @heard.size > @open.size)
+  claim @replies.size <= @open.size + 1
+  claim every reply in @heard { reply.size <= Size.max_items() }
+
+  // A batch starts afresh, with no question or reply left over from an earlier one.
+  claim if @watchdog.is_ready { @open.is_empty() }
+  claim if @open.is_empty() { @heard.is_empty() }
+
+  claim 0 <= @last_echo <= @markers_sent
+  claim every open in @open { open.marker > @last_echo }
+
+  // Only what the host says can add a reply or settle a question.
+  claim every pub method except [hear] { @heard == old @heard and @last_echo == old @last_echo }
+  claim every pub method except [hear, send_batch] { @open == old @open }
+
+// The open attempts that were sent before this marker, and those that were sent after it.
+pub spec fn Line.sent_before(self, marker: Int) -> [Attempt] {
+  @open.filter(open => open.marker <= marker).map(open => open.attempt)
+}
+
+pub spec fn Line.all_open(self) -> [Attempt] { @open.map(open => open.attempt) }
 
 // What a line of text from the host turned out to be.
 pub type Heard =
@@ -91,6 +115,33 @@ pub fn Line.send_batch(edit self, catalog: Catalog, take batch: List<Attempt>, n
 }
 
 pub fn Line.hear(edit self, catalog: Catalog, text: [u8], now: MonotonicTime) -> Heard {
+  claim if @echoed_marker(catalog, text) is some(marker) {
+    if old @last_echo < marker <= @markers_sent {
+      // An echo settles just the attempts before its marker, by all the replies since the last one.
+      result is :settled(verdicts) | :no_matching(verdicts)
+        and are_right(verdicts, (old self).sent_before(marker), old @heard)
+        and @open == (old @open).filter(open => open.marker > marker)
+        and @last_echo == marker
+    } else {
+      result is :out_of_order and @open == old @open
+    }
+  } else {
+    result is :held | :set_aside(_) | :stray and @open == old @open and @last_echo == old @last_echo
+  }
+
+  // A line is held just if it can only be a reply, and some question is open. None outlasts an
+  // echo.
+  claim if @echoed_marker(catalog, text) is not none {
+    @heard.is_empty()
+  } else if catalog.reading(text) is :reply and not @open.is_empty() {
+    @heard == old @heard + [text]
+  } else {
+    @heard == old @heard
+  }
+
+  // Whatever went wrong before it, the echo of the last question's marker frees the line.
+  claim if result is :settled(_) | :no_matching(_) and @open.is_empty() { @is_ready() }
+
   if @echoed_marker(catalog, text) is some(marker) { return @hear_echo(marker, now) }
 
   // If a line may be a notice, then for each matching that gives it to a question there's another
@@ -101,6 +152,7 @@ pub fn Line.hear(edit self, catalog: Catalog, text: [u8], now: MonotonicTime) ->
 
   // One reply too many already rules out every matching, so a flood needn't be kept.
   if @replies.size <= @open.size { @replies.push(text) }
+  @heard = proof_only(@heard + [text])
   :held
 }
 
@@ -110,22 +162,40 @@ fn Line.echoed_marker(self, catalog: Catalog, text: [u8]) -> Int? {
 }
 
 fn Line.hear_echo(edit self, marker: Int, now: MonotonicTime) -> Heard {
+  claim if result is :settled(verdicts) | :no_matching(verdicts) {
+    are_right(verdicts, (old self).sent_before(marker), old @heard)
+  }
+
   if not @last_echo < marker <= @markers_sent {
     @replies.clear()  // They mustn't be delivered when the line is closed.
+    @heard = proof_only([])
     return :out_of_order
   }
 
   @last_echo = marker
   attempts = @open.filter(open => open.marker <= marker).map(open => open.attempt)
+  proof if @replies != @heard {
+    too_many_replies(attempts, @replies)
+    too_many_replies(attempts, @heard)
+  }
+
   @open.retain(open => open.marker > marker)
   if @open.is_empty() { @watchdog.rest(now) }
   replies = replace(edit @replies, [])
+  @heard = proof_only([])
   :settled(judge(attempts, replies) else return :no_matching(unanswered(attempts)))
 }
 
 // Settles all that's open, since nothing more will arrive.
 pub fn Line.close(self) -> List<Verdict> {
+  claim are_right(result, @all_open(), @heard)
+
   attempts = @open_attempts()
+  proof if @replies != @heard {
+    too_many_replies(attempts, @replies)
+    too_many_replies(attempts, @heard)
+  }
+
   judge(attempts, @replies) else unanswered(attempts)
 }
 
@@ -204,4 +274,15 @@ fn accepting(attempts: [Attempt], reply: [u8]) -> List<Size> {
   }
 
   positions
+}
+
+// More replies than attempts leave no matching, so it doesn't matter what the extra ones were.
+proof fn too_many_replies(attempts: [Attempt], replies: [List<u8>]) {
+  require replies.size > attempts.size
+  claim every meant: List<Size> { not could_mean(attempts, replies, meant) }
+
+  prove every meant: List<Size> { not could_mean(attempts, replies, meant) } by {
+    prove every reply in 0..replies.size { meant[reply] >= reply }
+    prove meant[attempts.size] >= attempts.size
+  }
 }

@@ -102,6 +102,25 @@ test "a line that closes delivers what's certain so far" {
   expect show(line.close()) == ["BOOKED X", "-", "-"]
 }
 
+test "a line that closes delivers nothing if no matching fits" {
+  var line = asking(["BOOK A ANN"])
+  _ = line.hear_all(each("1 SEATS", "BOOKED X|BOOKED Y", "BOOKED X|FULL|FULL|FULL"))
+  expect show(line.close()) == ["-"]
+}
+
+test "a flood of replies spoils only its own stretch" {
+  var line = asking(["SEATS A"])
+  expect line.hear_all("{"1 SEATS|".repeat(100)}ECHO M2") == ["-"]
+  line.send_batch(airline(), attempts_of(["SEATS B"]), Clock.monotonic())
+  expect line.hear_all("2 SEATS|ECHO M3") == ["2 SEATS"]
+}
+
+test "only this line's prefix and a number make a marker" {
+  var line = asking(["SEATS A"])
+  expect line.hear_now(each("ECHO X2", "ECHO XM2", "ECHO M", "ECHO M2X", "ECHO M2 X", "SAID M2"))
+    == :set_aside(:undeclared)
+}
+
 test "after an echo that's out of order, nothing is delivered" {
   var line = asking(["SEATS A"])
   _ = line.hear_all("1 SEATS")
