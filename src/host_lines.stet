@@ -4,6 +4,7 @@ import shared_state
 import tasks
 import server/listener
 import ./catalog { Catalog }
+import ./line
 import ./relay { Shared }
 
 const max_reply_size = 16 << 10
@@ -25,6 +26,12 @@ fn hang_up(line_id: Int) {
 }
 
 pub fn serve(edit connection: listener.Connection, catalog: Catalog, timeout: Duration) {
+  claim never uses network.io except [
+    write_output,
+    listener.Connection.wait_for_more_input_or,
+    listener.Connection.read_line,
+  ]
+
   prefix = "M{codec.hex(Random.bytes(8)).upper_ascii()}N"
   call = Call {
     line_id: shared_state.change(
@@ -36,8 +43,7 @@ pub fn serve(edit connection: listener.Connection, catalog: Catalog, timeout: Du
   // This never calls `mark_idle`, or a shutdown could drop the line while a reply is on its way.
   line_id = call.line_id
   while shared_state.change(Shared, (relay, tx) => relay.sound_alarms(edit tx, catalog, line_id)) {
-    connection.send(shared_state.change(Shared, (relay, _) => relay.next_output(catalog, line_id)))
-    connection.flush()
+    write_output(edit connection, catalog, line_id)
     event = connection.wait_for_more_input_or(
       relay.news_for_lines,
       shared_state.read(Shared, relay => relay.next_alarm_at(line_id)) - Clock.monotonic(),
@@ -49,6 +55,19 @@ pub fn serve(edit connection: listener.Connection, catalog: Catalog, timeout: Du
     if event is :input and not hear_buffered(edit connection, catalog, line_id) { return }
     if shared_state.read(Shared, relay => relay.is_done_with(line_id)) { return }
   }
+}
+
+fn write_output(edit connection: listener.Connection, catalog: Catalog, line_id: Int) {
+  // The host gets just what the relay gave out for this line, and a write is never tried again.
+  claim listener.Connection.send.calls.size <= 1
+  claim if succeeds { listener.Connection.send called }
+  claim before listener.Connection.send(_, bytes) {
+    last relay.Relay.next_output(_, _, line_id) returned output and bytes == line.encode(output)
+  }
+
+  output = shared_state.change(Shared, (relay, _) => relay.next_output(catalog, line_id))
+  connection.send(line.encode(output))
+  connection.flush()
 }
 
 // Passes on each whole line of text that has arrived. Returns false if the line has to be closed.

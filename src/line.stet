@@ -14,6 +14,13 @@ pub data Attempt { question: Int, number: Size, request: Request }
 // `reply` is none if no reply is certain to be this attempt's.
 pub data Verdict { attempt: Attempt, reply: List<u8>? = none }
 
+// One line of text for the host: an attempt, or a marker's number and its echo request.
+pub type Outgoing = question(Attempt) | marker(Int, Text)
+
+pub spec fn attempts_in(output: [Outgoing]) -> [Attempt] {
+  output.flat_map(each => if each is :question(attempt) { [attempt] } else { [] })
+}
+
 // An attempt that isn't settled yet, and the number of the first marker that was sent after it.
 type Open { attempt: Attempt, marker: Int }
 
@@ -27,7 +34,7 @@ pub type Line {
   replies: List<List<u8>> = [],
   // Every reply since the last echo, including those that `replies` has no room for.
   pub readonly heard: ProofOnly<List<List<u8>>> = proof_only([]),
-  output: List<u8> = [],
+  pub readonly output: List<Outgoing> = [],
   watchdog: Watchdog,
 }
   // A reply is left out only when there are already more replies than questions.
@@ -40,13 +47,21 @@ pub type Line {
   claim if @open.is_empty() { @heard.is_empty() }
 
   claim 0 <= @last_echo <= @markers_sent
-  claim every open in @open { open.marker > @last_echo }
+  claim every open in @open { @last_echo < open.marker <= @markers_sent }
+
+  // No marker's number is used again.
+  claim every method { @markers_sent >= old @markers_sent }
 
   // Only what the host says can add a reply or settle a question.
   claim every pub method except [hear] { @heard == old @heard and @last_echo == old @last_echo }
   claim every pub method except [hear, send_batch] { @open == old @open }
 
-// The open attempts that were sent before this marker, and those that were sent after it.
+  // A question is only written as part of a batch.
+  claim every pub method except [send_batch, take_output] {
+    attempts_in(@output) == attempts_in(old @output)
+  }
+
+// The open attempts that were sent before this marker.
 pub spec fn Line.sent_before(self, marker: Int) -> [Attempt] {
   @open.filter(open => open.marker <= marker).map(open => open.attempt)
 }
@@ -70,6 +85,9 @@ pub fn Line.new(
   timeout: Duration,
   now: MonotonicTime,
 ) -> Line {
+  claim not result.is_ready() and result.all_open().is_empty()
+  claim result.output is [:marker(1, _)]
+
   var line = Line { marker_prefix, watchdog: Watchdog(timeout, now) }
   line.send_marker(catalog)
   line
@@ -84,17 +102,53 @@ pub fn Line.next_alarm_at(self) -> MonotonicTime { @watchdog.next_alarm_at() }
 
 // Returns an alarm that's due. If it's a probe, the marker has been added to the output.
 pub fn Line.take_alarm(edit self, catalog: Catalog, now: MonotonicTime) -> Alarm? {
+  // A probe is a new marker, so it comes after every open attempt.
+  claim if result is some(:probe) {
+    @output.last() is some(:marker(number, _))
+      and number > old @markers_sent
+      and @output[..@output.size - 1] == old @output
+  } else {
+    @output == old @output
+  }
+
   alarm = try @watchdog.take_alarm(now)
   if alarm is :probe { @send_marker(catalog) }
   alarm
 }
 
 // Returns what has to be written to the host. Nothing is returned twice.
-pub fn Line.take_output(edit self) -> List<u8> { replace(edit @output, []) }
+pub fn Line.take_output(edit self) -> List<Outgoing> {
+  claim result == old @output and @output.is_empty()
+
+  replace(edit @output, [])
+}
+
+pub fn encode(output: [Outgoing]) -> List<u8> {
+  claim result == output.flat_map(each => match each {
+    :question(attempt) => attempt.request.text + "\n"
+    :marker(_, text) => text.bytes + "\n"
+  })
+
+  var bytes = List<u8>()
+  for each in output {
+    match each {
+      :question(attempt) => bytes.extend(attempt.request.text)
+      :marker(_, text) => bytes.extend(text)
+    }
+
+    bytes.push('\n')
+  }
+
+  bytes
+}
+
+fn numbered_marker(catalog: Catalog, prefix: Str, number: Int) -> Outgoing {
+  :marker(number, catalog.echo_of("{prefix}{number}"))
+}
 
 fn Line.send_marker(edit self, catalog: Catalog) {
   @markers_sent += 1
-  @output.extend("{catalog.echo_of("{@marker_prefix}{@markers_sent}")}\n")
+  @output.push(numbered_marker(catalog, @marker_prefix, @markers_sent))
 }
 
 // A change can't be tried again, and a retry has failed once already. So each of those goes between
@@ -103,14 +157,49 @@ fn Attempt.goes_alone(self) -> Bool { @request.effect is :changes or @number > 1
 
 pub fn Line.send_batch(edit self, catalog: Catalog, take batch: List<Attempt>, now: MonotonicTime) {
   require @is_ready() and not batch.is_empty()
+  spec start = old @output.size
+
+  // Each attempt is written once and in order, and is then open.
+  claim (old @output).is_prefix_of(@output) and attempts_in(@output[start..]) == batch
+  claim @all_open() == batch
+
+  // A marker's echo will settle just the attempts that were written before it. No earlier marker's
+  // echo will settle any, and the last marker's will settle them all.
+  claim every at in start..@output.size {
+    if @output[at] is :marker(number, _) { @sent_before(number) == attempts_in(@output[start..at]) }
+  }
+
+  claim @sent_before(old @markers_sent).is_empty()
+  claim @output.last() is some(:marker(number, _)) and number == @markers_sent
 
   @watchdog.expect_echo(now)
   for at, attempt in batch {
-    @output.extend(attempt.request.text)
-    @output.push('\n')
-    @open.push(Open { attempt, marker: @markers_sent + 1 })
+    invariant @markers_sent >= old @markers_sent
+    invariant (old @output).is_prefix_of(@output) and attempts_in(@output[start..]) == batch[..at]
+    invariant @open.map(open => open.attempt) == batch[..at]
+    invariant every open in @open { old @markers_sent < open.marker <= @markers_sent + 1 }
+    invariant if at == batch.size {
+      (every open in @open { open.marker <= @markers_sent })
+        and @output.last() is some(:marker(number, _))
+        and number == @markers_sent
+    }
+
+    invariant every i in start..@output.size {
+      if @output[i] is :marker(number, _) {
+        number <= @markers_sent
+          and @open.filter(open => open.marker <= number).map(open => open.attempt)
+            == attempts_in(@output[start..i])
+      }
+    }
+
+    marker = @markers_sent + 1
+    @output.push(:question(attempt))
+    @open.push(Open { attempt, marker })
     shares_marker = batch.get(at + 1) is some(next) and not next.goes_alone()
-    if attempt.goes_alone() or not shares_marker { @send_marker(catalog) }
+    if attempt.goes_alone() or not shares_marker {
+      @markers_sent = marker
+      @output.push(numbered_marker(catalog, @marker_prefix, marker))
+    }
   }
 }
 

@@ -46,7 +46,7 @@ fn outcome(questions: [Str], said: Str) -> List<Text> {
 
 test "a new line ignores what's left from an earlier call" {
   var line = Line(airline(), "M", 10s, Clock.monotonic())
-  expect line.take_output() == "ECHO M1\n"
+  expect encode(line.take_output()) == "ECHO M1\n"
   expect line.hear_now("12 SEATS") == :stray
   expect line.hear_now("ECHO OLD1") == :set_aside(:undeclared)
   expect not line.is_ready()
@@ -59,9 +59,9 @@ test "first tries share a marker, and a change or a retry has its own" {
   var batch = attempts_of(["SEATS A", "SEATS B", "BOOK C ANN", "SEATS D", "SEATS E", "SEATS F"])
   batch[5].number = 2
   line.send_batch(airline(), batch, Clock.monotonic())
-  expect line.take_output().utf8_lossy().replace("\n", "|")
+  expect encode(line.take_output()).utf8_lossy().replace("\n", "|")
     == "SEATS A|SEATS B|ECHO M2|BOOK C ANN|ECHO M3|SEATS D|SEATS E|ECHO M4|SEATS F|ECHO M5|"
-  expect line.take_output() == ""
+  expect encode(line.take_output()) == ""
 }
 
 test "replies are held until the marker, and notices are passed over" {
@@ -213,7 +213,7 @@ test "a line delivers exactly the replies that all matchings agree on" (seed: u3
   for _ in 0..20 {
     asked = List.filled_by(1 + rng.below(8), _ => Asked.all[rng.below(4)])
     var line = asking(asked.map(each => each.line()))
-    sent: List<Sent> = line.take_output().utf8_lossy().lines().map(text => {
+    sent: List<Sent> = encode(line.take_output()).utf8_lossy().lines().map(text => {
       kind = Asked.all.first_where(each => each.line() == text) else return Sent.marker(text)
       Sent.question(kind)
     })

@@ -2,7 +2,7 @@
 import shared_state { KeyQueue, SharedState, Table, Tx, Visitor }
 import tasks
 import ./catalog { Catalog, Request }
-import ./line { Attempt, Line, Verdict }
+import ./line { Attempt, Line, Outgoing, Verdict }
 import ./question { Outcome, Question, Reason }
 
 const max_batch_size = 8
@@ -157,7 +157,7 @@ pub fn Relay.has_batch_for(self, line_id: Int) -> Bool {
 
 // Gives the line a batch if it can take one, and returns what to write to it. The questions count
 // as sent from now on, even if that write fails.
-pub fn Relay.next_output(edit self, catalog: Catalog, line_id: Int) -> List<u8> {
+pub fn Relay.next_output(edit self, catalog: Catalog, line_id: Int) -> List<Outgoing> {
   if @has_batch_for(line_id) {
     batch = @take_batch()
     @lines.at_to_edit(line_id).send_batch(catalog, batch, Clock.monotonic())
