@@ -21,10 +21,33 @@ pub type Phase = serving | draining | closing
 // are never used again, so that news can't reach another question.
 pub type Relay {
   questions: Table<Int, Question> = Table(),
-  queue: KeyQueue<Int> = KeyQueue(),  // exactly the questions whose stage is :waiting
+  queue: KeyQueue<Int> = KeyQueue(),
   lines: Table<Int, Line> = Table(),
   last_id: Int = 0,
   phase: Phase = :serving,
+}
+  // The queue holds exactly the questions that are waiting.
+  claim every id: Int { @queue.has(id) == @is_waiting(id) }
+  claim every id: Int {
+    if @questions.has(id) { id <= @last_id }
+  }
+
+  // No question is lost or replaced, no id is used again, and one that has ended stays as it is.
+  claim every pub method except [ask, forget] { @has_same_questions(old self) }
+
+spec fn Relay.is_waiting(self, id: Int) -> Bool {
+  @questions.get(id) is some(question) and question.stage is :waiting
+}
+
+spec fn Relay.has_same_questions(self, before: Relay) -> Bool {
+  @last_id >= before.last_id
+    and every id: Int { continues(before.questions.get(id), @questions.get(id)) }
+}
+
+spec fn continues(before: Question?, after: Question?) -> Bool {
+  was = before else return after is none
+  now = after else return false
+  now.request == was.request and if was.stage is :ended(_) { now == was }
 }
 
 fn Relay.visit_tables(edit self, edit visitor: Visitor) {
@@ -37,6 +60,14 @@ pub fn new() -> SharedState<Relay> { shared_state.new(Relay {}, Relay.visit_tabl
 
 // Queues a question, and returns its id.
 pub fn Relay.ask(edit self, edit tx: Tx, take request: Request) -> Int {
+  claim result > old @last_id and result == @last_id
+  claim @questions.get(result) is some(question) and question.request == request
+  claim every id: Int {
+    id == result or continues((old self).questions.get(id), @questions.get(id))
+  }
+
+  claim if @phase is :serving { @queue.has(result) }
+
   @last_id += 1
   @questions.put(@last_id, Question(request))
   @queue.push_back(@last_id)
@@ -51,8 +82,15 @@ pub fn Relay.enter(edit self, edit tx: Tx, phase: Phase) {
 
 // Tells the lines to look at the queue. In a shutdown, its questions end instead.
 fn Relay.offer_queue(edit self, edit tx: Tx) {
+  claim identical(self, Relay { ..old self, questions: @questions, queue: @queue })
+  claim @has_same_questions(old self)
+  claim if @phase is :serving { identical(self, old self) }
+
   tx.wake_all(news_for_lines)
   while @phase is not :serving and @queue.pop_front() is some(id) {
+    invariant every each: Int { @queue.has(each) == @is_waiting(each) }
+    invariant @has_same_questions(old self)
+
     @questions.at_to_edit(id).give_up(:stopping)
     tx.wake_all(end_of(id))
   }
@@ -62,6 +100,8 @@ pub fn Relay.has_ended(self, id: Int) -> Bool { @questions.at(id).stage is :ende
 
 // Returns the question's outcome. If it has none yet, its time has run out, and it ends now.
 pub fn Relay.conclude(edit self, id: Int) -> Outcome {
+  claim @questions.get(id) is some(question) and question.stage == :ended(result)
+
   edit question = @questions.at_to_edit(id)
   question.give_up(if question.sends == 0 { :no_line } else { :timeout })
   @queue.remove(id)
@@ -69,14 +109,31 @@ pub fn Relay.conclude(edit self, id: Int) -> Outcome {
 }
 
 pub fn Relay.forget(edit self, id: Int) {
+  claim not @questions.has(id) and @last_id == old @last_id
+  claim every other: Int {
+    other == id or @questions.get(other) == (old self).questions.get(other)
+  }
+
   @questions.remove(id)
   @queue.remove(id)
 }
 
+// What a line has found out about an attempt.
+type News = reply(List<u8>) | missed(Reason) | overdue
+
 // Changes a question if it's still here, and keeps the queue and its clerk up to date.
-fn Relay.update(edit self, edit tx: Tx, id: Int, change: fn(edit Question)) {
+fn Relay.update(edit self, edit tx: Tx, attempt: Attempt, take news: News) {
+  claim identical(self, Relay { ..old self, questions: @questions, queue: @queue })
+  claim @has_same_questions(old self)
+
+  id = attempt.question
   edit question = @questions.get_to_edit(id) else return
-  change(edit question)
+  match news {
+    :reply(text) => question.deliver(text)
+    :missed(reason) => question.miss(attempt.number, reason)
+    :overdue => question.hurry(attempt.number)
+  }
+
   match question.stage {
     :waiting => if not @queue.has(id) {
       @queue.push_front(id)  // It has had its turn in the queue already.
@@ -91,11 +148,28 @@ fn Relay.update(edit self, edit tx: Tx, id: Int, change: fn(edit Question)) {
 }
 
 fn Relay.settle(edit self, edit tx: Tx, verdicts: [Verdict], reason: Reason) {
+  claim identical(self, Relay { ..old self, questions: @questions, queue: @queue })
+  claim @has_same_questions(old self)
+
   for verdict in reverse verdicts {
-    @update(edit tx, verdict.attempt.question, question => match verdict.reply {
-      some(reply) => question.deliver(reply)
-      none => question.miss(verdict.attempt.number, reason)
-    })
+    invariant @has_same_questions(old self)
+
+    @update(
+      edit tx,
+      verdict.attempt,
+      if verdict.reply is some(text) { :reply(text) } else { :missed(reason) },
+    )
+  }
+}
+
+fn Relay.hurry(edit self, edit tx: Tx, attempts: [Attempt]) {
+  claim identical(self, Relay { ..old self, questions: @questions, queue: @queue })
+  claim @has_same_questions(old self)
+
+  for attempt in reverse attempts {
+    invariant @has_same_questions(old self)
+
+    @update(edit tx, attempt, :overdue)
   }
 }
 
@@ -127,12 +201,12 @@ pub fn Relay.next_alarm_at(self, line_id: Int) -> MonotonicTime {
 // Acts on the line's alarms that are due. Returns false if the line has to be closed.
 pub fn Relay.sound_alarms(edit self, edit tx: Tx, catalog: Catalog, line_id: Int) -> Bool {
   while @lines.at_to_edit(line_id).take_alarm(catalog, Clock.monotonic()) is some(alarm) {
+    invariant @has_same_questions(old self)
+
     match alarm {
       :probe => {}
       // They stay open on this line too, so that a late reply is still known for what it is.
-      :late => for attempt in reverse @lines.at(line_id).open_attempts() {
-        @update(edit tx, attempt.question, question => question.hurry(attempt.number))
-      }
+      :late => @hurry(edit tx, @lines.at(line_id).open_attempts())
       :dead => {
         tx.log_after_commit("line {line_id}: no echo for too long")
         return false
@@ -167,8 +241,14 @@ pub fn Relay.next_output(edit self, catalog: Catalog, line_id: Int) -> List<Outg
 }
 
 fn Relay.take_batch(edit self) -> List<Attempt> {
+  claim identical(self, Relay { ..old self, questions: @questions, queue: @queue })
+  claim @has_same_questions(old self)
+
   var batch = List<Attempt>()
   while batch.size < max_batch_size and @queue.pop_front() is some(id) {
+    invariant every each: Int { @queue.has(each) == @is_waiting(each) }
+    invariant @has_same_questions(old self)
+
     edit question = @questions.at_to_edit(id)
     number = question.send()
     batch.push(Attempt { question: id, number, request: question.request })
