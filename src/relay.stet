@@ -25,7 +25,26 @@ pub type Relay {
   lines: Table<Int, Line> = Table(),
   last_id: Int = 0,
   phase: Phase = :serving,
+  // Every attempt that `next_output` has ever returned, for any line.
+  written: ProofOnly<List<Attempt>> = proof_only([]),
 }
+  // No change is written twice, even after its clerk has gone.
+  claim every attempt in @written {
+    if attempt.request.effect is :changes { times_in(@written, attempt.question) == 1 }
+  }
+
+  // A question's record counts just what has been written for it.
+  claim every id: Int {
+    if @questions.get(id) is some(question) { question.sends == times_in(@written, id) }
+  }
+  claim every attempt in @written { @was_asked(attempt) }
+  claim every pub method except [next_output] { @written == old @written }
+
+  // No line keeps an attempt back, to be written later.
+  claim every id: Int {
+    if @lines.get(id) is some(kept) { line.attempts_in(kept.output).is_empty() }
+  }
+
   // The queue holds exactly the questions that are waiting.
   claim every id: Int { @queue.has(id) == @is_waiting(id) }
   claim every id: Int {
@@ -34,6 +53,18 @@ pub type Relay {
 
   // No question is lost or replaced, no id is used again, and one that has ended stays as it is.
   claim every pub method except [ask, forget] { @has_same_questions(old self) }
+
+spec fn times_in(attempts: [Attempt], id: Int) -> Int {
+  attempts.count(attempt => attempt.question == id)
+}
+
+// Whether the attempt has its own question's request, as long as that question is kept.
+spec fn Relay.was_asked(self, attempt: Attempt) -> Bool {
+  attempt.question <= @last_id
+    and if @questions.get(attempt.question) is some(question) {
+      attempt.request == question.request
+    }
+}
 
 spec fn Relay.is_waiting(self, id: Int) -> Bool {
   @questions.get(id) is some(question) and question.stage is :waiting
@@ -90,6 +121,9 @@ fn Relay.offer_queue(edit self, edit tx: Tx) {
   while @phase is not :serving and @queue.pop_front() is some(id) {
     invariant every each: Int { @queue.has(each) == @is_waiting(each) }
     invariant @has_same_questions(old self)
+    invariant every each: Int {
+      if @questions.get(each) is some(kept) { kept.sends == times_in(@written, each) }
+    }
 
     @questions.at_to_edit(id).give_up(:stopping)
     tx.wake_all(end_of(id))
@@ -101,6 +135,13 @@ pub fn Relay.has_ended(self, id: Int) -> Bool { @questions.at(id).stage is :ende
 // Returns the question's outcome. If it has none yet, its time has run out, and it ends now.
 pub fn Relay.conclude(edit self, id: Int) -> Outcome {
   claim @questions.get(id) is some(question) and question.stage == :ended(result)
+
+  // A change that's said to have failed was never written. Nor will it be, now that it has ended.
+  claim if result is :failed(_) {
+    every attempt in @written {
+      attempt.question != id or attempt.request.effect is :harmless
+    }
+  }
 
   edit question = @questions.at_to_edit(id)
   question.give_up(if question.sends == 0 { :no_line } else { :timeout })
@@ -232,6 +273,12 @@ pub fn Relay.has_batch_for(self, line_id: Int) -> Bool {
 // Gives the line a batch if it can take one, and returns what to write to it. The questions count
 // as sent from now on, even if that write fails.
 pub fn Relay.next_output(edit self, catalog: Catalog, line_id: Int) -> List<Outgoing> {
+  claim @written == old @written + line.attempts_in(result)
+  claim every attempt in line.attempts_in(result) { (old self).is_waiting(attempt.question) }
+
+  // A line that can take a batch is given one.
+  claim if (old self).has_batch_for(line_id) { not line.attempts_in(result).is_empty() }
+
   if @has_batch_for(line_id) {
     batch = @take_batch()
     @lines.at_to_edit(line_id).send_batch(catalog, batch, Clock.monotonic())
@@ -241,17 +288,41 @@ pub fn Relay.next_output(edit self, catalog: Catalog, line_id: Int) -> List<Outg
 }
 
 fn Relay.take_batch(edit self) -> List<Attempt> {
-  claim identical(self, Relay { ..old self, questions: @questions, queue: @queue })
+  claim identical(self, Relay {
+    ..old self,
+    questions: @questions,
+    queue: @queue,
+    written: @written,
+  })
+
   claim @has_same_questions(old self)
+  claim @written == old @written + result
+  claim every attempt in result { (old self).is_waiting(attempt.question) }
 
   var batch = List<Attempt>()
   while batch.size < max_batch_size and @queue.pop_front() is some(id) {
     invariant every each: Int { @queue.has(each) == @is_waiting(each) }
     invariant @has_same_questions(old self)
+    invariant @written == old @written + batch
+    invariant every each: Int {
+      if @is_waiting(each) { (old self).is_waiting(each) }
+    }
+
+    invariant every attempt in batch { (old self).is_waiting(attempt.question) }
+    invariant every attempt in @written { @was_asked(attempt) }
+    invariant every each: Int {
+      if @questions.get(each) is some(kept) { kept.sends == times_in(@written, each) }
+    }
+
+    invariant every attempt in @written {
+      if attempt.request.effect is :changes { times_in(@written, attempt.question) == 1 }
+    }
 
     edit question = @questions.at_to_edit(id)
     number = question.send()
-    batch.push(Attempt { question: id, number, request: question.request })
+    attempt = Attempt { question: id, number, request: question.request }
+    @written = proof_only(@written + [attempt])
+    batch.push(attempt)
   }
 
   batch
