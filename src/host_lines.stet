@@ -72,6 +72,10 @@ fn write_output(edit connection: listener.Connection, catalog: Catalog, line_id:
 
 // Passes on each whole line of text that has arrived. Returns false if the line has to be closed.
 fn hear_buffered(edit connection: listener.Connection, catalog: Catalog, line_id: Int) -> Bool {
+  claim before relay.Relay.hear(line_id: id, text: passed) {
+    id == line_id and last listener.Connection.read_line returned passed
+  }
+
   while connection.buffered().has('\n') or connection.buffered_size() > max_reply_size + 1 {
     text = connection.read_line(max_reply_size)
     if not shared_state.change(Shared, (relay, tx) => relay.hear(edit tx, catalog, line_id, text)) {

@@ -46,6 +46,10 @@ pub type Line {
   claim if @watchdog.is_ready { @open.is_empty() }
   claim if @open.is_empty() { @heard.is_empty() }
 
+  claim every j in 0..@open.size {
+    every i in 0..j { @open[i].attempt.question != @open[j].attempt.question }
+  }
+
   claim 0 <= @last_echo <= @markers_sent
   claim every open in @open { @last_echo < open.marker <= @markers_sent }
 
@@ -61,12 +65,26 @@ pub type Line {
     attempts_in(@output) == attempts_in(old @output)
   }
 
+pub spec fn are_distinct(attempts: [Attempt]) -> Bool {
+  every j in 0..attempts.size {
+    every i in 0..j { attempts[i].question != attempts[j].question }
+  }
+}
+
 // The open attempts that were sent before this marker.
 pub spec fn Line.sent_before(self, marker: Int) -> [Attempt] {
+  claim are_distinct(result)
+
   @open.filter(open => open.marker <= marker).map(open => open.attempt)
 }
 
 pub spec fn Line.all_open(self) -> [Attempt] { @open.map(open => open.attempt) }
+
+// The attempts that this line of text settles, which are none unless it's an echo that was due.
+pub spec fn Line.settled_by(self, catalog: Catalog, text: [u8]) -> [Attempt] {
+  marker = @echoed_marker(catalog, text) else return []
+  if @last_echo < marker <= @markers_sent { @sent_before(marker) } else { [] }
+}
 
 // What a line of text from the host turned out to be.
 pub type Heard =
@@ -157,6 +175,7 @@ fn Attempt.goes_alone(self) -> Bool { @request.effect is :changes or @number > 1
 
 pub fn Line.send_batch(edit self, catalog: Catalog, take batch: List<Attempt>, now: MonotonicTime) {
   require @is_ready() and not batch.is_empty()
+  proved require are_distinct(batch)
   spec start = old @output.size
 
   // Each attempt is written once and in order, and is then open.

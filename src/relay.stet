@@ -54,6 +54,9 @@ pub type Relay {
   // No question is lost or replaced, no id is used again, and one that has ended stays as it is.
   claim every pub method except [ask, forget] { @has_same_questions(old self) }
 
+  // A reply only ever comes from a line's verdicts.
+  claim every pub method except [hear, disconnect] { @has_replies_from(old self, []) }
+
 spec fn times_in(attempts: [Attempt], id: Int) -> Int {
   attempts.count(attempt => attempt.question == id)
 }
@@ -79,6 +82,47 @@ spec fn continues(before: Question?, after: Question?) -> Bool {
   was = before else return after is none
   now = after else return false
   now.request == was.request and if was.stage is :ended(_) { now == was }
+}
+
+spec fn Relay.reply_to(self, id: Int) -> List<u8>? {
+  if @questions.get(id) is some(question) and question.stage is :ended(:reply(text)) {
+    some(text)
+  } else {
+    none
+  }
+}
+
+// Whether each reply that's new was given to that same question by one of these verdicts.
+spec fn Relay.has_replies_from(self, before: Relay, verdicts: [Verdict]) -> Bool {
+  every id: Int {
+    @reply_to(id) is none or @reply_to(id) == before.reply_to(id) or any verdict in verdicts {
+      verdict.attempt.question == id and verdict.reply == @reply_to(id)
+    }
+  }
+}
+
+// Whether a question that hadn't ended got the verdict's reply. If there's none and it was relying
+// on this attempt, it has to wait for another try if it may have one, and otherwise to end.
+spec fn Relay.has_acted_on(self, before: Relay, verdict: Verdict) -> Bool {
+  attempt = verdict.attempt
+  was = before.questions.get(attempt.question) else return true
+  now = @questions.get(attempt.question) else return false
+  if was.stage is :ended(_) { return true }
+  if verdict.reply is some(text) { return now.stage is :ended(:reply(given)) and given == text }
+  if was.stage is :waiting or was.sends != attempt.number { return now == was }
+  if was.request.effect is :harmless and was.sends < 3 {
+    now.stage is :waiting
+  } else {
+    now.stage is :ended(_)
+  }
+}
+
+// A shutdown can end a question before its verdict is reached, so then only its reply is covered.
+spec fn Relay.has_settled(self, before: Relay, verdicts: [Verdict]) -> Bool {
+  @has_replies_from(before, verdicts)
+    and if @phase is :serving {
+      every verdict in verdicts { @has_acted_on(before, verdict) }
+    }
 }
 
 fn Relay.visit_tables(edit self, edit visitor: Visitor) {
@@ -115,6 +159,7 @@ pub fn Relay.enter(edit self, edit tx: Tx, phase: Phase) {
 fn Relay.offer_queue(edit self, edit tx: Tx) {
   claim identical(self, Relay { ..old self, questions: @questions, queue: @queue })
   claim @has_same_questions(old self)
+  claim every id: Int { @reply_to(id) == (old self).reply_to(id) }
   claim if @phase is :serving { identical(self, old self) }
 
   tx.wake_all(news_for_lines)
@@ -124,6 +169,8 @@ fn Relay.offer_queue(edit self, edit tx: Tx) {
     invariant every each: Int {
       if @questions.get(each) is some(kept) { kept.sends == times_in(@written, each) }
     }
+
+    invariant every each: Int { @reply_to(each) == (old self).reply_to(each) }
 
     @questions.at_to_edit(id).give_up(:stopping)
     tx.wake_all(end_of(id))
@@ -166,6 +213,21 @@ type News = reply(List<u8>) | missed(Reason) | overdue
 fn Relay.update(edit self, edit tx: Tx, attempt: Attempt, take news: News) {
   claim identical(self, Relay { ..old self, questions: @questions, queue: @queue })
   claim @has_same_questions(old self)
+  claim every id: Int {
+    @reply_to(id) == (old self).reply_to(id)
+      or (id == attempt.question and news is :reply(text) and @reply_to(id) == text)
+  }
+
+  claim if @phase is :serving {
+    (every id: Int {
+      id == attempt.question or identical(@questions.get(id), (old self).questions.get(id))
+    })
+      and match news {
+        :reply(text) => @has_acted_on(old self, Verdict { attempt, reply: text })
+        :missed(_) => @has_acted_on(old self, Verdict { attempt })
+        :overdue => true
+      }
+  }
 
   id = attempt.question
   edit question = @questions.get_to_edit(id) else return
@@ -189,10 +251,29 @@ fn Relay.update(edit self, edit tx: Tx, attempt: Attempt, take news: News) {
 }
 
 fn Relay.settle(edit self, edit tx: Tx, verdicts: [Verdict], reason: Reason) {
+  proved require every j in 0..verdicts.size {
+    every i in 0..j { verdicts[i].attempt.question != verdicts[j].attempt.question }
+  }
+
+  claim @has_settled(old self, verdicts)
   claim identical(self, Relay { ..old self, questions: @questions, queue: @queue })
   claim @has_same_questions(old self)
 
-  for verdict in reverse verdicts {
+  for at, verdict in reverse verdicts {
+    invariant @has_replies_from(old self, verdicts)
+    invariant if @phase is :serving {
+      every done in at..verdicts.size { @has_acted_on(old self, verdicts[done]) }
+    }
+
+    invariant if @phase is :serving {
+      every left in 0..at {
+        identical(
+          @questions.get(verdicts[left].attempt.question),
+          (old self).questions.get(verdicts[left].attempt.question),
+        )
+      }
+    }
+
     invariant @has_same_questions(old self)
 
     @update(
@@ -206,8 +287,10 @@ fn Relay.settle(edit self, edit tx: Tx, verdicts: [Verdict], reason: Reason) {
 fn Relay.hurry(edit self, edit tx: Tx, attempts: [Attempt]) {
   claim identical(self, Relay { ..old self, questions: @questions, queue: @queue })
   claim @has_same_questions(old self)
+  claim @has_replies_from(old self, [])
 
   for attempt in reverse attempts {
+    invariant @has_replies_from(old self, [])
     invariant @has_same_questions(old self)
 
     @update(edit tx, attempt, :overdue)
@@ -229,6 +312,14 @@ pub fn Relay.connect(
 }
 
 pub fn Relay.disconnect(edit self, edit tx: Tx, line_id: Int) {
+  claim if (old self).lines.get(line_id) is some(closed) {
+    any verdicts: List<Verdict> {
+      line.are_right(verdicts, closed.all_open(), closed.heard) and @has_settled(old self, verdicts)
+    }
+  } else {
+    identical(self, old self)
+  }
+
   verdicts = (@lines.get(line_id) else return).close()
   @lines.remove(line_id)
   @settle(edit tx, verdicts, :line_lost)
@@ -242,6 +333,7 @@ pub fn Relay.next_alarm_at(self, line_id: Int) -> MonotonicTime {
 // Acts on the line's alarms that are due. Returns false if the line has to be closed.
 pub fn Relay.sound_alarms(edit self, edit tx: Tx, catalog: Catalog, line_id: Int) -> Bool {
   while @lines.at_to_edit(line_id).take_alarm(catalog, Clock.monotonic()) is some(alarm) {
+    invariant @has_replies_from(old self, [])
     invariant @has_same_questions(old self)
 
     match alarm {
@@ -298,6 +390,8 @@ fn Relay.take_batch(edit self) -> List<Attempt> {
   claim @has_same_questions(old self)
   claim @written == old @written + result
   claim every attempt in result { (old self).is_waiting(attempt.question) }
+  claim line.are_distinct(result)
+  claim @has_replies_from(old self, [])
 
   var batch = List<Attempt>()
   while batch.size < max_batch_size and @queue.pop_front() is some(id) {
@@ -308,7 +402,12 @@ fn Relay.take_batch(edit self) -> List<Attempt> {
       if @is_waiting(each) { (old self).is_waiting(each) }
     }
 
-    invariant every attempt in batch { (old self).is_waiting(attempt.question) }
+    invariant every attempt in batch {
+      (old self).is_waiting(attempt.question) and not @is_waiting(attempt.question)
+    }
+
+    invariant line.are_distinct(batch)
+    invariant @has_replies_from(old self, [])
     invariant every attempt in @written { @was_asked(attempt) }
     invariant every each: Int {
       if @questions.get(each) is some(kept) { kept.sends == times_in(@written, each) }
@@ -331,7 +430,25 @@ fn Relay.take_batch(edit self) -> List<Attempt> {
 // Takes one line of text from the host. Returns false if the line has to be closed. A line that may
 // be a reply isn't logged, since it may name a passenger.
 pub fn Relay.hear(edit self, edit tx: Tx, catalog: Catalog, line_id: Int, text: [u8]) -> Bool {
-  match @lines.at_to_edit(line_id).hear(catalog, text, Clock.monotonic()) {
+  claim (old self).lines.get(line_id) is some(was) and any verdicts: List<Verdict> {
+    line.are_right(verdicts, was.settled_by(catalog, text), was.heard)
+      and @has_settled(old self, verdicts)
+  }
+
+  // The line hears the text once and unchanged, and is closed only if an echo is out of order.
+  claim Line.hear.calls.size == 1
+  claim before Line.hear(text: passed) { passed == text }
+  claim result == not Line.hear returned :out_of_order
+
+  heard = @lines.at_to_edit(line_id).hear(catalog, text, Clock.monotonic())
+  prove (old self).lines.get(line_id) is some(was) and match heard {
+    :settled(verdicts) | :no_matching(verdicts) =>
+      line.are_right(verdicts, was.settled_by(catalog, text), was.heard)
+    else =>
+      line.are_right([], was.settled_by(catalog, text), was.heard) and @has_settled(old self, [])
+  }
+
+  match heard {
     :held => {}
     :settled(verdicts) => @settle(edit tx, verdicts, :unmatched)
     :no_matching(verdicts) => {
