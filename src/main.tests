@@ -199,6 +199,20 @@ test "a shutdown lets the host finish, and gives every question an answer" with 
   })
 }
 
+test "in a shutdown, a question that becomes overdue still gets its two seconds" with scenarios {
+  with_relay(() => {
+    line = ready_line("line")
+    _ = send("ann", "SEATS BA1\n")
+    wait(2s)
+    _ = tasks.all(send_sigterm, () => {
+      wait(1500ms)
+      _ = line.say("1 SEATS|ECHO 2|")
+    })
+
+    expect receive("ann") == "OK 1 SEATS\n"
+  })
+}
+
 test "a shutdown doesn't wait for idle clerks or lines" with scenarios {
   with_relay(() => {
     line = ready_line("line")

@@ -339,7 +339,8 @@ pub fn Relay.sound_alarms(edit self, edit tx: Tx, catalog: Catalog, line_id: Int
     match alarm {
       :probe => {}
       // They stay open on this line too, so that a late reply is still known for what it is.
-      :late => @hurry(edit tx, @lines.at(line_id).open_attempts())
+      // In a shutdown no other line would take them, so they'd only fail sooner.
+      :late => if @phase is :serving { @hurry(edit tx, @lines.at(line_id).open_attempts()) }
       :dead => {
         tx.log_after_commit("line {line_id}: no echo for too long")
         return false
