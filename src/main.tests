@@ -1,7 +1,8 @@
 // These tests run the real main on a simulated network and clock.
 import tasks
 import server/scenarios {
-  checkpoint, close, connect_to, run_command, send_sigterm, wait, write_bytes, write_bytes_until,
+  checkpoint, close, connect_to, kill, run_command, send_sigterm, start, wait, write_bytes,
+  write_bytes_until,
 }
 import ../demo/fake_host { FakeHost, Host, true_reply }
 import ./helpers { airline_json }
@@ -101,6 +102,85 @@ test "when a line is lost, only its harmless questions move to another" with sce
 
     expect receive("ann") == "UNCERTAIN line_lost\n"
     expect second.receive() == "SEATS BA2|ECHO 2|"
+  })
+}
+
+test "when a line closes, a whole reply is delivered and part of one isn't" with scenarios {
+  with_relay(() => {
+    line = dial("line")
+    _ = send("ann", "BOOK BA1 ANN\n")
+    _ = send("bob", "STATUS BA2\n")
+    _ = send("cat", "BOOK BA1 CAT\n")
+    _ = line.say("ECHO 1|")
+    _ = line.say("ECHO 2|FLT BA2 LATE|BOOKED X")
+    close("line")
+    expect receive("ann") == "UNCERTAIN unmatched\n"
+    expect receive("bob") == "OK FLT BA2 LATE\n"
+    expect receive("cat") == "UNCERTAIN line_lost\n"
+  })
+}
+
+test "a harmless question that's skipped three times fails, and the next is answered"
+    with scenarios {
+  with_relay(() => {
+    line = ready_line("line")
+    _ = send("ann", "SEATS BA1\nSEATS BA2\n")
+    expect line.receive() == "SEATS BA1|ECHO 2|"
+    expect line.say("ECHO 2|") == "SEATS BA1|ECHO 3|"
+    expect line.say("ECHO 3|") == "SEATS BA1|ECHO 4|"
+    expect line.say("ECHO 4|") == "SEATS BA2|ECHO 5|"
+    _ = line.say("2 SEATS|ECHO 5|")
+    expect receive("ann") == "FAILED unmatched\nOK 2 SEATS\n"
+  })
+}
+
+test "where no matching fits, nothing is delivered and the line carries on" with scenarios {
+  with_relay(() => {
+    line = dial("line")
+    _ = send("ann", "BOOK BA1 ANN\n")
+    _ = send("bob", "SEATS BA2\n")
+    _ = line.say("ECHO 1|")
+    expect line.say("BOOKED X1|FULL|ECHO 2|2 SEATS|3 SEATS|ECHO 3|") == "SEATS BA2|ECHO 4|"
+    _ = line.say("2 SEATS|ECHO 4|")
+    expect receive("ann") == "UNCERTAIN unmatched\n"
+    expect receive("bob") == "OK 2 SEATS\n"
+  })
+}
+
+test "a notice is logged, and nothing else that the host or a clerk says" with scenarios {
+  with_relay(() => {
+    since = checkpoint()
+    line = ready_line("line")
+    _ = line.say("BOOKED SMITH|")
+    _ = send("ann", "BOOK BA1 SMITH\nBOOK BA2 SMITH\nSMITH\n")
+    _ = line.say("NOTICE CLOSING|FLT BA1 DIVERTED SMITH|PAX SMITH|BOOKED SMITH|ECHO 2|")
+    _ = line.say("BOOKED SMITH|BOOKED SMITH|ECHO 3|")
+    expect receive("ann") == "OK BOOKED SMITH\nUNCERTAIN unmatched\nFAILED unknown_question\n"
+    expect since.was_logged("NOTICE CLOSING") and since.was_logged("no matching fits")
+    expect not since.was_logged("SMITH")
+  })
+}
+
+test "what the host owed on an earlier call doesn't reach the next, even after a crash"
+    with scenarios {
+  with_relay(() => {
+    earlier = ready_line("earlier")
+    _ = send("ann", "BOOK BA1 ANN\n")
+    expect earlier.receive() == "BOOK BA1 ANN|ECHO 2|"
+    if each(false, true) {
+      kill()
+      start([])
+    } else {
+      close("earlier")
+    }
+
+    line = dial("line")
+    _ = send("bob", "BOOK BA1 BOB\n")
+    owed = "{earlier.marker_prefix}1\nBOOKED ANN\n{earlier.marker_prefix}2\n"
+    expect send("line", owed) == ""
+    expect line.say("ECHO 1|") == "BOOK BA1 BOB|ECHO 2|"
+    _ = line.say("BOOKED BOB|ECHO 2|")
+    expect receive("bob") == "OK BOOKED BOB\n"
   })
 }
 
@@ -261,6 +341,37 @@ test "a reply of the largest size is passed on unchanged" with scenarios {
     reply = "flt  BA1 ".pad_end(16 << 10, 'x')
     _ = line.say("{reply}|ECHO 2|")
     expect receive("ann") == "OK {reply}\n"
+  })
+}
+
+test "a reply that's a byte too long isn't delivered" with scenarios {
+  with_relay(() => {
+    line = ready_line("line")
+    _ = send("ann", "BOOK BA1 ANN\n")
+    _ = line.say("{"BOOKED ".pad_end((16 << 10) + 1, 'X')}|ECHO 2|")
+    expect receive("ann") == "UNCERTAIN line_lost\n"
+  })
+}
+
+test "a clerk who's silent for an hour, or slow to finish a line, is disconnected" with scenarios {
+  with_relay(() => {
+    (begun, limit) = each(("", 1h), ("BOOK BA1 AN", 1m))
+    _ = send("ann", "STATUS BA1\n")
+    wait(10s)
+    expect send("ann", begun) == "FAILED no_line\n"
+    wait(limit - 5s, jumps: 10)
+    expect not write_bytes("ann", "", 10ms).is_closed()
+    goodbye = write_bytes("ann", "", 10s)
+    expect goodbye.is_closed() and goodbye.bytes() == ""
+  })
+}
+
+test "a timeout that's too short stops the relay from starting" with scenarios {
+  scenarios.run(main, autostart: false, files: [("catalog.json", airline_json)], () => {
+    result = run_command(
+      "--catalog catalog.json --clerks 127.0.0.1:8090 --lines 127.0.0.1:9000 --timeout 9ms"
+    )
+    expect result.exit_code == 2 and result.stderr.contains("10ms or more")
   })
 }
 
