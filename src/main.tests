@@ -480,3 +480,30 @@ test "whatever order the tasks run in, a sound host's replies all arrive"
     }
   })
 }
+
+test "a restart among many clerks never sends a change twice, and only a crash loses an answer"
+    with scenarios, Host = FakeHost(each(0..3), 25), Play = Progress {} {
+  set_time_limit(120s)
+  is_crash = each(false, true)
+  stop_after = each(100ms, 450ms, 1s, 2500ms)
+  with_relay(() => {
+    (exchanges, _) = tasks.all(
+      () => play_all(8, catch_up: 15s),
+      () => {
+        _ = tasks.sleep(stop_after)
+        if is_crash { kill() } else { send_sigterm() }
+        start([])
+      },
+    )
+
+    for exchange in exchanges {
+      if exchange.answer != "" {
+        check_exchange(exchange)
+      } else if exchange.question.starts_with("BOOK") {
+        expect Host.times_booked(exchange.clerk) <= if is_crash { 1 } else { 0 }
+      }
+    }
+
+    expect exchanges.any(exchange => not exchange.answer.starts_with("OK"))
+  })
+}
