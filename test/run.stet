@@ -1,5 +1,5 @@
 // Runs the built relay on real sockets, with many clerks and questions of the largest size. The
-// host is first sound, and then unreliable.
+// host is first sound, and then unreliable. It also has clerks leave in ways that a scene can't.
 import exec
 import io
 import net
@@ -50,8 +50,8 @@ fn check(exchange: Exchange) -> Bool {
   is_reply
 }
 
-// Returns the number of questions that got a reply.
-fn run_relay(timeout: Duration, trouble_percent: Int, clerks: Int, turns: Int) -> Int {
+// Runs the relay, and calls `play` with its ports for clerks and for lines.
+fn with_relay<E>(timeout: Duration, play: fn(net.Port, net.Port) fails E) {
   program = Env.get("PROGRAM") else panic("PROGRAM isn't set")
   port = settings.port("PORT") else panic("PORT isn't set")
   line_port = net.Port.of(port.number() + 1) else panic("PORT is too high")
@@ -68,23 +68,56 @@ fn run_relay(timeout: Duration, trouble_percent: Int, clerks: Int, turns: Int) -
     said.extend(Exec.stream(relay, :output)?.next() else panic("the relay didn't start"))
   }
 
+  play(port, line_port)
+  if exec.stop(relay, :term, 10s) is not :exited(0) { panic("the relay didn't stop cleanly") }
+}
+
+// Returns the number of questions that got a reply.
+fn run_relay(timeout: Duration, trouble_percent: Int, clerks: Int, turns: Int) -> Int {
   var replies = 0
   with Host = FakeHost(1, trouble_percent) {
-    started = Clock.monotonic()
-    exchanges = tasks.cancel_when(
-      () => tasks.map_index(clerks, clerk => play_clerk(port, clerk, turns)),
-      () => tasks.each_index(4, _ => fake_host.keep_line("127.0.0.1", line_port, timeout / 2)),
-    )
-    replies = exchanges.sum(each => each.count(exchange => check(exchange)))
-    Log.line("{replies} replies to {clerks * turns} questions in {Clock.monotonic() - started}")
+    with_relay(timeout, (port, line_port) => {
+      started = Clock.monotonic()
+      exchanges = tasks.cancel_when(
+        () => tasks.map_index(clerks, clerk => play_clerk(port, clerk, turns)),
+        () => tasks.each_index(4, _ => fake_host.keep_line("127.0.0.1", line_port, timeout / 2)),
+      )
+      replies = exchanges.sum(each => each.count(exchange => check(exchange)))
+      Log.line("{replies} replies to {clerks * turns} questions in {Clock.monotonic() - started}")
+    })
   }
 
-  if exec.stop(relay, :term, 10s) is not :exited(0) { panic("the relay didn't stop cleanly") }
   replies
+}
+
+// Two clerks book before any line has dialed in. Ann's connection is then reset, which withdraws
+// her booking. Bob closes only his sending side, so he's still answered.
+fn check_clerks_who_leave() {
+  with Host = FakeHost(1, 0) {
+    with_relay(30s, (port, line_port) => {
+      ann = net.connect("127.0.0.1", port)
+      ann.add("BOOK BA1 ANN\n")
+      _ = tasks.sleep(200ms)
+      bob = net.connect("127.0.0.1", port)
+      bob.add("BOOK BA1 BOB\n")
+      net.reset(ann)
+      Net.shutdown(bob)
+      _ = tasks.sleep(200ms)
+
+      var connection = listener.wrap_outgoing(bob.id(), 60s)
+      answer = tasks.cancel_when(
+        () => connection.read_line(2048).utf8_lossy(),
+        () => fake_host.keep_line("127.0.0.1", line_port, 0s),
+      )
+      if answer != "OK BOOKED BOB" { panic("a clerk who was still reading got {answer}") }
+      if Host.times_booked("ANN") != 0 { panic("a booking that was withdrawn was sent") }
+    })
+  }
 }
 
 fn main() {
   io.save("catalog.json", catalog_json)
+  check_clerks_who_leave()
   if run_relay(30s, trouble_percent: 0, clerks: 400, turns: 100) != 40_000 {
     panic("a sound host's reply was lost")
   }
