@@ -366,11 +366,16 @@ pub fn Relay.has_batch_for(self, line_id: Int) -> Bool {
 // Gives the line a batch if it can take one, and returns what to write to it. The questions count
 // as sent from now on, even if that write fails.
 pub fn Relay.next_output(edit self, catalog: Catalog, line_id: Int) -> List<Outgoing> {
+  claim last Line.take_output returned result
   claim @written == old @written + line.attempts_in(result)
   claim every attempt in line.attempts_in(result) { (old self).is_waiting(attempt.question) }
 
-  // A line that can take a batch is given one.
-  claim if (old self).has_batch_for(line_id) { not line.attempts_in(result).is_empty() }
+  // A line that can take a batch is given one, and it's that line which waits for the replies.
+  claim if (old self).has_batch_for(line_id) {
+    not line.attempts_in(result).is_empty()
+      and @lines.get(line_id) is some(given)
+      and given.all_open() == line.attempts_in(result)
+  }
 
   if @has_batch_for(line_id) {
     batch = @take_batch()
