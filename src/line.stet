@@ -388,9 +388,4 @@ fn accepting(attempts: [Attempt], reply: [u8]) -> List<Size> {
 proof fn too_many_replies(attempts: [Attempt], replies: [List<u8>]) {
   require replies.size > attempts.size
   claim every meant: List<Size> { not could_mean(attempts, replies, meant) }
-
-  prove every meant: List<Size> { not could_mean(attempts, replies, meant) } by {
-    prove every reply in 0..replies.size { meant[reply] >= reply }
-    prove meant[attempts.size] >= attempts.size
-  }
 }

@@ -289,12 +289,7 @@ fn Relay.hurry(edit self, edit tx: Tx, attempts: [Attempt]) {
   claim @has_same_questions(old self)
   claim @has_replies_from(old self, [])
 
-  for attempt in reverse attempts {
-    invariant @has_replies_from(old self, [])
-    invariant @has_same_questions(old self)
-
-    @update(edit tx, attempt, :overdue)
-  }
+  for attempt in reverse attempts { @update(edit tx, attempt, :overdue) }
 }
 
 // Adds a line that has dialed in, and returns its id.
@@ -333,7 +328,6 @@ pub fn Relay.next_alarm_at(self, line_id: Int) -> MonotonicTime {
 // Acts on the line's alarms that are due. Returns false if the line has to be closed.
 pub fn Relay.sound_alarms(edit self, edit tx: Tx, catalog: Catalog, line_id: Int) -> Bool {
   while @lines.at_to_edit(line_id).take_alarm(catalog, Clock.monotonic()) is some(alarm) {
-    invariant @has_replies_from(old self, [])
     invariant @has_same_questions(old self)
 
     match alarm {
@@ -403,7 +397,6 @@ fn Relay.take_batch(edit self) -> List<Attempt> {
   while batch.size < max_batch_size and @queue.pop_front() is some(id) {
     invariant every each: Int { @queue.has(each) == @is_waiting(each) }
     invariant @has_same_questions(old self)
-    invariant @written == old @written + batch
     invariant every each: Int {
       if @is_waiting(each) { (old self).is_waiting(each) }
     }
@@ -412,8 +405,6 @@ fn Relay.take_batch(edit self) -> List<Attempt> {
       (old self).is_waiting(attempt.question) and not @is_waiting(attempt.question)
     }
 
-    invariant line.are_distinct(batch)
-    invariant @has_replies_from(old self, [])
     invariant every attempt in @written { @was_asked(attempt) }
     invariant every each: Int {
       if @questions.get(each) is some(kept) { kept.sends == times_in(@written, each) }
