@@ -66,6 +66,10 @@ fn answer(edit connection: listener.Connection, request: Request, timeout: Durat
 
 // Sends at once, so that an answer isn't held up by the next question, or overtaken by a goodbye.
 fn tell(edit connection: listener.Connection, line: [u8]) {
+  claim if succeeds {
+    after listener.Connection.send returned _ { listener.Connection.flush called }
+  }
+
   connection.send(line) catch _ { fail listener.EndReason.aborted }
   connection.flush()
 }
@@ -83,6 +87,9 @@ fn ask(edit connection: listener.Connection, request: Request, timeout: Duration
 
   // The outcome is that question's, and no other's.
   claim last relay.Relay.ask returned id and last relay.Relay.conclude(_, id) returned result
+
+  // The question isn't kept once its clerk has the outcome.
+  claim last relay.Relay.ask returned id and relay.Relay.forget(_, id) called
 
   deadline = Clock.monotonic() + timeout
   ticket = Ticket { id: shared_state.change(Shared, (relay, tx) => relay.ask(edit tx, request)) }
@@ -120,6 +127,7 @@ fn answer_line(outcome: Outcome) -> List<u8> {
 pub fn send_goodbye(socket: net.Conn, reason: listener.EndReason) {
   // These are the ways for a connection to end while its question is with the host.
   claim if reason is :aborted | :stopped(_) { Net.write never called }
+  claim before Net.write(_, goodbye) { goodbye.starts_with("FAILED ") }
 
   match reason {
     :full => _ = Net.write(socket, "FAILED busy\n")

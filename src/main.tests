@@ -272,6 +272,7 @@ test "a shutdown lets the host finish, and gives every question an answer" with 
     })
 
     expect since.exit_codes() == [0]
+    expect 2000 <= checkpoint().at - since.at < 2500
     expect receive("ann") == "OK BOOKED X1\n"
     expect receive("bob") == "UNCERTAIN line_lost\n"
     expect receive("cat") == "FAILED stopping\n"
@@ -363,6 +364,16 @@ test "a clerk who's silent for an hour, or slow to finish a line, is disconnecte
     expect not write_bytes("ann", "", 10ms).is_closed()
     goodbye = write_bytes("ann", "", 10s)
     expect goodbye.is_closed() and goodbye.bytes() == ""
+  })
+}
+
+test "no more than 256 lines are dialed in at once" with scenarios {
+  with_relay(() => {
+    _ = tasks.map_index(256, at => ready_line("line-{at}"))
+    connect_to("extra", 9000)
+    refusal = write_bytes("extra", "", 3s)
+    expect refusal.is_closed() and refusal.bytes() == ""
+    expect not tasks.map_index(256, at => write_bytes("line-{at}", "", 10ms).is_closed()).has(true)
   })
 }
 

@@ -15,6 +15,7 @@ test "three dots stand for any number of words" {
 
 test "a line that's blank or has a control byte fits nothing" {
   expect not fits(each("...", "A *", "A ..."), each("", " ", "A\rB", "A B\0", "A\nB"))
+  expect not parse("A *").fits(concat(["A B", [u8(127)]]))
 }
 
 test "a line needn't be UTF-8" {
