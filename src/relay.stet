@@ -54,6 +54,9 @@ pub type Relay {
   // No question is lost or replaced, no id is used again, and one that has ended stays as it is.
   claim every pub method except [ask, forget] { @has_same_questions(old self) }
 
+  // Nothing else starts a shutdown, in which `has_settled` promises less.
+  claim every pub method except [enter] { @phase == old @phase }
+
   // A reply only ever comes from a line's verdicts.
   claim every pub method except [hear, disconnect] { @has_replies_from(old self, []) }
 
