@@ -30,11 +30,17 @@ pub fn serve(edit connection: listener.Connection, catalog: Catalog, timeout: Du
       and identical(catalog.request(line), some(asked))
   }
 
+  // No question that the catalog allows is refused.
+  claim never uses tell except [answer, refuse]
+  claim before refuse(_) {
+    last listener.Connection.read_line returned line and catalog.request(line) is none
+  }
+
   var has_asked = false
   loop {
     connection.mark_idle()
     request = catalog.request(connection.read_line(max_question_size)) else {
-      tell(edit connection, "FAILED unknown_question\n")
+      refuse(edit connection)
 
       // A client that begins this way may be speaking another protocol.
       if not has_asked { return }
@@ -44,6 +50,10 @@ pub fn serve(edit connection: listener.Connection, catalog: Catalog, timeout: Du
     has_asked = true
     answer(edit connection, request, timeout)
   }
+}
+
+fn refuse(edit connection: listener.Connection) {
+  tell(edit connection, "FAILED unknown_question\n")
 }
 
 fn answer(edit connection: listener.Connection, request: Request, timeout: Duration) {
