@@ -257,6 +257,16 @@ test "a change that found no line fails, and isn't sent afterward" with scenario
   })
 }
 
+test "a change isn't sent when too little of its time is left for the reply" with scenarios {
+  with_relay(() => {
+    line = dial("line")
+    _ = send("ann", "BOOK BA1 ANN\n")
+    wait(9500ms)
+    expect not line.say("ECHO 1|").contains("BOOK")
+    expect receive("ann") == "FAILED no_line\n"
+  })
+}
+
 test "a shutdown lets the host finish, and gives every question an answer" with scenarios {
   with_relay(() => {
     line = dial("line")
