@@ -502,6 +502,52 @@ test "whatever order the tasks run in, a sound host's replies all arrive"
   })
 }
 
+// Plays a line of a host that skips nothing, but takes this long over each batch.
+fn play_slow_line(name: Str, delay: Duration) {
+  connect_to(name, 9000)
+  var to_say = ""
+  while not Play.is_finished() {
+    requests = write_bytes(name, replace(edit to_say, ""), 500ms).bytes().utf8_lossy().lines()
+    if requests.any(request => not request.starts_with("ECHO")) { _ = tasks.sleep(delay) }
+    for request in requests { to_say.add(Host.respond(request).text) }
+  }
+}
+
+test "however long the queue, a sound host's reply reaches each question that was sent"
+    with scenarios, Host = FakeHost(0, 0), Play = Progress {} {
+  set_time_limit(120s)
+  clerk_count = each(8, 60)
+  delay = each(700ms, 2500ms)
+  outage = each(0s, 6500ms, 9500ms)
+  with_relay(() => {
+    (exchanges, _) = tasks.all(
+      () => {
+        by_clerk = tasks.map_index(clerk_count, number => {
+          _ = tasks.sleep(50ms * number)
+          play_clerk(number)
+        })
+
+        Play.finish()
+        by_clerk.flat_map(each => copy each)
+      },
+      () => {
+        _ = tasks.sleep(outage)
+        play_slow_line("line", delay)
+      },
+    )
+
+    for exchange in exchanges {
+      expect exchange.answer.starts_with("OK") or exchange.answer == "FAILED no_line\n"
+      check_exchange(exchange)
+    }
+
+    // The host is kept at work, and a short wait for a line costs nobody their reply.
+    replies = exchanges.count(exchange => exchange.answer.starts_with("OK"))
+    expect replies >= clerk_count
+    expect replies == exchanges.size or clerk_count > 8 or outage > 7s
+  })
+}
+
 test "a restart among many clerks never sends a change twice, and only a crash loses an answer"
     with scenarios, Host = FakeHost(each(0..3), 25), Play = Progress {} {
   set_time_limit(120s)
