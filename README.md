@@ -40,7 +40,7 @@ A clerk sends one question on each line of text, and gets one line back for each
 |-|-|
 | `unmatched` | The reply was skipped, or couldn't be told from another reply or a notice. |
 | `timeout` | It was sent, but its time ran out. |
-| `no_line` | Its time ran out before any line could take it. |
+| `no_line` | No line could take it in the first 70% of its time. The rest is kept for the reply. |
 | `line_lost` | Its line closed first. |
 | `stopping` | The relay is shutting down. |
 | `unknown_question` | The catalog doesn't allow it. |

@@ -6,6 +6,7 @@ import server/listener
 import ./catalog { Catalog, Request }
 import ./question { Outcome }
 import ./relay { Shared }
+import ./watchdog
 
 const max_question_size = 1024
 
@@ -101,23 +102,35 @@ fn ask(edit connection: listener.Connection, request: Request, timeout: Duration
   // The question isn't kept once its clerk has the outcome.
   claim last relay.Relay.ask returned id and relay.Relay.forget(_, id) called
 
-  deadline = Clock.monotonic() + timeout
   ticket = Ticket { id: shared_state.change(Shared, (relay, tx) => relay.ask(edit tx, request)) }
-
-  // A clerk who has closed the sending side may still be reading, so that doesn't end the wait.
-  while Clock.monotonic() < deadline {
-    event = connection.wait_for(
-      relay.end_of(ticket.id),
-      deadline - Clock.monotonic(),
-      () => shared_state.read(Shared, relay => relay.has_ended(ticket.id)),
-    ) catch _ {
-      break
-    }  // The connection can't wait any longer, so the question's time is up.
-
-    if event is :condition_met { break }
-  }
-
+  wait_for_end(edit connection, ticket.id, timeout)
   shared_state.change(Shared, (relay, _) => relay.conclude(ticket.id))
+}
+
+// How long a question may take in all. One that no line has taken gives up sooner, while a reply
+// would still have had time. Or else a long queue would send every question just as it timed out.
+fn time_allowed(timeout: Duration, was_sent: Bool) -> Duration {
+  if was_sent { timeout } else { timeout - watchdog.overdue_after(timeout) }
+}
+
+// Waits until the question has ended, its time is up, or the connection can't wait any longer.
+fn wait_for_end(edit connection: listener.Connection, id: Int, timeout: Duration) {
+  asked_at = Clock.monotonic()
+  loop {
+    was_sent = shared_state.read(Shared, relay => relay.was_sent(id))
+    time_left = asked_at + time_allowed(timeout, was_sent) - Clock.monotonic()
+    if time_left <= 0s { return }
+    event = connection.wait_for(
+      relay.end_of(id),
+      time_left,
+      () => shared_state.read(Shared, relay => relay.has_ended(id)),
+    ) catch _ {
+      return
+    }
+
+    // A clerk who has closed the sending side may still be reading, so that doesn't end the wait.
+    if event is :condition_met { return }
+  }
 }
 
 fn answer_line(outcome: Outcome) -> List<u8> {

@@ -541,10 +541,14 @@ test "however long the queue, a sound host's reply reaches each question that wa
       check_exchange(exchange)
     }
 
-    // The host is kept at work, and a short wait for a line costs nobody their reply.
+    // Few clerks lose only their first question, and only to the longest outage. Many keep the
+    // queue full for three waits of 7 s, in which even the slowest host begins five batches.
     replies = exchanges.count(exchange => exchange.answer.starts_with("OK"))
-    expect replies >= clerk_count
-    expect replies == exchanges.size or clerk_count > 8 or outage > 7s
+    if clerk_count == 8 {
+      expect replies == if outage > 7s { 16 } else { 24 }
+    } else {
+      expect replies >= 5 * 8
+    }
   })
 }
 

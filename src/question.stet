@@ -4,7 +4,7 @@ import ./catalog { Request }
 const max_sends = 3
 
 pub type Reason =
-  | no_line    // Its time ran out before any line could take it.
+  | no_line    // No line could take it while there was still time for a reply.
   | unmatched  // No reply could be matched to it for certain.
   | line_lost  // Its line closed first.
   | timeout    // Its time ran out after it was sent.

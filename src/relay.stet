@@ -182,6 +182,8 @@ fn Relay.offer_queue(edit self, edit tx: Tx) {
 
 pub fn Relay.has_ended(self, id: Int) -> Bool { @questions.at(id).stage is :ended(_) }
 
+pub fn Relay.was_sent(self, id: Int) -> Bool { @questions.at(id).sends > 0 }
+
 // Returns the question's outcome. If it has none yet, its time has run out, and it ends now.
 pub fn Relay.conclude(edit self, id: Int) -> Outcome {
   claim @questions.get(id) is some(question) and question.stage == :ended(result)

@@ -14,6 +14,9 @@ pub type Watchdog {
   is_late: Bool = false,
 }
 
+// How long the host may take over a batch before its replies are overdue.
+pub fn overdue_after(timeout: Duration) -> Duration { timeout * 3 / 10 }
+
 // Starts by waiting for an echo.
 pub fn Watchdog.new(timeout: Duration, now: MonotonicTime) -> Watchdog {
   Watchdog { timeout, since: now, probe_after: timeout / 10 }
@@ -28,7 +31,7 @@ pub fn Watchdog.rest(edit self, now: MonotonicTime) {
 
 fn Watchdog.next(self) -> (Duration, Alarm) {
   if @is_ready { return (@timeout, :probe) }
-  late_after = @timeout * 3 / 10
+  late_after = overdue_after(@timeout)
   dead_after = @timeout * 3
   if not @is_late and late_after <= @probe_after { return (late_after, :late) }
   if @probe_after < dead_after { (@probe_after, :probe) } else { (dead_after, :dead) }
