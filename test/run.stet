@@ -90,19 +90,23 @@ fn run_relay(timeout: Duration, trouble_percent: Int, clerks: Int, turns: Int) -
   replies
 }
 
-// Two clerks book before any line has dialed in. Ann's connection is then reset, which withdraws
-// her booking. Bob closes only his sending side, so he's still answered.
+// Three clerks book before any line has dialed in. Ann's connection is then reset, which withdraws
+// her booking. Bob closes only his sending side, so he's still answered. Cat does both.
 fn check_clerks_who_leave() {
   with Host = FakeHost(1, 0) {
     with_relay(30s, (port, line_port) => {
       ann = net.connect("127.0.0.1", port)
       ann.add("BOOK BA1 ANN\n")
+      cat = net.connect("127.0.0.1", port)
+      cat.add("BOOK BA1 CAT\n")
+      Net.shutdown(cat)
       _ = tasks.sleep(200ms)
       bob = net.connect("127.0.0.1", port)
       bob.add("BOOK BA1 BOB\n")
       net.reset(ann)
+      net.reset(cat)
       Net.shutdown(bob)
-      _ = tasks.sleep(200ms)
+      _ = tasks.sleep(500ms)
 
       var connection = listener.wrap_outgoing(bob.id(), 60s)
       answer = tasks.cancel_when(
@@ -111,6 +115,7 @@ fn check_clerks_who_leave() {
       )
       if answer != "OK BOOKED BOB" { panic("a clerk who was still reading got {answer}") }
       if Host.times_booked("ANN") != 0 { panic("a booking that was withdrawn was sent") }
+      if Host.times_booked("CAT") != 0 { panic("a reset after a half close withdrew nothing") }
     })
   }
 }
