@@ -90,32 +90,57 @@ fn run_relay(timeout: Duration, trouble_percent: Int, clerks: Int, turns: Int) -
   replies
 }
 
-// Three clerks book before any line has dialed in. Ann's connection is then reset, which withdraws
-// her booking. Bob closes only his sending side, so he's still answered. Cat does both.
+// How a clerk leaves while their booking waits for a line. `blank_lines` follow the booking.
+data Leaving { blank_lines: Size, half_closes: Bool, resets: Bool }
+
+fn book_and_leave(port: net.Port, name: Str, leaving: Leaving) -> Text? {
+  socket = net.connect("127.0.0.1", port)
+  socket.add("BOOK BA1 {name}\n{"\n".repeat(leaving.blank_lines)}")
+  if leaving.half_closes { Net.shutdown(socket) }
+  _ = tasks.sleep(200ms)
+  if leaving.resets {
+    net.reset(socket)
+    return none
+  }
+
+  var connection = listener.wrap_outgoing(socket.id(), 60s)
+  answer = connection.read_line(2048).utf8_lossy()
+  net.reset(socket)
+  answer
+}
+
+// Clerks book before any line has dialed in. Whatever else they've done, a reset withdraws the
+// booking, and nothing else does. The listener stops reading ahead at 64 KB.
 fn check_clerks_who_leave() {
+  var ways = List<Leaving>()
+  for blank_lines in [0, 10, 80_000] {
+    for half_closes in [false, true] {
+      for resets in [false, true] { ways.push(Leaving { blank_lines, half_closes, resets }) }
+    }
+  }
+
   with Host = FakeHost(1, 0) {
     with_relay(30s, (port, line_port) => {
-      ann = net.connect("127.0.0.1", port)
-      ann.add("BOOK BA1 ANN\n")
-      cat = net.connect("127.0.0.1", port)
-      cat.add("BOOK BA1 CAT\n")
-      Net.shutdown(cat)
-      _ = tasks.sleep(200ms)
-      bob = net.connect("127.0.0.1", port)
-      bob.add("BOOK BA1 BOB\n")
-      net.reset(ann)
-      net.reset(cat)
-      Net.shutdown(bob)
-      _ = tasks.sleep(500ms)
-
-      var connection = listener.wrap_outgoing(bob.id(), 60s)
-      answer = tasks.cancel_when(
-        () => connection.read_line(2048).utf8_lossy(),
-        () => fake_host.keep_line("127.0.0.1", line_port, 0s),
+      answers = tasks.cancel_when(
+        () => tasks.map_index(ways.size, at => book_and_leave(port, "PAX{at}", ways[at])),
+        () => {
+          _ = tasks.sleep(1s)
+          fake_host.keep_line("127.0.0.1", line_port, 0s)
+        },
       )
-      if answer != "OK BOOKED BOB" { panic("a clerk who was still reading got {answer}") }
-      if Host.times_booked("ANN") != 0 { panic("a booking that was withdrawn was sent") }
-      if Host.times_booked("CAT") != 0 { panic("a reset after a half close withdrew nothing") }
+
+      for at, way in ways {
+        times = Host.times_booked("PAX{at}")
+        is_right = if way.resets {
+          times == 0
+        } else {
+          times == 1 and answers[at] == "OK BOOKED PAX{at}"
+        }
+
+        if not is_right {
+          panic("{way} was booked {times} times, and got {answers[at] else "-"}")
+        }
+      }
     })
   }
 }
