@@ -34,5 +34,5 @@ Times are for the default `--timeout` of 10 s, and scale with it. It can't be un
 - A question that fits several catalog entries is a change if any of them is. A clerk can't send an echo request.
 - A line of text that's blank or has a control character other than a tab fits no shape. The relay ends its lines with LF, and accepts LF or CR LF.
 - An unknown question closes the connection only if no known one came before it. A clerk who's silent for an hour, or takes over a minute to send one line, is disconnected.
-- A question is withdrawn if its clerk's connection is reset before it's sent. An ordinary close doesn't withdraw it, since the clerk may still be reading.
+- A question is withdrawn if its clerk's connection is reset before it's sent, though a reset can take 100 ms to notice. An ordinary close doesn't withdraw it, since the clerk may still be reading.
 - In a shutdown, queued questions fail, including those that are queued for another try. The rest have been sent, and get 2 s more if their timeout allows. Nothing is saved, so nothing is sent again after a restart.

@@ -9,6 +9,7 @@ import ./relay { Shared }
 import ./watchdog
 
 const max_question_size = 1024
+const reset_check_interval = 100ms
 
 pub const options: listener.Options = listener.Options {
   idle_timeout: 1h,
@@ -120,9 +121,17 @@ fn wait_for_end(edit connection: listener.Connection, id: Int, timeout: Duration
     was_sent = shared_state.read(Shared, relay => relay.was_sent(id))
     time_left = asked_at + time_allowed(timeout, was_sent) - Clock.monotonic()
     if time_left <= 0s { return }
+
+    // `wait_for` misses a reset that's behind a half close or unread input, so then look for one.
+    next_check = match Net.peek(connection.socket) {
+      :broken => return
+      :has_input => min(time_left, reset_check_interval)
+      :quiet => time_left
+    }
+
     event = connection.wait_for(
       relay.end_of(id),
-      time_left,
+      next_check,
       () => shared_state.read(Shared, relay => relay.has_ended(id)),
     ) catch _ {
       return
