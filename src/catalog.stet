@@ -35,6 +35,12 @@ pub data Request { text: List<u8>, effect: Effect, replies: List<Shape> }
 
 pub fn Request.accepts(self, reply: [u8]) -> Bool { @replies.any(shape => shape.fits(reply)) }
 
+spec fn are_parsed_from(shapes: [Shape], texts: [Text]) -> Bool {
+  shapes.size == texts.size and every at, text in texts {
+    shape.parse(text) returns parsed and identical(shapes[at], parsed)
+  }
+}
+
 pub fn compile(file: CatalogFile) -> Catalog fails BadShape {
   // Each question keeps the effect that the operator gave it, and none is left out.
   claim if succeeds {
@@ -42,6 +48,13 @@ pub fn compile(file: CatalogFile) -> Catalog fails BadShape {
       result.kinds[at].effect == entry.effect
         and shape.parse(entry.request) returns request
         and identical(result.kinds[at].request, request)
+    }
+  }
+
+  // No reply or notice is left out or made up. Either could make a wrong matching seem certain.
+  claim if succeeds {
+    are_parsed_from(result.notices, file.notices) and every at, entry in file.questions {
+      are_parsed_from(result.kinds[at].replies, entry.replies)
     }
   }
 
@@ -100,6 +113,16 @@ pub fn Catalog.request(self, line: [u8]) -> Request? {
     every kind in @kinds {
       if kind.request.fits(line) {
         every reply in kind.replies { request.replies.has(reply.narrowed(kind.request, line)) }
+      }
+    }
+  }
+
+  // It takes no other shape, such as that of a different question's reply.
+  claim if result is some(request) {
+    every accepted in request.replies {
+      any kind in @kinds {
+        kind.request.fits(line)
+          and any reply in kind.replies { accepted == reply.narrowed(kind.request, line) }
       }
     }
   }

@@ -76,6 +76,11 @@ fn hear_buffered(edit connection: listener.Connection, catalog: Catalog, line_id
     id == line_id and last listener.Connection.read_line returned passed
   }
 
+  // None is passed on twice, or the copy could be taken for the next question's reply.
+  claim before shared_state.change(_) {
+    shared_state.change.calls.size < listener.Connection.read_line.calls.size
+  }
+
   while connection.buffered().has('\n') or connection.buffered_size() > max_reply_size + 1 {
     text = connection.read_line(max_reply_size)
     if not shared_state.change(Shared, (relay, tx) => relay.hear(edit tx, catalog, line_id, text)) {
