@@ -86,11 +86,11 @@ Only tested:
 - Writing a marker's text and recognizing its echo, and that setting notices aside loses no matching. A line is compared with a model that lists every matching, notices and markers included.
 - That each line's output and input use its own connection.
 - That answers do arrive, and in time: waking clerks and lines, the timers, moving overdue questions, and that nothing ends a question early. Random runs of clerks, lines, skips and delays check that every question ends, and that the lines recover.
-- Shutdown, a crash, clerks who leave, the limits on sizes and lines, and what's logged. Many clerks ask at once of an unreliable host, both in simulation and on real sockets.
+- Shutdown, a crash, clerks who leave, the limits on sizes, clerks and lines, and what's logged. Many clerks ask at once of an unreliable host, both in simulation and on real sockets.
 
 Checked at run time: only a waiting question is sent, only one that has been sent takes a reply, and a batch is never empty and only goes to a line that's ready.
 
-Not tested: `FAILED busy`, and running short of memory.
+Not tested: running short of memory.
 
 ## The code
 

@@ -1,5 +1,6 @@
 // Runs the built relay on real sockets, with many clerks and questions of the largest size. The
-// host is first sound, and then unreliable. It also has clerks leave in ways that a scene can't.
+// host is first sound, and then unreliable. It also has clerks leave in ways that a scene can't,
+// and fills the relay.
 import exec
 import io
 import net
@@ -51,11 +52,15 @@ fn check(exchange: Exchange) -> Bool {
 }
 
 // Runs the relay, and calls `play` with its ports for clerks and for lines.
-fn with_relay<E>(timeout: Duration, play: fn(net.Port, net.Port) fails E) {
+fn with_relay<E>(timeout: Duration, max_files: Int? = none, play: fn(net.Port, net.Port) fails E) {
   program = Env.get("PROGRAM") else panic("PROGRAM isn't set")
   port = settings.port("PORT") else panic("PORT isn't set")
   line_port = net.Port.of(port.number() + 1) else panic("PORT is too high")
-  command = exec.any_program(program, [
+  limit = if max_files is some(count) { "ulimit -n {count} && " } else { "" }
+  command = exec.any_program("sh", [
+    "-c",
+    "{limit}exec \"$0\" \"$@\"",
+    copy Str(program),
     "--catalog=catalog.json",
     "--clerks=127.0.0.1:{port}",
     "--lines=127.0.0.1:{line_port}",
@@ -145,9 +150,31 @@ fn check_clerks_who_leave() {
   }
 }
 
+// More clerks book than the relay has room for, and only then does a line dial in.
+fn check_full_relay() {
+  with Host = FakeHost(1, 0) {
+    with_relay(30s, max_files: 256, (port, line_port) => {
+      exchanges = tasks.cancel_when(
+        () => tasks.map_index(120, clerk => play_clerk(port, clerk, turns: 1)[0]),
+        () => {
+          _ = tasks.sleep(1s)
+          fake_host.keep_line("127.0.0.1", line_port, 0s)
+        },
+      )
+
+      replies = exchanges.count(exchange => check(exchange))
+      refusals = exchanges.count(exchange => exchange.answer == "FAILED busy")
+      if replies == 0 or refusals == 0 or replies + refusals != exchanges.size {
+        panic("a full relay gave {replies} replies and {refusals} refusals")
+      }
+    })
+  }
+}
+
 fn main() {
   io.save("catalog.json", catalog_json)
   check_clerks_who_leave()
+  check_full_relay()
   if run_relay(30s, trouble_percent: 0, clerks: 400, turns: 100) != 40_000 {
     panic("a sound host's reply was lost")
   }
