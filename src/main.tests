@@ -328,6 +328,24 @@ test "an unknown question fails, and ends the connection only if it comes first"
   })
 }
 
+test "a question with a byte over 127 is refused, and a reply with one is passed on"
+    with scenarios {
+  with_relay(() => {
+    line = ready_line("line")
+    hidden_booking =
+      concat(["STATUS BA1", [u8(0x8a)], "BOOK", [u8(0xa0)], "BA1", [u8(0xa0)], "ANN\n"])
+    _ = send("ann", "SEATS BA1\n")
+    _ = line.say("1 SEATS|ECHO 2|")
+    _ = receive("ann")
+    expect write_bytes("ann", hidden_booking, 10ms).bytes() == "FAILED unknown_question\n"
+    expect send("ann", "BOOK BA117 MÜLLER\n") == "FAILED unknown_question\n"
+    _ = send("ann", "STATUS BA117\n")
+    expect line.receive() == "STATUS BA117|ECHO 3|"
+    _ = line.say("FLT BA117 ZÜRICH|ECHO 3|")
+    expect receive("ann") == "OK FLT BA117 ZÜRICH\n"
+  })
+}
+
 test "a question that's too long fails, and ends the connection" with scenarios {
   with_relay(() => {
     reply = write_bytes("ann", "STATUS {"A".repeat(1018)}\n", 1s)
