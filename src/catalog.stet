@@ -107,6 +107,11 @@ pub fn Catalog.request(self, line: [u8]) -> Request? {
   // The host is to get the clerk's own text, and no second request can hide in it.
   claim if result is some(request) { request.text == line and shape.is_one_line(request.text) }
 
+  // A host that drops each byte's top bit reads that same text.
+  claim if result is some(request) {
+    every byte in request.text { byte % 128 == byte }
+  }
+
   // Its reply may have any shape that's declared for it. Without one, another question could seem
   // to be the only one that a reply fits.
   claim if result is some(request) {
