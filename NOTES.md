@@ -4,7 +4,7 @@
 
 - **What does a notice look like?** If any line could be a notice, no reply could ever be delivered. So the catalog declares notices too. A line may be a notice if it has a notice's shape, or no declared shape at all. A notice that isn't declared and has a reply's shape is caught only if it leaves no matching. If it stands in for a skipped reply, nothing can tell, and the clerk gets it as `OK`. A reply with a notice's shape is never delivered, so with the demo catalog the status of a diverted flight always fails.
 - **Can a late reply come after a later marker?** The spec says that the host answers in order, so we take "late" to mean that all behind it is late too. A host that lets a marker overtake a reply is caught only if that leaves no matching. Otherwise a clerk can get the reply before theirs, as Bob gets `BOOKED ANN` if the shape is `BOOKED *`. Shapes that repeat a word of the request, such as `BOOKED {name}`, guard against that.
-- **What do the host and the clerks speak?** The spec gives no protocol. We take one line of text for each request, reply and notice, and the operator declares their shapes. Bytes over 127 are passed on unchanged. A host that drops the top bit would read 0x8A as a line break, and a harmless question could then hide a change, so for such a host they'd have to be refused.
+- **What do the host and the clerks speak?** The spec gives no protocol. We take one line of text for each request, reply and notice, and the operator declares their shapes.
 - **Who may connect?** The spec has no sign-in, and an old host couldn't do one. Whoever reaches the clerks' port may ask, and whoever reaches the lines' port may play the host, so both belong on a private network.
 - **Is a change that a clerk types again "sent twice"?** We take it as a new question, since two equal bookings may both be meant.
 - **Does waiting for a line count against the timeout?** The spec gives no times. We keep the whole wait within `--timeout`, and keep its last 30% for the reply. If the host needs longer than that for a batch, a long queue still makes its questions time out. Starting the timeout again at the first send would cure that, but a clerk could wait twice as long.
@@ -34,6 +34,7 @@ Times are for the default `--timeout` of 10 s, and scale with it. It can't be un
 - If no matching fits the replies before a marker, none of them is delivered, and the line carries on from that marker. If a marker is echoed twice or out of order, or the host sends a line of over 16 KiB, the line is hung up. At most 256 lines may be dialed in.
 - Notices go to the log, and not to clerks. The text of a line that may be a reply, or has no declared shape, isn't logged.
 - A question that fits several catalog entries is a change if any of them is. A clerk can't send an echo request.
+- A question with a byte over 127 is unknown, since a 7-bit host could read another request in it. Replies and notices may have such bytes.
 - A line of text that's blank or has a control character other than a tab fits no shape. The relay ends its lines with LF, and accepts LF or CR LF. Text with no line ending before a close may have been cut short, so it's dropped without an answer.
 - An unknown question closes the connection only if no known one came before it. Questions behind it, or behind one that's too long, are then neither sent nor answered. A clerk who's silent for an hour, or takes over a minute to send one line, is disconnected.
 - A question is withdrawn if its clerk's connection is reset before it's sent, though a reset can take 100 ms to notice. An ordinary close doesn't withdraw it, since the clerk may still be reading. But an answer to a clerk who has gone causes a reset, which drops their later questions.

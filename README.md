@@ -43,7 +43,7 @@ A clerk sends one question on each line of text, and gets one line back for each
 | `no_line` | No line could take it in the first 70% of its time. The rest is kept for the reply. |
 | `line_lost` | Its line closed first. |
 | `stopping` | The relay is shutting down. |
-| `unknown_question` | The catalog doesn't allow it. |
+| `unknown_question` | The catalog doesn't allow it, or it has a byte over 127. |
 | `too_long` | It's over 1,024 bytes. The connection is closed. |
 | `busy` | The relay has no room for this connection, and closes it. |
 
@@ -78,7 +78,7 @@ Proved:
 - **Sent once.** In all that the relay ever gives its lines to write, a change appears once at most. What's given is passed to a connection once at most, each request as a line of text. Only a question that's in the queue is given out, and the queue holds exactly those that are waiting.
 - **Failed or uncertain.** A change that ends as failed was never given to a line, and never will be. Only a change that was given to one is uncertain, and only a question that was given to one has a reply.
 - **One answer.** A question's outcome never changes. Each line that's read from a clerk is answered once before the next is read, unless the connection breaks. A known question's answer is its own outcome, under the right one of `OK`, `FAILED` and `UNCERTAIN`, with any reply unchanged.
-- **What's a change.** A clerk's line is a change just if it fits an entry that the catalog file calls one. It's refused just if it fits no entry, or is an echo request. Its text is kept unchanged, and has no CR or LF.
+- **What's a change.** A clerk's line is a change just if it fits an entry that the catalog file calls one. It's refused just if it fits no entry, has a byte over 127, or is an echo request. Its text is kept unchanged, has no CR or LF, and reads the same to a 7-bit host.
 - **The catalog's shapes.** A question takes the reply shapes of the entries that it fits, and no others. No reply or notice in the catalog file is left out.
 - **Recovery.** No reply is kept past an echo. Once a line's last open question is settled, it's ready for another batch, whatever the host did before.
 

@@ -91,12 +91,14 @@ fn compile_kind(entry: QuestionEntry) -> Kind fails BadShape {
   Kind { request, effect: entry.effect, replies }
 }
 
-// Returns none if the line isn't a declared question, or is an echo request, which only the relay
-// may send. If it fits several entries, it may get the reply of any of them, and is harmless only
-// if all of them are.
+// Returns none if the line isn't a declared question in ASCII, or is an echo request, which only
+// the relay may send. If it fits several entries, it may get the reply of any of them, and is
+// harmless only if all of them are.
 pub fn Catalog.request(self, line: [u8]) -> Request? {
   claim (result is not none)
-    == ((any kind in @kinds { kind.request.fits(line) }) and not @echo_request.fits(line))
+    == ((any kind in @kinds { kind.request.fits(line) })
+      and line.is_ascii()
+      and not @echo_request.fits(line))
 
   // A line that any entry calls a change is never taken for harmless, and no other is a change.
   claim if result is some(request) {
@@ -133,7 +135,7 @@ pub fn Catalog.request(self, line: [u8]) -> Request? {
   }
 
   kinds = @kinds.filter(kind => kind.request.fits(line))
-  if kinds.is_empty() or @echo_request.fits(line) { return none }
+  if kinds.is_empty() or not line.is_ascii() or @echo_request.fits(line) { return none }
   Request {
     text: line,
     effect: if kinds.any(kind => kind.effect is :changes) { :changes } else { :harmless },
