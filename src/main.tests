@@ -328,6 +328,20 @@ test "an unknown question fails, and ends the connection only if it comes first"
   })
 }
 
+test "a typo in a first line leaves the connection open, and an HTTP request closes it"
+    with scenarios {
+  with_relay(() => {
+    line = ready_line("line")
+    expect send("ann", "\nSTATSU BA117\nSTATUS BA117\n") == "FAILED unknown_question\n".repeat(2)
+    expect line.say("FLT BA117 ON TIME|ECHO 2|") == "STATUS BA117|ECHO 2|"
+    expect receive("ann") == "OK FLT BA117 ON TIME\n"
+
+    reply = write_bytes("bob", "POST / HTTP/1.1\n\nBOOK BA117 ANN\n", 1s)
+    expect reply.is_closed() and reply.bytes() == ""
+    expect line.receive() == ""
+  })
+}
+
 test "a question with a byte over 127 is refused, and a reply with one is passed on"
     with scenarios {
   with_relay(() => {
