@@ -342,6 +342,50 @@ test "a typo in a first line leaves the connection open, and an HTTP request clo
   })
 }
 
+// Sends an unknown first line with a booking behind it, which has to be made unless the line is
+// another protocol's. Then the connection has to close, and the host has to see nothing.
+fn check_first_line(text: [u8], is_foreign: Bool) {
+  with_relay(() => {
+    line = ready_line("line")
+    reply = write_bytes("ann", concat([text, "\r\nBOOK BA1 ANN\n"]), 10ms)
+    expect reply.is_closed() == is_foreign
+    if is_foreign {
+      expect line.receive() == ""
+    } else {
+      expect reply.bytes() == "FAILED unknown_question\n"
+      expect line.say("BOOKED ANN|ECHO 2|") == "BOOK BA1 ANN|ECHO 2|"
+      expect receive("ann") == "OK BOOKED ANN\n"
+    }
+  })
+}
+
+test "of all the bytes in a first line, only a control character closes the connection"
+    with scenarios {
+  set_time_limit(120s)
+  byte = u8(each(0..256))
+  if byte == '\n' { return }
+  check_first_line(concat(["HEL", [byte], "LO"]), is_foreign: byte is 0..=8 | 11..=31 | 127)
+}
+
+test "a first line that a clerk might mistype leaves the connection open" with scenarios {
+  text =
+    each("", " ", "\t", "STATUS", "STATUS BA1 BA2", "ECHO 1", "GET BA1", "POST / HTTP", "HTTP/1.1")
+  check_first_line(text, is_foreign: false)
+}
+
+test "a first line that's an HTTP request closes the connection, however loosely it's written"
+    with scenarios {
+  request = each("GET /", "OPTIONS *", "CONNECT host:443", "post  /a b", "PUT\t/é")
+  check_first_line("{request} {each("HTTP/1.1", "HTTP/2.0", "http/1.0 ")}", is_foreign: true)
+}
+
+test "a later line never closes the connection for being another protocol's" with scenarios {
+  with_relay(() => {
+    reply = write_bytes("ann", "HELLO\n{each("POST / HTTP/1.1", "A\0")}\nHELLO\n", 10ms)
+    expect reply.bytes() == "FAILED unknown_question\n".repeat(3) and not reply.is_closed()
+  })
+}
+
 test "a question with a byte over 127 is refused, and a reply with one is passed on"
     with scenarios {
   with_relay(() => {
