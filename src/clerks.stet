@@ -6,6 +6,7 @@ import server/listener
 import ./catalog { Catalog, Request }
 import ./question { Outcome }
 import ./relay { Shared }
+import ./shape
 import ./watchdog
 
 const max_question_size = 1024
@@ -38,20 +39,26 @@ pub fn serve(edit connection: listener.Connection, catalog: Catalog, timeout: Du
     last listener.Connection.read_line returned line and catalog.request(line) is none
   }
 
-  var has_asked = false
+  var is_first = true
   loop {
     connection.mark_idle()
-    request = catalog.request(connection.read_line(max_question_size)) else {
+    line = connection.read_line(max_question_size)
+    if catalog.request(line) is some(request) {
+      answer(edit connection, request, timeout)
+    } else {
       refuse(edit connection)
-
-      // A client that begins this way may be speaking another protocol.
-      if not has_asked { return }
-      continue
+      if is_first and is_another_protocol(line) { return }
     }
 
-    has_asked = true
-    answer(edit connection, request, timeout)
+    is_first = false
   }
+}
+
+// A web page can make a browser call this port, with a booking behind its first line. The listener
+// stops a well-formed HTTP request before it's read, and this stops a looser one.
+fn is_another_protocol(line: [u8]) -> Bool {
+  shape.has_control_byte(line)
+    or (line.words().list() is [_, _, .., version] and version.upper_ascii().starts_with("HTTP/"))
 }
 
 fn refuse(edit connection: listener.Connection) {

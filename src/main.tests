@@ -316,15 +316,11 @@ test "a shutdown doesn't wait for idle clerks or lines" with scenarios {
   })
 }
 
-test "an unknown question fails, and ends the connection only if it comes first" with scenarios {
+test "an unknown question fails in its turn, and the next is asked" with scenarios {
   with_relay(() => {
     _ = send("ann", "STATUS BA1\nHELLO\nSTATUS BA2\n")
     wait(21s)
     expect receive("ann") == "FAILED no_line\nFAILED unknown_question\nFAILED no_line\n"
-
-    reply = write_bytes("bob", "HELLO\nBOOK BA1 BOB\n", 1s)
-    expect reply.bytes() == "FAILED unknown_question\n"
-    expect reply.is_closed()
   })
 }
 
@@ -392,14 +388,11 @@ test "a question with a byte over 127 is refused, and a reply with one is passed
     line = ready_line("line")
     hidden_booking =
       concat(["STATUS BA1", [u8(0x8a)], "BOOK", [u8(0xa0)], "BA1", [u8(0xa0)], "ANN\n"])
-    _ = send("ann", "SEATS BA1\n")
-    _ = line.say("1 SEATS|ECHO 2|")
-    _ = receive("ann")
     expect write_bytes("ann", hidden_booking, 10ms).bytes() == "FAILED unknown_question\n"
     expect send("ann", "BOOK BA117 MÜLLER\n") == "FAILED unknown_question\n"
     _ = send("ann", "STATUS BA117\n")
-    expect line.receive() == "STATUS BA117|ECHO 3|"
-    _ = line.say("FLT BA117 ZÜRICH|ECHO 3|")
+    expect line.receive() == "STATUS BA117|ECHO 2|"
+    _ = line.say("FLT BA117 ZÜRICH|ECHO 2|")
     expect receive("ann") == "OK FLT BA117 ZÜRICH\n"
   })
 }

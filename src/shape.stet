@@ -44,7 +44,7 @@ fn parse_word(part: Str) -> Word? {
 }
 
 // A line with a control byte fits no shape. With a CR inside, it could pass for two lines.
-fn has_control_byte(line: [u8]) -> Bool {
+pub fn has_control_byte(line: [u8]) -> Bool {
   line.any(byte => byte < ' ' and byte != '\t' or byte == 127)
 }
 
