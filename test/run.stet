@@ -150,6 +150,35 @@ fn check_clerks_who_leave() {
   }
 }
 
+// Sends the text, closes the sending side, and returns all that the relay says before it closes.
+fn send_and_close(port: net.Port, text: Str) -> Text {
+  socket = net.connect("127.0.0.1", port)
+  socket.add(text)
+  Net.shutdown(socket)
+  var connection = listener.wrap_outgoing(socket.id(), 60s), said = ""
+  loop {
+    said.add((connection.read_some(2048) catch :closed { return said }).utf8_lossy())
+  }
+}
+
+fn check_last_lines() {
+  with Host = FakeHost(1, 0) {
+    with_relay(30s, (port, line_port) => {
+      tasks.cancel_when(
+        () => check_answers(port, "SEATS BA42\nBOOK BA117 SMI", "OK 42 SEATS\nFAILED cut_short\n"),
+        () => fake_host.keep_line("127.0.0.1", line_port, 0s),
+      )
+
+      if Host.times_booked("SMI") > 0 { panic("a booking that was cut short was made") }
+    })
+  }
+}
+
+fn check_answers(port: net.Port, text: Str, expected: Str) {
+  said = send_and_close(port, text)
+  if said != expected { panic("{text} got {said}") }
+}
+
 // More clerks book than the relay has room for, and only then does a line dial in.
 fn check_full_relay() {
   with Host = FakeHost(1, 0) {
@@ -174,6 +203,7 @@ fn check_full_relay() {
 fn main() {
   io.save("catalog.json", catalog_json)
   check_clerks_who_leave()
+  check_last_lines()
   check_full_relay()
   if run_relay(30s, trouble_percent: 0, clerks: 400, turns: 100) != 40_000 {
     panic("a sound host's reply was lost")
