@@ -161,15 +161,36 @@ fn send_and_close(port: net.Port, text: Str) -> Text {
   }
 }
 
+// Wherever a clerk's input stops, each whole line gets its answer, and any rest is cut short.
+fn check_every_cut(port: net.Port) {
+  lines = ["SEATS BA42\r\n", " \n", "BOOK BA117 SMITH\n"]
+  answers = ["OK 42 SEATS\n", "FAILED unknown_question\n", "OK BOOKED SMITH\n"]
+  for at, line in lines {
+    sent = lines[..at].join("")
+    answered = answers[..at].join("")
+    check_answers(port, sent, answered)
+    for size in 1..line.size {
+      check_answers(port, sent + line.first_bytes(size), "{answered}FAILED cut_short\n")
+    }
+  }
+}
+
 fn check_last_lines() {
   with Host = FakeHost(1, 0) {
     with_relay(30s, (port, line_port) => {
       tasks.cancel_when(
-        () => check_answers(port, "SEATS BA42\nBOOK BA117 SMI", "OK 42 SEATS\nFAILED cut_short\n"),
+        () => {
+          check_answers(port, "SEATS BA42\nBOOK BA117 SMI", "OK 42 SEATS\nFAILED cut_short\n")
+          check_every_cut(port)
+          check_answers(port, "STATUS ".pad_end(largest_question, 'X'), "FAILED cut_short\n")
+          check_answers(port, "POST / HTTP/1.1\r\n\r\nBOOK BA117 SMITH", "")
+        },
         () => fake_host.keep_line("127.0.0.1", line_port, 0s),
       )
 
-      if Host.times_booked("SMI") > 0 { panic("a booking that was cut short was made") }
+      for name in ["S", "SM", "SMI", "SMIT", "SMITH"] {
+        if Host.times_booked(name) > 0 { panic("{name} was cut short, and booked") }
+      }
     })
   }
 }
