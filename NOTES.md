@@ -35,7 +35,7 @@ Times are for the default `--timeout` of 10 s, and scale with it. It can't be un
 - Notices go to the log, and not to clerks. The text of a line that may be a reply, or has no declared shape, isn't logged.
 - A question that fits several catalog entries is a change if any of them is. A clerk can't send an echo request.
 - A question with a byte over 127 is unknown, since a 7-bit host could read another request in it. Replies and notices may have such bytes.
-- A line of text that's blank or has a control character other than a tab fits no shape. The relay ends its lines with LF, and accepts LF or CR LF. Text with no line ending before a close may have been cut short, so it's dropped without an answer.
+- A line of text that's blank or has a control character other than a tab fits no shape. The relay ends its lines with LF, and accepts LF or CR LF. Text with no line ending before a close may have been cut short. The host's is dropped, and a clerk's gets `FAILED cut_short`, even if it's blank.
 - An unknown or blank line closes the connection only if it's the first, and is an HTTP request or has a control character other than a tab. A well-formed HTTP request gets no answer. Questions behind such a line, or behind one that's too long, are neither sent nor answered. A clerk who's silent for an hour, or takes over a minute to send one line, is disconnected.
 - A question is withdrawn if its clerk's connection is reset before it's sent, though a reset can take 100 ms to notice. An ordinary close doesn't withdraw it, since the clerk may still be reading. But an answer to a clerk who has gone causes a reset, which drops their later questions.
 - In a shutdown, queued questions fail, including those that are queued for another try. The rest have been sent, and get 2 s more if their timeout allows. Nothing is saved, so nothing is sent again after a restart.

@@ -44,6 +44,7 @@ A clerk sends one question on each line of text, and gets one line back for each
 | `line_lost` | Its line closed first. |
 | `stopping` | The relay is shutting down. |
 | `unknown_question` | The catalog doesn't allow it, or it has a byte over 127. |
+| `cut_short` | It had no line ending when the clerk closed their sending side. It wasn't sent. |
 | `too_long` | It's over 1,024 bytes. The connection is closed. |
 | `busy` | The relay has no room for this connection, and closes it. |
 

@@ -34,15 +34,22 @@ pub fn serve(edit connection: listener.Connection, catalog: Catalog, timeout: Du
   }
 
   // No question that the catalog allows is refused.
-  claim never uses tell except [answer, refuse]
+  claim never uses tell except [answer, refuse, refuse_cut_short]
   claim before refuse(_) {
     last listener.Connection.read_line returned line and catalog.request(line) is none
   }
 
+  // Only text that's left when the clerk has stopped sending is said to be cut short.
+  claim before refuse_cut_short(_) { listener.Connection.read_line failed :closed }
+
   var is_first = true
   loop {
     connection.mark_idle()
-    line = connection.read_line(max_question_size)
+    line = connection.read_line(max_question_size) catch :closed {
+      if connection.buffered_size() > 0 { refuse_cut_short(edit connection) }
+      return
+    }
+
     if catalog.request(line) is some(request) {
       answer(edit connection, request, timeout)
     } else {
@@ -63,6 +70,10 @@ fn is_another_protocol(line: [u8]) -> Bool {
 
 fn refuse(edit connection: listener.Connection) {
   tell(edit connection, "FAILED unknown_question\n")
+}
+
+fn refuse_cut_short(edit connection: listener.Connection) {
+  tell(edit connection, "FAILED cut_short\n")
 }
 
 fn answer(edit connection: listener.Connection, request: Request, timeout: Duration) {
