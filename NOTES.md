@@ -30,6 +30,8 @@ Times are for the default `--timeout` of 10 s, and scale with it. It can't be un
 - A new line gets no questions until it has echoed a marker, and whatever it says before that is dropped.
 - While a line owes an echo, it's sent another marker after 1, 3, 7 and 15 s, and is hung up after 30 s. An idle line is sent one every 10 s, and takes no questions until it echoes.
 - After 3 s, a line's open harmless questions are offered to the other lines. The first certain reply is delivered. A reply that comes after its question has ended is dropped.
+- A line becomes *silent* when its echoes have closed three questions in a row with nothing but echoes and notices heard. It stops being silent when it gives anything that may be a reply to an open question. The log says each once, as `line 1 is silent` and `line 1 is answering again`.
+- For silence, text with no declared shape counts as a notice. A reply that fits no open question starts the count again, but doesn't end a silence.
 - When a line closes, the replies that the relay has read are delivered if they're certain.
 - If no matching fits the replies before a marker, none of them is delivered, and the line carries on from that marker. If a marker is echoed twice or out of order, or the host sends a line of over 16 KiB, the line is hung up. At most 256 lines may be dialed in.
 - Notices go to the log, and not to clerks. The text of a line that may be a reply, or has no declared shape, isn't logged.

@@ -101,6 +101,6 @@ Not tested: running short of memory.
 | shape, catalog | what the operator has declared |
 | matching | which replies all matchings agree on |
 | question | when a question may be sent, and how it ends |
-| line, watchdog | one line's batches, markers and timers |
+| line, watchdog, silence | one line's batches, markers and timers, and whether it answers |
 | relay | the shared queue, questions and lines |
 | clerks, host_lines, main | the two listeners |

@@ -6,6 +6,7 @@
 // that the host skips just joins the stretches on its two sides.
 import ./catalog { Catalog, Reading, Request }
 import ./matching
+import ./silence { Silence }
 import ./watchdog { Alarm, Watchdog }
 
 // One sending of a question. `number` counts that question's attempts from 1.
@@ -36,6 +37,7 @@ pub type Line {
   pub readonly heard: ProofOnly<List<List<u8>>> = proof_only([]),
   pub readonly output: List<Outgoing> = [],
   watchdog: Watchdog,
+  silence: Silence = Silence(),
 }
   // A reply is left out only when there are already more replies than questions.
   claim @replies == @heard or (@replies.size > @open.size and @heard.size > @open.size)
@@ -113,6 +115,8 @@ pub fn Line.new(
 
 // Whether it can take a batch.
 pub fn Line.is_ready(self) -> Bool { @watchdog.is_ready }
+
+pub fn Line.is_silent(self) -> Bool { @silence.is_silent }
 
 pub fn Line.open_attempts(self) -> List<Attempt> { @open.map(open => open.attempt) }
 
@@ -252,9 +256,16 @@ pub fn Line.hear(edit self, catalog: Catalog, text: [u8], now: MonotonicTime) ->
 
   if @echoed_marker(catalog, text) is some(marker) { return @hear_echo(marker, now) }
 
+  reading = catalog.reading(text)
+  if reading is :reply | :reply_or_notice
+      and @open.any(open => open.attempt.request.accepts(text)) {
+    @silence.hear_answer()
+  } else if reading is :reply {
+    @silence.hear_misfit(has_open_questions: not @open.is_empty())
+  }
+
   // If a line may be a notice, then for each matching that gives it to a question there's another
   // that doesn't, and is otherwise the same. So it's never certain, and says nothing of the others.
-  reading = catalog.reading(text)
   if reading is not :reply { return :set_aside(reading) }
   if @open.is_empty() { return :stray }
 
@@ -288,6 +299,7 @@ fn Line.hear_echo(edit self, marker: Int, now: MonotonicTime) -> Heard {
   }
 
   @open.retain(open => open.marker > marker)
+  @silence.hear_echo(closed: attempts.size)
   if @open.is_empty() { @watchdog.rest(now) }
   replies = replace(edit @replies, [])
   @heard = proof_only([])

@@ -137,6 +137,61 @@ test "the echo of a spare probe settles none of the next batch" {
   expect line.hear_all("2 SEATS|ECHO M4") == ["2 SEATS"]
 }
 
+// Has the line ask for seats once for each text, which the host says before it echoes.
+fn Line.ask_each(edit self, said: [Str]) {
+  for text in said {
+    @send_batch(airline(), attempts_of(["SEATS A"]), Clock.monotonic())
+    if not text.is_empty() { _ = @hear_all(text) }
+    _ = @hear_now("ECHO M{@markers_sent}")
+  }
+}
+
+test "a line is silent after three questions with nothing but echoes and notices" {
+  var line = ready_line()
+  said = each("", "NOTICE HI", "@#!", "FLT B DIVERTED")
+  line.ask_each(["1 SEATS", said, said])
+  expect not line.is_silent()
+  line.ask_each([said])
+  expect line.is_silent()
+}
+
+test "it's questions that count toward silence, and not echoes" {
+  var line = asking(["SEATS A", "SEATS B"])
+  for _ in 0..3 { _ = line.take_alarm(airline(), line.next_alarm_at()) }
+  _ = line.hear_all("ECHO M2|ECHO M3|ECHO M4")
+  expect not line.is_silent()
+
+  line = asking(["SEATS A", "SEATS B", "SEATS C"])
+  _ = line.hear_all("ECHO M2")
+  expect line.is_silent()
+}
+
+test "a reply of any kind starts the count again" {
+  var line = ready_line()
+  line.ask_each(["", ""])
+  if each(false, true) {
+    line.ask_each([each("1 SEATS", "FULL")])
+  } else {
+    _ = line.hear_now("FULL")
+  }
+
+  line.ask_each(["", ""])
+  expect not line.is_silent()
+  line.ask_each([""])
+  expect line.is_silent()
+}
+
+test "a silence ends just with something that may be a reply to an open question" {
+  var line = ready_line()
+  line.ask_each(["", "", ""])
+  _ = line.hear_now("FLT A LATE")
+  line.send_batch(airline(), attempts_of(["STATUS A"]), Clock.monotonic())
+  _ = line.hear_all("NOTICE HI|@#!|1 SEATS|FLT B LATE|FLT B DIVERTED")
+  expect line.is_silent()
+  _ = line.hear_now(each("FLT A LATE", "FLT A DIVERTED", "NO SUCH FLIGHT"))
+  expect not line.is_silent()
+}
+
 // A slow model, from the spec's words. It lists every way to explain all that the host said, with
 // notices and markers included, and shares no code with the line.
 

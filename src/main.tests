@@ -134,6 +134,30 @@ test "a harmless question that's skipped three times fails, and the next is answ
   })
 }
 
+// Dials in the only line, which skips all three tries of a question. Its last marker was 4.
+fn silent_line(name: Str) -> HostLine {
+  line = ready_line(name)
+  _ = send("first", "SEATS BA42\n")
+  expect line.receive() == "SEATS BA42|ECHO 2|"
+  expect line.say("ECHO 2|") == "SEATS BA42|ECHO 3|"
+  expect line.say("ECHO 3|") == "SEATS BA42|ECHO 4|"
+  expect line.say("ECHO 4|") == ""
+  expect receive("first") == "FAILED unmatched\n"
+  line
+}
+
+test "the log says once that a line is silent, and once that it's answering again" with scenarios {
+  with_relay(() => {
+    since = checkpoint()
+    line = silent_line("a")
+    _ = send("ann", "BOOK BA117 ANN\n")
+    expect line.say("BOOKED ANN|ECHO 5|") == "BOOK BA117 ANN|ECHO 5|"
+    expect receive("ann") == "OK BOOKED ANN\n"
+    expect since.log_lines().filter(text => text.contains("line 1 is"))
+      == ["line 1 is silent", "line 1 is answering again"]
+  })
+}
+
 test "where no matching fits, nothing is delivered and the line carries on" with scenarios {
   with_relay(() => {
     line = dial("line")

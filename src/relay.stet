@@ -442,12 +442,19 @@ pub fn Relay.hear(edit self, edit tx: Tx, catalog: Catalog, line_id: Int, text: 
   claim before Line.hear(text: passed) { passed == text }
   claim result == not Line.hear returned :out_of_order
 
+  was_silent = @lines.at(line_id).is_silent()
   heard = @lines.at_to_edit(line_id).hear(catalog, text, Clock.monotonic())
   prove (old self).lines.get(line_id) is some(was) and match heard {
     :settled(verdicts) | :no_matching(verdicts) =>
       line.are_right(verdicts, was.settled_by(catalog, text), was.heard)
     else =>
       line.are_right([], was.settled_by(catalog, text), was.heard) and @has_settled(old self, [])
+  }
+
+  match (was_silent, @lines.at(line_id).is_silent()) {
+    (false, true) => tx.log_after_commit("line {line_id} is silent")
+    (true, false) => tx.log_after_commit("line {line_id} is answering again")
+    else => {}
   }
 
   match heard {
