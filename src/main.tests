@@ -158,6 +158,100 @@ test "the log says once that a line is silent, and once that it's answering agai
   })
 }
 
+// Echoes the markers that have come, and answers the questions unless it's mute. Returns those.
+fn HostLine.respond(self, is_mute: Bool) -> List<Text> {
+  var questions = List<Text>(), sent = @receive()
+  while not sent.is_empty() {
+    var to_say = ""
+    for request in sent.trim_suffix("|").split('|') {
+      is_marker = request.starts_with("ECHO")
+      if not is_marker { questions.push(request) }
+      if is_marker or not is_mute { to_say.add("{true_reply(request)}|") }
+    }
+
+    sent = @say(to_say)
+  }
+
+  questions
+}
+
+// Where a question went, and what its clerk was told.
+data Route { on_mute: List<Text>, on_sound: List<Text>, answer: Text }
+
+fn ask_of_two(mute: HostLine, sound: HostLine, question: Str) -> Route {
+  _ = send("ann", "{question}\n")
+  on_mute = mute.respond(is_mute: true)
+  on_sound = sound.respond(is_mute: false)
+  Route { on_mute, on_sound, answer: receive("ann") }
+}
+
+test "beside a line that answers nothing, every status is answered" with scenarios {
+  with_relay(() => {
+    (a, b) = (ready_line("a"), ready_line("b"))
+    for _ in 0..100 {
+      route = ask_of_two(a, b, "STATUS BA117")
+      expect route.on_mute.size <= 1 and route.answer == "OK FLT BA117 ON TIME\n"
+    }
+  })
+}
+
+test "beside a line that answers nothing, three bookings at most are uncertain" with scenarios {
+  with_relay(() => {
+    (a, b) = (ready_line("a"), ready_line("b"))
+    var uncertain = 0
+    for number in 0..100 {
+      booking = "BOOK BA117 PAX{number}"
+      route = ask_of_two(a, b, booking)
+      expect route.on_mute + route.on_sound == [booking]
+      if route.answer == "UNCERTAIN unmatched\n" {
+        uncertain += 1
+      } else {
+        expect route.answer == "OK BOOKED PAX{number}\n"
+      }
+    }
+
+    expect uncertain <= 3
+  })
+}
+
+test "a booking waits for a sound line, and doesn't hold up what a silent one may take"
+    with scenarios {
+  with_relay(() => {
+    a = silent_line("a")
+    b = ready_line("b")
+    _ = send("ann", "BOOK BA117 ANN\n")
+    expect b.receive() == "BOOK BA117 ANN|ECHO 2|"
+    _ = send("bob", "BOOK BA117 BOB\n")
+    _ = send("cat", "SEATS BA42\n")
+    expect a.say("ECHO 5|") == "SEATS BA42|ECHO 5|"
+    wait(1s)
+    expect b.say("BOOKED ANN|ECHO 2|") == "ECHO 3|BOOK BA117 BOB|ECHO 4|SEATS BA42|ECHO 5|"
+    _ = b.say("ECHO 3|BOOKED BOB|ECHO 4|42 SEATS|ECHO 5|")
+    expect receive("ann") == "OK BOOKED ANN\n"
+    expect receive("bob") == "OK BOOKED BOB\n"
+    expect receive("cat") == "OK 42 SEATS\n"
+    expect a.receive() == ""
+  })
+}
+
+test "a retry waits for a busy line that hasn't had it, until that line is overdue" with scenarios {
+  with_relay(() => {
+    b = ready_line("b")
+    _ = send("ann", "BOOK BA117 ANN\n")
+    taken_at = checkpoint().at
+    expect b.receive() == "BOOK BA117 ANN|ECHO 2|"
+    a = ready_line("a")
+    _ = send("bob", "STATUS BA117\n")
+    expect a.say("ECHO 2|") == "STATUS BA117|ECHO 2|"
+    wait(2950ms - Duration.from_ms(checkpoint().at - taken_at))
+    expect a.receive() == ""
+    wait(50ms)
+    expect a.receive() == "STATUS BA117|ECHO 3|"
+    _ = a.say("FLT BA117 ON TIME|ECHO 3|")
+    expect receive("bob") == "OK FLT BA117 ON TIME\n"
+  })
+}
+
 test "where no matching fits, nothing is delivered and the line carries on" with scenarios {
   with_relay(() => {
     line = dial("line")
