@@ -5,7 +5,53 @@ import ../demo/fake_host { true_reply }
 import ./helpers { airline, request }
 
 // The host's end of a line, with the requests that it hasn't dealt with yet.
-data Call { line_id: Int, backlog: Deque<Text> = Deque() }
+data Call {
+  line_id: Int,
+  backlog: Deque<Text> = Deque(),
+  is_mute: Bool = false,  // whether it echoes markers and answers nothing
+  health: Health = Health {},
+}
+
+// A slow model of a line's health, from the ticket's words and the text that has passed.
+data Health {
+  has_echoed: Bool = false,
+  unclosed: List<Text> = [],  // the questions and markers that no echo has closed
+  owed_since: MonotonicTime? = none,
+  is_overdue: Bool = false,
+  has_answered: Bool = false,   // since the last echo
+  unanswered: List<Text> = [],  // the questions that were closed since the last answer
+}
+
+fn is_marker(text: Str) -> Bool { text.starts_with("ECHO") }
+
+fn Health.is_sound(self) -> Bool { @has_echoed and not @is_overdue and @unanswered.size < 3 }
+
+fn Health.sent(edit self, text: Str) {
+  @unclosed.push(text)
+  if @owed_since is none { @owed_since = Clock.monotonic() }
+}
+
+fn Health.said(edit self, text: Str) {
+  if is_marker(text) {
+    count = (@unclosed.find(text) else panic("an echo has its marker")) + 1
+    if not @has_answered {
+      @unanswered.append(@unclosed[..count].filter(each => not is_marker(each)))
+    }
+
+    @unclosed.remove_range(0, count)
+    @has_echoed = true
+    @has_answered = false
+    if @unclosed.all(each => is_marker(each)) {
+      @owed_since = none
+      @is_overdue = false
+    }
+  } else if @unclosed.any(asked => {
+    text == true_reply(asked) or (text == "FLT BA1 DIVERTED" and asked == "STATUS BA1")
+  }) {
+    @has_answered = true
+    @unanswered.clear()
+  }
+}
 
 // Each clerk's question has a text and a reply of its own.
 data Clerk { id: Int, text: Text, outcome: Outcome? = none }
@@ -16,7 +62,7 @@ type World {
   tx: Tx = Tx.for_test(),
   calls: List<Call> = [],
   clerks: List<Clerk> = [],
-  times_written: Map<Text, Int> = Map(),
+  written_to: Map<Text, List<Int>> = Map(),  // the lines that have had each question
 }
 
 fn World.ask(edit self, kind: Int) {
@@ -41,24 +87,53 @@ fn World.hang_up(edit self, call: Int) { @relay.disconnect(edit @tx, @calls.remo
 fn World.write(edit self, call: Int) {
   line_id = @calls[call].line_id
   if not @relay.sound_alarms(edit @tx, @catalog, line_id) { return @hang_up(call) }
-  for text in line.encode(@relay.next_output(@catalog, line_id)).utf8_lossy().lines() {
-    @times_written.increment(text)
+  if @calls[call].health.owed_since is some(since) {
+    @calls[call].health.is_overdue = Clock.monotonic() - since >= 3s
+  }
+
+  output = line.encode(@relay.next_output(@catalog, line_id)).utf8_lossy()
+  texts = output.lines()
+  questions = texts.filter(text => not is_marker(text))
+  for text in questions { expect @may_go_to(call, text) }
+
+  // A line that's given less than it has room for has left nothing behind that it may take.
+  health = @calls[call].health
+  was_idle = health.has_echoed and health.owed_since is none and texts.is_empty()
+  if was_idle or 0 < questions.size < 8 {
+    for clerk in @clerks {
+      expect not (@relay.queue.has(clerk.id) and @may_go_to(call, clerk.text))
+    }
+  }
+
+  for text in questions { @written_to.get_or_insert(text, []).push(line_id) }
+  for text in texts {
+    @calls[call].health.sent(text)
     @calls[call].backlog.push_back(text)
   }
 }
 
+fn World.may_go_to(self, call: Int, text: Str) -> Bool {
+  had_it = @written_to.get(text) else []
+  sound = @calls.filter(each => each.health.is_sound()).map(each => each.line_id)
+  if sound.is_empty() or (had_it.is_empty() and not text.starts_with("BOOK")) { return true }
+  untried = sound.filter(line_id => not had_it.has(line_id))
+  (if untried.is_empty() { sound } else { untried }).has(@calls[call].line_id)
+}
+
 fn World.say(edit self, call: Int, text: Str) {
   expect @relay.hear(edit @tx, @catalog, @calls[call].line_id, text)
+  @calls[call].health.said(text)
 }
 
 fn World.answer(edit self, call: Int) {
-  if @calls[call].backlog.pop_front() is some(text) { @say(call, true_reply(text)) }
+  text = @calls[call].backlog.pop_front() else return
+  if is_marker(text) or not @calls[call].is_mute { @say(call, true_reply(text)) }
 }
 
 fn World.take_step(edit self, edit rng: random.Rng) {
   if @calls.is_empty() { return @dial() }
   call = rng.below(@calls.size)
-  match rng.below(40) {
+  match rng.below(42) {
     0..=5 => @ask(rng.below(3))
     6 => if not @clerks.is_empty() { @leave(rng.below(@clerks.size)) }
     7 => if @calls.size < 3 { @dial() } else { @hang_up(call) }
@@ -66,12 +141,14 @@ fn World.take_step(edit self, edit rng: random.Rng) {
     10..=13 => _ = @calls[call].backlog.pop_front()
     14 => @say(call, ["NOTICE HI", "FLT BA1 DIVERTED", "@#!"][rng.below(3)])
     15..=23 => @write(call)
+    24 | 25 => @calls[call].is_mute = not @calls[call].is_mute
     else => @answer(call)
   }
 }
 
 // The host behaves from now on, for long enough to catch up.
 fn World.recover(edit self) {
+  for edit call in @calls { call.is_mute = false }
   for _ in 0..20 {
     if @calls.is_empty() { @dial() }
     for call in reverse 0..@calls.size {
@@ -84,7 +161,7 @@ fn World.recover(edit self) {
 }
 
 fn World.check(self, clerk: Clerk, outcome: Outcome) {
-  times = @times_written.get(clerk.text) else 0
+  times = @written_to.get(clerk.text)?.size else 0
   is_change = clerk.text.starts_with("BOOK")
   expect times <= if is_change { 1 } else { 3 }
   match outcome {
@@ -99,7 +176,7 @@ fn World.check(self, clerk: Clerk, outcome: Outcome) {
 test "whatever the host and the clerks do, every question ends truthfully" (seed: u32) {
   set_time_limit(120s)
   var rng = random.new(seed), world = World {}
-  for _ in 0..200 { world.take_step(edit rng) }
+  for _ in 0..400 { world.take_step(edit rng) }
   world.recover()
 
   // No question needs its timeout to end, and what went wrong hasn't spoiled the lines.
@@ -139,5 +216,5 @@ test "a question that's forgotten while it waits is never sent" {
   world.ask(2)
   world.relay.forget(world.clerks[0].id)
   world.recover()
-  expect not world.times_written.has("BOOK BA1 PAX0")
+  expect not world.written_to.has("BOOK BA1 PAX0")
 }
