@@ -8,7 +8,6 @@
 - **Who may connect?** The spec has no sign-in, and an old host couldn't do one. Whoever reaches the clerks' port may ask, and whoever reaches the lines' port may play the host, so both belong on a private network.
 - **Is a change that a clerk types again "sent twice"?** We take it as a new question, since two equal bookings may both be meant.
 - **Does waiting for a line count against the timeout?** The spec gives no times. We keep the whole wait within `--timeout`, and keep its last 30% for the reply. If the host needs longer than that for a batch, a long queue still makes its questions time out. Starting the timeout again at the first send would cure that, but a clerk could wait twice as long.
-- **Should a retry go to another line?** It goes to the first that's ready, which is usually the one that missed it. So a line that echoes markers but answers nothing uses up all three tries, even while a sound line is idle.
 
 ## Rules that must always hold
 
@@ -18,6 +17,8 @@
 4. If I'm told that my booking failed, it never reached the host. If it may have, I'm told that it's uncertain.
 5. A harmless question whose reply is missing or in doubt is asked again for me.
 6. A skipped or late reply doesn't spoil the line for the questions that come after it.
+7. While a sound line is dialed in, my booking is never put on a silent one.
+8. My question isn't asked again on a line that missed it while a sound line hasn't had it.
 
 ## Other rules that a user would notice
 
@@ -26,12 +27,14 @@ Times are for the default `--timeout` of 10 s, and scale with it. It can't be un
 - A clerk's next question starts only when the last has been answered. An uncertain change may still take effect after that.
 - A question that no line has taken in 7 s fails, so one that's sent has at least 3 s for its reply.
 - A line takes one batch at a time, of up to 8 questions. A change or a retry has a marker on each side.
-- A harmless question is sent three times at most, and a retry goes to the front of the queue.
+- A harmless question is sent three times at most. A retry goes behind other retries, and otherwise ahead of the questions that were asked after it.
 - A new line gets no questions until it has echoed a marker, and whatever it says before that is dropped.
 - While a line owes an echo, it's sent another marker after 1, 3, 7 and 15 s, and is hung up after 30 s. An idle line is sent one every 10 s, and takes no questions until it echoes.
 - After 3 s, a line's open harmless questions are offered to the other lines. The first certain reply is delivered. A reply that comes after its question has ended is dropped.
 - A line becomes *silent* when its echoes have closed three questions in a row with nothing but echoes and notices heard. It stops being silent when it gives anything that may be a reply to an open question. The log says each once, as `line 1 is silent` and `line 1 is answering again`.
 - For silence, text with no declared shape counts as a notice. A reply that fits no open question starts the count again, but doesn't end a silence.
+- A line is *sound* if it has echoed a marker, and is neither overdue (owing an echo for 3 s) nor silent. While any line is sound, changes and retries go only to sound lines, and a silent one takes only first tries of harmless questions. With no sound line, any ready line takes any question.
+- If a sound line hasn't had a question, its retry goes to such a line, and waits if they're all busy. Otherwise any sound line will do. A question that waits for a sound line doesn't hold up others that a ready line may take.
 - When a line closes, the replies that the relay has read are delivered if they're certain.
 - If no matching fits the replies before a marker, none of them is delivered, and the line carries on from that marker. If a marker is echoed twice or out of order, or the host sends a line of over 16 KiB, the line is hung up. At most 256 lines may be dialed in.
 - Notices go to the log, and not to clerks. The text of a line that may be a reply, or has no declared shape, isn't logged.

@@ -4,6 +4,8 @@ A relay that lets many clerks share a few lines to an old host. The host answers
 
 The relay sends questions down a line in batches, with echo requests as markers. When a marker comes back, it matches the replies before it to their questions by order and by declared shape. It delivers a reply only if every matching agrees on it. Of the questions that are left, it asks the harmless ones again, and reports the changes as uncertain.
 
+A line that echoes markers but leaves three questions in a row unanswered is logged as *silent*. While another line is *sound*, meaning that it echoes in time and isn't silent, changes and retries go only to sound lines, and a retry prefers one that hasn't had it. A silent line still gets first tries of harmless questions, and one reply restores it.
+
 ## Try it
 
     stet build -o tmp/relay
@@ -102,5 +104,6 @@ Not tested: running short of memory.
 | matching | which replies all matchings agree on |
 | question | when a question may be sent, and how it ends |
 | line, watchdog, silence | one line's batches, markers and timers, and whether it answers |
-| relay | the shared queue, questions and lines |
+| queue | which question is next |
+| relay | the shared queue, questions and lines, and which line may take what |
 | clerks, host_lines, main | the two listeners |

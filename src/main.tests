@@ -237,18 +237,57 @@ test "a booking waits for a sound line, and doesn't hold up what a silent one ma
 test "a retry waits for a busy line that hasn't had it, until that line is overdue" with scenarios {
   with_relay(() => {
     b = ready_line("b")
-    _ = send("ann", "BOOK BA117 ANN\n")
     taken_at = checkpoint().at
+    _ = send("ann", "BOOK BA117 ANN\n")
     expect b.receive() == "BOOK BA117 ANN|ECHO 2|"
     a = ready_line("a")
     _ = send("bob", "STATUS BA117\n")
     expect a.say("ECHO 2|") == "STATUS BA117|ECHO 2|"
-    wait(2950ms - Duration.from_ms(checkpoint().at - taken_at))
-    expect a.receive() == ""
-    wait(50ms)
-    expect a.receive() == "STATUS BA117|ECHO 3|"
+
+    // This call returns 100 ms after the retry arrives.
+    expect write_bytes("a", "", 5s).bytes() == "STATUS BA117\n{a.marker_prefix}3\n"
+    expect 3100 <= checkpoint().at - taken_at < 3200
     _ = a.say("FLT BA117 ON TIME|ECHO 3|")
     expect receive("bob") == "OK FLT BA117 ON TIME\n"
+  })
+}
+
+test "a booking goes to a silent line as soon as no line is sound" with scenarios {
+  with_relay(() => {
+    a = silent_line("a")
+    b = ready_line("b")
+    _ = send("ann", "BOOK BA1 ANN\n")
+    expect b.receive() == "BOOK BA1 ANN|ECHO 2|"
+    _ = send("bob", "BOOK BA1 BOB\n")
+    expect a.receive() == ""
+    if each(false, true) { close("b") } else { wait(3s) }
+    expect a.receive() == "BOOK BA1 BOB|ECHO 5|"
+  })
+}
+
+test "a retry stops waiting for a line that falls silent partway through a batch" with scenarios {
+  with_relay(() => {
+    b = dial("b")
+    for clerk in ["W", "X", "Y", "Z"] { _ = send(clerk, "BOOK BA1 {clerk}\n") }
+    _ = b.say("ECHO 1|")
+    a = ready_line("a")
+    _ = send("bob", "SEATS BA1\n")
+    expect a.say("ECHO 2|") == "SEATS BA1|ECHO 2|"
+    _ = b.say("ECHO 2|ECHO 3|ECHO 4|")
+    expect a.receive() == "SEATS BA1|ECHO 3|"
+  })
+}
+
+test "a silent line is given the chance to recover, though a sound one is idle" with scenarios {
+  with_relay(() => {
+    since = checkpoint()
+    (a, b) = (silent_line("a"), ready_line("b"))
+    for _ in 0..3 {
+      _ = send("ann", "STATUS BA117\n")
+      for line in [a, b] { _ = line.respond(is_mute: false) }
+    }
+
+    expect since.was_logged("line 1 is answering again")
   })
 }
 

@@ -16,6 +16,7 @@ pub type Stage = waiting | sent | ended(Outcome)
 pub type Question {
   pub readonly request: Request,
   pub readonly sends: Size = 0,
+  pub readonly sent_to: List<Int> = [],  // the line of each send
   pub readonly stage: Stage = :waiting,
 }
   // A change is never sent twice.
@@ -30,7 +31,7 @@ pub type Question {
   // A question that was never sent has no reply.
   claim if @stage is :ended(:reply(_)) { @sends > 0 }
 
-  claim @sends <= max_sends
+  claim @sends <= max_sends and @sent_to.size == @sends
   claim if @stage is :waiting {
     @sends == 0 or (@request.effect is :harmless and @sends < max_sends)
   }
@@ -43,7 +44,7 @@ pub type Question {
   claim every method { @sends >= old @sends and identical(@request, old @request) }
 
   // No try is used up except by sending it.
-  claim every method except [send] { @sends == old @sends }
+  claim every method except [send] { @sends == old @sends and @sent_to == old @sent_to }
 
 pub fn Question.new(take request: Request) -> Question {
   claim identical(result.request, request) and result.sends == 0 and result.stage is :waiting
@@ -56,11 +57,13 @@ pub fn Question.outcome(self) -> Outcome? {
 }
 
 // Call this before the question goes to a line. It returns the number of this attempt, from 1.
-pub fn Question.send(edit self) -> Size {
+pub fn Question.send(edit self, line_id: Int) -> Size {
   require @stage is :waiting
   claim @sends == old @sends + 1 and result == @sends and @stage is :sent
+  claim @sent_to == old @sent_to + [line_id]
 
   @sends += 1
+  @sent_to.push(line_id)
   @stage = :sent
   @sends
 }

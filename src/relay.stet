@@ -1,9 +1,10 @@
 // The state that all connections share: the questions, the queue of those that wait, and the lines.
-import shared_state { KeyQueue, SharedState, Table, Tx, Visitor }
+import shared_state { SharedState, Table, Tx, Visitor }
 import tasks
 import ./catalog { Catalog, Request }
 import ./line { Attempt, Line, Outgoing, Verdict }
 import ./question { Outcome, Question, Reason }
+import ./queue { Queue }
 
 const max_batch_size = 8
 
@@ -21,7 +22,7 @@ pub type Phase = serving | draining | closing
 // are never used again, so that news can't reach another question.
 pub type Relay {
   questions: Table<Int, Question> = Table(),
-  queue: KeyQueue<Int> = KeyQueue(),
+  queue: Queue = Queue(),
   lines: Table<Int, Line> = Table(),
   last_id: Int = 0,
   phase: Phase = :serving,
@@ -147,8 +148,8 @@ pub fn Relay.ask(edit self, edit tx: Tx, take request: Request) -> Int {
   claim if @phase is :serving { @queue.has(result) }
 
   @last_id += 1
+  @queue.push(@last_id, if request.effect is :changes { :changes } else { :harmless })
   @questions.put(@last_id, Question(request))
-  @queue.push_back(@last_id)
   @offer_queue(edit tx)
   @last_id
 }
@@ -166,7 +167,7 @@ fn Relay.offer_queue(edit self, edit tx: Tx) {
   claim if @phase is :serving { identical(self, old self) }
 
   tx.wake_all(news_for_lines)
-  while @phase is not :serving and @queue.pop_front() is some(id) {
+  while @phase is not :serving and @queue.any() is some(id) {
     invariant every each: Int { @queue.has(each) == @is_waiting(each) }
     invariant @has_same_questions(old self)
     invariant every each: Int {
@@ -175,6 +176,7 @@ fn Relay.offer_queue(edit self, edit tx: Tx) {
 
     invariant every each: Int { @reply_to(each) == (old self).reply_to(each) }
 
+    @queue.remove(id)
     @questions.at_to_edit(id).give_up(:stopping)
     tx.wake_all(end_of(id))
   }
@@ -244,7 +246,7 @@ fn Relay.update(edit self, edit tx: Tx, attempt: Attempt, take news: News) {
 
   match question.stage {
     :waiting => if not @queue.has(id) {
-      @queue.push_front(id)  // It has had its turn in the queue already.
+      @queue.push(id, :retries)
       @offer_queue(edit tx)
     }
     :sent => {}
@@ -264,14 +266,14 @@ fn Relay.settle(edit self, edit tx: Tx, verdicts: [Verdict], reason: Reason) {
   claim identical(self, Relay { ..old self, questions: @questions, queue: @queue })
   claim @has_same_questions(old self)
 
-  for at, verdict in reverse verdicts {
+  for at, verdict in verdicts {
     invariant @has_replies_from(old self, verdicts)
     invariant if @phase is :serving {
-      every done in at..verdicts.size { @has_acted_on(old self, verdicts[done]) }
+      every done in 0..at { @has_acted_on(old self, verdicts[done]) }
     }
 
     invariant if @phase is :serving {
-      every left in 0..at {
+      every left in at..verdicts.size {
         identical(
           @questions.get(verdicts[left].attempt.question),
           (old self).questions.get(verdicts[left].attempt.question),
@@ -294,7 +296,7 @@ fn Relay.hurry(edit self, edit tx: Tx, attempts: [Attempt]) {
   claim @has_same_questions(old self)
   claim @has_replies_from(old self, [])
 
-  for attempt in reverse attempts { @update(edit tx, attempt, :overdue) }
+  for attempt in attempts { @update(edit tx, attempt, :overdue) }
 }
 
 // Adds a line that has dialed in, and returns its id.
@@ -323,6 +325,7 @@ pub fn Relay.disconnect(edit self, edit tx: Tx, line_id: Int) {
   verdicts = (@lines.get(line_id) else return).close()
   @lines.remove(line_id)
   @settle(edit tx, verdicts, :line_lost)
+  tx.wake_all(news_for_lines)  // Questions may have been waiting for this line.
   tx.log_after_commit("line {line_id} closed")
 }
 
@@ -337,9 +340,13 @@ pub fn Relay.sound_alarms(edit self, edit tx: Tx, catalog: Catalog, line_id: Int
 
     match alarm {
       :probe => {}
-      // They stay open on this line too, so that a late reply is still known for what it is.
-      // In a shutdown no other line would take them, so they'd only fail sooner.
-      :late => if @phase is :serving { @hurry(edit tx, @lines.at(line_id).open_attempts()) }
+      :late => {
+        tx.wake_all(news_for_lines)  // Questions may have been waiting for this line.
+
+        // They stay open on this line too, so that a late reply is still known for what it is.
+        // In a shutdown no other line would take them, so they'd only fail sooner.
+        if @phase is :serving { @hurry(edit tx, @lines.at(line_id).open_attempts()) }
+      }
       :dead => {
         tx.log_after_commit("line {line_id}: no echo for too long")
         return false
@@ -359,7 +366,21 @@ pub fn Relay.is_done_with(self, line_id: Int) -> Bool {
 }
 
 pub fn Relay.has_batch_for(self, line_id: Int) -> Bool {
-  @lines.at(line_id).is_ready() and not @queue.is_empty()
+  @lines.at(line_id).is_ready() and @next_for(line_id) is not none
+}
+
+// Returns the question that this line should take next, passing over those that wait for others.
+fn Relay.next_for(self, line_id: Int) -> Int? {
+  if @lines.at(line_id).is_sound() { return @queue.next(id => @suits_retry(line_id, id)) }
+  if @lines.any((_, other) => other.is_sound()) { return @queue.harmless.first() }
+  @queue.next(_ => true)
+}
+
+// A sound line takes a retry that it has had before only if every sound line has had it.
+fn Relay.suits_retry(self, line_id: Int, question_id: Int) -> Bool {
+  sent_to = @questions.at(question_id).sent_to
+  not sent_to.has(line_id)
+    or not @lines.any((id, other) => other.is_sound() and not sent_to.has(id))
 }
 
 // Gives the line a batch if it can take one, and returns what to write to it. The questions count
@@ -377,14 +398,14 @@ pub fn Relay.next_output(edit self, catalog: Catalog, line_id: Int) -> List<Outg
   }
 
   if @has_batch_for(line_id) {
-    batch = @take_batch()
+    batch = @take_batch(line_id)
     @lines.at_to_edit(line_id).send_batch(catalog, batch, Clock.monotonic())
   }
 
   @lines.at_to_edit(line_id).take_output()
 }
 
-fn Relay.take_batch(edit self) -> List<Attempt> {
+fn Relay.take_batch(edit self, line_id: Int) -> List<Attempt> {
   claim identical(self, Relay {
     ..old self,
     questions: @questions,
@@ -399,7 +420,7 @@ fn Relay.take_batch(edit self) -> List<Attempt> {
   claim @has_replies_from(old self, [])
 
   var batch = List<Attempt>()
-  while batch.size < max_batch_size and @queue.pop_front() is some(id) {
+  while batch.size < max_batch_size and @next_for(line_id) is some(id) {
     invariant every each: Int { @queue.has(each) == @is_waiting(each) }
     invariant @has_same_questions(old self)
     invariant every each: Int {
@@ -419,8 +440,9 @@ fn Relay.take_batch(edit self) -> List<Attempt> {
       if attempt.request.effect is :changes { times_in(@written, attempt.question) == 1 }
     }
 
+    @queue.remove(id)
     edit question = @questions.at_to_edit(id)
-    number = question.send()
+    number = question.send(line_id)
     attempt = Attempt { question: id, number, request: question.request }
     @written = proof_only(@written + [attempt])
     batch.push(attempt)
@@ -452,7 +474,10 @@ pub fn Relay.hear(edit self, edit tx: Tx, catalog: Catalog, line_id: Int, text: 
   }
 
   match (was_silent, @lines.at(line_id).is_silent()) {
-    (false, true) => tx.log_after_commit("line {line_id} is silent")
+    (false, true) => {
+      tx.wake_all(news_for_lines)  // Questions may have been waiting for this line.
+      tx.log_after_commit("line {line_id} is silent")
+    }
     (true, false) => tx.log_after_commit("line {line_id} is answering again")
     else => {}
   }

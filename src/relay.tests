@@ -192,7 +192,7 @@ test "whatever the host and the clerks do, every question ends truthfully" (seed
     expect at < troubled or outcome is :reply(_)
   }
 
-  expect world.relay.questions.is_empty() and world.relay.queue.is_empty()
+  expect world.relay.questions.is_empty() and world.relay.queue.any() is none
 }
 
 test "a batch has eight questions at most, and a retry goes ahead of the rest" {
@@ -209,6 +209,28 @@ test "a batch has eight questions at most, and a retry goes ahead of the rest" {
   world.write(0)
   expect world.calls[0].backlog.map(text => copy text).filter(text => text.starts_with("STATUS"))
     == ["STATUS BA0", "STATUS BA8", "STATUS BA9"]
+}
+
+test "what a silent line takes out of turn goes back to its place in the queue" {
+  var world = World {}
+  for call in 0..2 {
+    world.dial()
+    world.write(call)
+    world.answer(call)
+  }
+
+  world.calls[0].is_mute = true
+  for kind in [1, 1, 1, 2, 1, 2, 1] {
+    world.ask(kind)
+    if kind == 1 { world.write(0) }
+    while not world.calls[0].backlog.is_empty() { world.answer(0) }
+  }
+
+  world.write(1)
+  expect world.calls[1].backlog.map(text => copy text).filter(text => not is_marker(text)) == [
+    "STATUS BA0", "STATUS BA1", "STATUS BA2", "BOOK BA1 PAX3", "STATUS BA4", "BOOK BA1 PAX5",
+    "STATUS BA6",
+  ]
 }
 
 test "a question that's forgotten while it waits is never sent" {

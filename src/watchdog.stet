@@ -11,7 +11,7 @@ pub type Watchdog {
   since: MonotonicTime,                 // when the line last became ready, or stopped being so
   pub readonly is_ready: Bool = false,  // whether the line has had the echo that it was waiting for
   probe_after: Duration,
-  is_late: Bool = false,
+  pub readonly is_late: Bool = false,  // whether it has owed that echo for too long
 }
 
 // How long the host may take over a batch before its replies are overdue.
@@ -26,6 +26,7 @@ pub fn Watchdog.expect_echo(edit self, now: MonotonicTime) { self = Watchdog(@ti
 
 pub fn Watchdog.rest(edit self, now: MonotonicTime) {
   @is_ready = true
+  @is_late = false
   @since = now
 }
 
