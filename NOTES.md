@@ -25,7 +25,7 @@
 Times are for the default `--timeout` of 10 s, and scale with it. It can't be under 10 ms.
 
 - A clerk's next question starts only when the last has been answered. An uncertain change may still take effect after that.
-- A question that no line has taken in 7 s fails, so one that's sent has at least 3 s for its reply.
+- A question that no line has taken in 7 s fails, so a first try has at least 3 s for its reply. A retry that's waiting at 7 s goes behind the other retries, and fails at 10 s.
 - A line takes one batch at a time, of up to 8 questions. A change or a retry has a marker on each side.
 - A harmless question is sent three times at most. A retry goes behind other retries, and otherwise ahead of the questions that were asked after it.
 - A new line gets no questions until it has echoed a marker, and whatever it says before that is dropped.

@@ -126,23 +126,27 @@ fn ask(edit connection: listener.Connection, request: Request, timeout: Duration
   shared_state.change(Shared, (relay, _) => relay.conclude(ticket.id))
 }
 
-// How long a question may take in all. One that no line has taken gives up sooner, while a reply
-// would still have had time. Or else a long queue would send every question just as it timed out.
-fn time_allowed(timeout: Duration, was_sent: Bool) -> Duration {
-  if was_sent { timeout } else { timeout - watchdog.overdue_after(timeout) }
+// Waits until the question has ended, its time is up, or the connection can't wait any longer.
+//
+// One that no line has taken gives up while a reply would still have had time, and a retry that's
+// waiting then gives way. Or else a long queue would send every question just as it timed out.
+fn wait_for_end(edit connection: listener.Connection, id: Int, timeout: Duration) {
+  deadline = Clock.monotonic() + timeout
+  if not wait_until(edit connection, id, deadline - watchdog.overdue_after(timeout)) { return }
+  if not shared_state.read(Shared, relay => relay.was_sent(id)) { return }
+  shared_state.change(Shared, (relay, _) => relay.give_way(id))
+  _ = wait_until(edit connection, id, deadline)
 }
 
-// Waits until the question has ended, its time is up, or the connection can't wait any longer.
-fn wait_for_end(edit connection: listener.Connection, id: Int, timeout: Duration) {
-  asked_at = Clock.monotonic()
+// Waits until that time. Returns false as soon as the question ends or the connection can't wait.
+fn wait_until(edit connection: listener.Connection, id: Int, time: MonotonicTime) -> Bool {
   loop {
-    was_sent = shared_state.read(Shared, relay => relay.was_sent(id))
-    time_left = asked_at + time_allowed(timeout, was_sent) - Clock.monotonic()
-    if time_left <= 0s { return }
+    time_left = time - Clock.monotonic()
+    if time_left <= 0s { return true }
 
     // `wait_for` misses a reset that's behind a half close or unread input, so then look for one.
     next_check = match Net.peek(connection.socket) {
-      :broken => return
+      :broken => return false
       :has_input => min(time_left, reset_check_interval)
       :quiet => time_left
     }
@@ -152,11 +156,11 @@ fn wait_for_end(edit connection: listener.Connection, id: Int, timeout: Duration
       next_check,
       () => shared_state.read(Shared, relay => relay.has_ended(id)),
     ) catch _ {
-      return
+      return false
     }
 
     // A clerk who has closed the sending side may still be reading, so that doesn't end the wait.
-    if event is :condition_met { return }
+    if event is :condition_met { return false }
   }
 }
 

@@ -424,6 +424,23 @@ test "a change isn't sent when too little of its time is left for the reply" wit
   })
 }
 
+test "a retry that's still waiting after 7 s goes behind the others, and is still sent"
+    with scenarios {
+  with_relay(() => {
+    _ = send("ann", "SEATS BA1\n")
+    wait(4s)
+    _ = send("bob", "SEATS BA2\n")
+    expect dial("lost").say("ECHO 1|") == "SEATS BA1|SEATS BA2|ECHO 2|"
+    close("lost")
+    wait(4s)
+
+    line = dial("line")
+    expect line.say("ECHO 1|") == "SEATS BA2|ECHO 2|SEATS BA1|ECHO 3|"
+    _ = line.say("2 SEATS|ECHO 2|1 SEATS|ECHO 3|")
+    expect receive("ann") == "OK 1 SEATS\n"
+  })
+}
+
 test "a shutdown lets the host finish, and gives every question an answer" with scenarios {
   with_relay(() => {
     line = dial("line")
@@ -775,6 +792,41 @@ test "however long the queue, a sound host's reply reaches each question that wa
     } else {
       expect replies >= 5 * 8
     }
+  })
+}
+
+// Plays a line that echoes its markers at once, and answers nothing.
+fn play_mute_line(name: Str) {
+  connect_to(name, 9000)
+  var to_say = ""
+  while not Play.is_finished() {
+    requests = write_bytes(name, replace(edit to_say, ""), 500ms).bytes().utf8_lossy().lines()
+    for request in requests {
+      if request.starts_with("ECHO") { to_say.add("{request}\n") }
+    }
+  }
+}
+
+test "under overload, retries from a silent line don't each reach a sound one too late"
+    with scenarios, Host = FakeHost(0, 0), Play = Progress {} {
+  set_time_limit(120s)
+  with_relay(() => {
+    answers = tasks.all(
+      () => {
+        by_clerk = tasks.map_index(300, number => {
+          _ = tasks.sleep(100ms * number)
+          write_bytes("PAX{number}", "SEATS BA{number}\n", 11s).bytes().utf8_lossy()
+        })
+
+        Play.finish()
+        by_clerk
+      },
+      () => play_slow_line("sound", 2500ms),
+      () => play_mute_line("mute"),
+    ).0
+
+    // The queue is full for over 30 s, in which the sound line begins twelve batches.
+    expect answers.count(answer => answer.starts_with("OK")) >= 12 * 8
   })
 }
 

@@ -186,6 +186,13 @@ pub fn Relay.has_ended(self, id: Int) -> Bool { @questions.at(id).stage is :ende
 
 pub fn Relay.was_sent(self, id: Int) -> Bool { @questions.at(id).sends > 0 }
 
+// If the question is waiting for another try, moves it behind the other retries.
+pub fn Relay.give_way(edit self, id: Int) {
+  if not @queue.retries.has(id) { return }
+  @queue.remove(id)
+  @queue.push(id, :retries)
+}
+
 // Returns the question's outcome. If it has none yet, its time has run out, and it ends now.
 pub fn Relay.conclude(edit self, id: Int) -> Outcome {
   claim @questions.get(id) is some(question) and question.stage == :ended(result)
