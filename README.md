@@ -79,8 +79,9 @@ Proved:
 - **Whose reply.** A question gets a reply only at an echo, or as its line closes. Some matching then fits the questions that were written before that marker (at a close, all that are open) and the replies since the last echo, and every one that fits gives it that reply. The limit on held replies never changes that answer. Lines that may be notices are left out first, and so are replies that come while no question is open.
 - **Delivering and asking again.** At that point, a question that hasn't ended gets its reply if that's certain. If it isn't, and this was the question's latest try, a harmless one is queued again unless it has had three, and any other ends. In a shutdown, this is only tested.
 - **Sent once.** In all that the relay ever gives its lines to write, a change appears once at most. What's given is passed to a connection once at most, each request as a line of text. Only a question that's in the queue is given out, and the queue holds exactly those that are waiting.
+- **Which line.** While the relay counts any line as sound, it gives no change or retry to a line that isn't, such as a silent one. Nor does it give a question to a line that has had it, while a sound line hasn't. Finding out that a line is silent or overdue is only tested.
 - **Failed or uncertain.** A change that ends as failed was never given to a line, and never will be. Only a change that was given to one is uncertain, and only a question that was given to one has a reply.
-- **One answer.** A question's outcome never changes. Each line that's read from a clerk is answered once before the next is read, unless the connection breaks. A known question's answer is its own outcome, under the right one of `OK`, `FAILED` and `UNCERTAIN`, with any reply unchanged.
+- **One answer.** A question's outcome never changes. Each whole line that's read from a clerk is answered once before the next is read, unless the connection breaks. A known question's answer is its own outcome, under the right one of `OK`, `FAILED` and `UNCERTAIN`, with any reply unchanged.
 - **What's a change.** A clerk's line is a change just if it fits an entry that the catalog file calls one. It's refused just if it fits no entry, has a byte over 127, or is an echo request. Its text is kept unchanged, has no CR or LF, and reads the same to a 7-bit host.
 - **The catalog's shapes.** A question takes the reply shapes of the entries that it fits, and no others. No reply or notice in the catalog file is left out.
 - **Recovery.** No reply is kept past an echo. Once a line's last open question is settled, it's ready for another batch, whatever the host did before.
@@ -89,10 +90,12 @@ Only tested:
 - Parsing shapes, comparing one word with a shape's, and filling in a reply's `{name}`. The proofs use the same code to say what fits.
 - Writing a marker's text and recognizing its echo, and that setting notices aside loses no matching. A line is compared with a model that lists every matching, notices and markers included.
 - That each line's output and input use its own connection, and that none of its input is dropped.
+- When a line is silent or overdue, and that a ready line is given all that it may take. Random runs are compared with a model that works both out from the text on each line. The order of the queue is tested by examples.
+- Which first lines close a connection, and that a last line with no ending is answered.
 - That answers do arrive, and in time: waking clerks and lines, the timers, moving overdue questions, leaving time for a reply however long the queue, and that nothing ends a question early. Random runs of clerks, lines, skips and delays check that every question ends, and that the lines recover.
 - Shutdown, a crash, clerks who leave, the limits on sizes, clerks and lines, and what's logged. Many clerks ask at once of an unreliable host, both in simulation and on real sockets.
 
-Checked at run time: only a waiting question is sent, only one that has been sent takes a reply, and a batch is never empty and only goes to a line that's ready.
+Checked at run time: an id that's read from the queue is really in it, only a question that has been sent takes a reply, and a batch is never empty and only goes to a line that's ready.
 
 Not tested: running short of memory.
 

@@ -48,13 +48,28 @@ pub fn Queue.remove(edit self, id: Int) {
 // wanted. Ids count up, so that's the lowest. A retry thus goes ahead of later questions, but those
 // that a silent line took out of turn can't keep an earlier booking waiting for ever.
 pub fn Queue.next(self, wants_retry: fn(Int) -> Bool) -> Int? {
-  older(@first_retry(wants_retry), older(@changes.first(), @harmless.first()))
+  claim if result is some(id) {
+    @harmless.has(id) or @changes.has(id) or (@retries.has(id) and wants_retry(id))
+  }
+
+  older(@first_retry(wants_retry), older(first_in(@changes), @first_harmless()))
 }
 
+pub fn Queue.first_harmless(self) -> Int? { first_in(@harmless) }
+
 fn Queue.first_retry(self, is_wanted: fn(Int) -> Bool) -> Int? {
-  first = try @retries.first()
+  first = try first_in(@retries)
   if is_wanted(first) { return first }  // This saves listing them all.
-  try @retries.keys().first_where(id => is_wanted(id))
+  member_of(@retries, try @retries.keys().first_where(id => is_wanted(id)))
+}
+
+fn first_in(lane: KeyQueue<Int>) -> Int? { member_of(lane, try lane.first()) }
+
+// A KeyQueue doesn't claim to hold the keys that it gives out, and the relay's proofs need that.
+fn member_of(lane: KeyQueue<Int>, id: Int) -> Int {
+  require lane.has(id)
+
+  id
 }
 
 fn older(a: Int?, b: Int?) -> Int? {

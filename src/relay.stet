@@ -46,8 +46,8 @@ pub type Relay {
     if @lines.get(id) is some(kept) { line.attempts_in(kept.output).is_empty() }
   }
 
-  // The queue holds exactly the questions that are waiting.
-  claim every id: Int { @queue.has(id) == @is_waiting(id) }
+  // The queue holds exactly the questions that are waiting, and each is in the right lane.
+  claim every id: Int { @queue.has(id) == @is_waiting(id) and @is_in_lane(id) }
   claim every id: Int {
     if @questions.has(id) { id <= @last_id }
   }
@@ -77,6 +77,33 @@ spec fn Relay.is_waiting(self, id: Int) -> Bool {
   @questions.get(id) is some(question) and question.stage is :waiting
 }
 
+spec fn Relay.is_in_lane(self, id: Int) -> Bool {
+  question = @questions.get(id) else return true
+  (if @queue.harmless.has(id) { question.sends == 0 and question.request.effect is :harmless })
+    and (if @queue.changes.has(id) { question.sends == 0 and question.request.effect is :changes })
+    and (if @queue.retries.has(id) { question.sends > 0 })
+}
+
+spec fn Relay.is_sound(self, line_id: Int) -> Bool {
+  @lines.get(line_id) is some(found) and found.is_sound()
+}
+
+spec fn Relay.has_had(self, line_id: Int, id: Int) -> Bool {
+  @questions.get(id) is some(question) and question.sent_to.has(line_id)
+}
+
+// Whether the question is waiting, and needn't wait for another line than this.
+spec fn Relay.may_take(self, line_id: Int, id: Int) -> Bool {
+  question = @questions.get(id) else return false
+  if question.stage is not :waiting { return false }
+  if question.sends == 0 and question.request.effect is :harmless { return true }
+  every other: Int {
+    if @is_sound(other) {
+      @is_sound(line_id) and (question.sent_to.has(other) or not question.sent_to.has(line_id))
+    }
+  }
+}
+
 spec fn Relay.has_same_questions(self, before: Relay) -> Bool {
   @last_id >= before.last_id
     and every id: Int { continues(before.questions.get(id), @questions.get(id)) }
@@ -85,7 +112,9 @@ spec fn Relay.has_same_questions(self, before: Relay) -> Bool {
 spec fn continues(before: Question?, after: Question?) -> Bool {
   was = before else return after is none
   now = after else return false
-  now.request == was.request and if was.stage is :ended(_) { now == was }
+  now.request == was.request
+    and was.sent_to.is_prefix_of(now.sent_to)
+    and if was.stage is :ended(_) { now == was }
 }
 
 spec fn Relay.reply_to(self, id: Int) -> List<u8>? {
@@ -168,7 +197,7 @@ fn Relay.offer_queue(edit self, edit tx: Tx) {
 
   tx.wake_all(news_for_lines)
   while @phase is not :serving and @queue.any() is some(id) {
-    invariant every each: Int { @queue.has(each) == @is_waiting(each) }
+    invariant every each: Int { @queue.has(each) == @is_waiting(each) and @is_in_lane(each) }
     invariant @has_same_questions(old self)
     invariant every each: Int {
       if @questions.get(each) is some(kept) { kept.sends == times_in(@written, each) }
@@ -378,16 +407,24 @@ pub fn Relay.has_batch_for(self, line_id: Int) -> Bool {
 
 // Returns the question that this line should take next, passing over those that wait for others.
 fn Relay.next_for(self, line_id: Int) -> Int? {
+  claim if result is some(id) { @may_take(line_id, id) }
+
   if @lines.at(line_id).is_sound() { return @queue.next(id => @suits_retry(line_id, id)) }
-  if @lines.any((_, other) => other.is_sound()) { return @queue.harmless.first() }
-  @queue.next(_ => true)
+  if @has_sound_line(besides: []) { @queue.first_harmless() } else { @queue.next(_ => true) }
 }
 
 // A sound line takes a retry that it has had before only if every sound line has had it.
 fn Relay.suits_retry(self, line_id: Int, question_id: Int) -> Bool {
   sent_to = @questions.at(question_id).sent_to
-  not sent_to.has(line_id)
-    or not @lines.any((id, other) => other.is_sound() and not sent_to.has(id))
+  not sent_to.has(line_id) or not @has_sound_line(besides: sent_to)
+}
+
+fn Relay.has_sound_line(self, besides: [Int]) -> Bool {
+  claim result or every id: Int {
+    if @is_sound(id) { besides.has(id) }
+  }
+
+  @lines.any((id, each) => each.is_sound() and not besides.has(id))
 }
 
 // Gives the line a batch if it can take one, and returns what to write to it. The questions count
@@ -395,7 +432,27 @@ fn Relay.suits_retry(self, line_id: Int, question_id: Int) -> Bool {
 pub fn Relay.next_output(edit self, catalog: Catalog, line_id: Int) -> List<Outgoing> {
   claim last Line.take_output returned result
   claim @written == old @written + line.attempts_in(result)
-  claim every attempt in line.attempts_in(result) { (old self).is_waiting(attempt.question) }
+  claim every attempt in line.attempts_in(result) {
+    (old self).may_take(line_id, attempt.question) and @has_had(line_id, attempt.question)
+  }
+
+  // While a sound line is dialed in, a change is never put on a silent one.
+  claim if @lines.get(line_id) is some(given) and given.is_silent() {
+    every other: Int {
+      if (old self).is_sound(other) {
+        every attempt in line.attempts_in(result) { attempt.request.effect is :harmless }
+      }
+    }
+  }
+
+  // A question isn't asked again on the same line while a sound line hasn't had it.
+  claim every attempt in line.attempts_in(result) {
+    if (old self).has_had(line_id, attempt.question) {
+      every other: Int {
+        if (old self).is_sound(other) { (old self).has_had(other, attempt.question) }
+      }
+    }
+  }
 
   // A line that can take a batch is given one, and it's that line which waits for the replies.
   claim if (old self).has_batch_for(line_id) {
@@ -422,40 +479,59 @@ fn Relay.take_batch(edit self, line_id: Int) -> List<Attempt> {
 
   claim @has_same_questions(old self)
   claim @written == old @written + result
-  claim every attempt in result { (old self).is_waiting(attempt.question) }
+  claim every attempt in result {
+    (old self).may_take(line_id, attempt.question) and @has_had(line_id, attempt.question)
+  }
+
   claim line.are_distinct(result)
   claim @has_replies_from(old self, [])
 
   var batch = List<Attempt>()
   while batch.size < max_batch_size and @next_for(line_id) is some(id) {
-    invariant every each: Int { @queue.has(each) == @is_waiting(each) }
+    invariant identical(@lines, old @lines)
+    invariant @has_replies_from(old self, [])
     invariant @has_same_questions(old self)
     invariant every each: Int {
-      if @is_waiting(each) { (old self).is_waiting(each) }
+      if @is_waiting(each) {
+        identical(@questions.get(each), (old self).questions.get(each))
+      }
     }
 
     invariant every attempt in batch {
-      (old self).is_waiting(attempt.question) and not @is_waiting(attempt.question)
+      (old self).may_take(line_id, attempt.question)
+        and @has_had(line_id, attempt.question)
+        and not @is_waiting(attempt.question)
     }
 
-    invariant every attempt in @written { @was_asked(attempt) }
-    invariant every each: Int {
-      if @questions.get(each) is some(kept) { kept.sends == times_in(@written, each) }
-    }
-
-    invariant every attempt in @written {
-      if attempt.request.effect is :changes { times_in(@written, attempt.question) == 1 }
-    }
-
-    @queue.remove(id)
-    edit question = @questions.at_to_edit(id)
-    number = question.send(line_id)
-    attempt = Attempt { question: id, number, request: question.request }
-    @written = proof_only(@written + [attempt])
-    batch.push(attempt)
+    batch.push(@take_question(line_id, id))
   }
 
   batch
+}
+
+fn Relay.take_question(edit self, line_id: Int, id: Int) -> Attempt {
+  proved require @is_waiting(id)
+  claim identical(self, Relay {
+    ..old self,
+    questions: @questions,
+    queue: @queue,
+    written: @written,
+  })
+
+  claim @has_same_questions(old self)
+  claim @written == old @written + [result]
+  claim result.question == id and @has_had(line_id, id)
+  claim @questions.get(id) is some(question) and question.stage is :sent
+  claim every other: Int {
+    other == id or identical(@questions.get(other), (old self).questions.get(other))
+  }
+
+  @queue.remove(id)
+  edit question = @questions.at_to_edit(id)
+  number = question.send(line_id)
+  attempt = Attempt { question: id, number, request: question.request }
+  @written = proof_only(@written + [attempt])
+  attempt
 }
 
 // Takes one line of text from the host. Returns false if the line has to be closed. A line that may
