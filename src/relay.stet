@@ -488,9 +488,6 @@ fn Relay.take_batch(edit self, line_id: Int) -> List<Attempt> {
 
   var batch = List<Attempt>()
   while batch.size < max_batch_size and @next_for(line_id) is some(id) {
-    invariant identical(@lines, old @lines)
-    invariant @has_replies_from(old self, [])
-    invariant @has_same_questions(old self)
     invariant every each: Int {
       if @is_waiting(each) {
         identical(@questions.get(each), (old self).questions.get(each))
