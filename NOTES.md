@@ -2,12 +2,7 @@
 
 ## Open questions about the spec
 
-- **What does a notice look like?** If any line could be a notice, no reply could ever be delivered. So the catalog declares notices too. A line may be a notice if it has a notice's shape, or no declared shape at all. A notice that isn't declared and has a reply's shape is caught only if it leaves no matching. If it stands in for a skipped reply, nothing can tell, and the clerk gets it as `OK`. A reply with a notice's shape is never delivered, so with the demo catalog the status of a diverted flight always fails.
-- **Can a late reply come after a later marker?** The spec says that the host answers in order, so we take "late" to mean that all behind it is late too. A host that lets a marker overtake a reply is caught only if that leaves no matching. Otherwise a clerk can get the reply before theirs, as Bob gets `BOOKED ANN` if the shape is `BOOKED *`. Shapes that repeat a word of the request, such as `BOOKED {name}`, guard against that.
-- **What do the host and the clerks speak?** The spec gives no protocol. We take one line of text for each request, reply and notice, and the operator declares their shapes.
-- **Who may connect?** The spec has no sign-in, and an old host couldn't do one. Whoever reaches the clerks' port may ask, and whoever reaches the lines' port may play the host, so both belong on a private network.
-- **Is a change that a clerk types again "sent twice"?** We take it as a new question, since two equal bookings may both be meant.
-- **Does waiting for a line count against the timeout?** The spec gives no times. We keep the whole wait within `--timeout`, and keep its last 30% for the reply. If the host needs longer than that for a batch, a long queue still makes its questions time out. Starting the timeout again at the first send would cure that, but a clerk could wait twice as long.
+- **What counts as a notice when a line is judged silent?** Text with no declared shape may be a notice and can't be a reply, so we count it as one, and a line that answers only with noise becomes silent. A reply that fits no open question is neither a notice nor an answer. It starts the count again, but doesn't end a silence.
 
 ## Rules that must always hold
 
@@ -25,6 +20,8 @@
 Times are for the default `--timeout` of 10 s, and scale with it. It can't be under 10 ms.
 
 - A clerk's next question starts only when the last has been answered. An uncertain change may still take effect after that.
+- A change that a clerk types again is a new question, and is sent too.
+- Waiting for a line counts against the timeout. If the host needs over 3 s for a batch, a long queue makes its questions time out.
 - A question that no line has taken in 7 s fails, so a first try has at least 3 s for its reply. A retry that's waiting at 7 s goes behind the other retries, and fails at 10 s.
 - A line takes one batch at a time, of up to 8 questions. A change or a retry has a marker on each side.
 - A harmless question is sent three times at most. A retry goes behind other retries, and otherwise ahead of the questions that were asked after it.
@@ -32,11 +29,11 @@ Times are for the default `--timeout` of 10 s, and scale with it. It can't be un
 - While a line owes an echo, it's sent another marker after 1, 3, 7 and 15 s, and is hung up after 30 s. An idle line is sent one every 10 s, and takes no questions until it echoes.
 - After 3 s, a line's open harmless questions are offered to the other lines. The first certain reply is delivered. A reply that comes after its question has ended is dropped.
 - A line becomes *silent* when its echoes have closed three questions in a row with nothing but echoes and notices heard. It stops being silent when it gives anything that may be a reply to an open question. The log says each once, as `line 1 is silent` and `line 1 is answering again`.
-- For silence, text with no declared shape counts as a notice. A reply that fits no open question starts the count again, but doesn't end a silence.
 - A line is *sound* if it has echoed a marker, and is neither overdue (owing an echo for 3 s) nor silent. While any line is sound, changes and retries go only to sound lines, and a silent one takes only first tries of harmless questions. With no sound line, any ready line takes any question.
 - If a sound line hasn't had a question, its retry goes to such a line, and waits if they're all busy. Otherwise any sound line will do. A question that waits for a sound line doesn't hold up others that a ready line may take.
 - When a line closes, the replies that the relay has read are delivered if they're certain.
 - If no matching fits the replies before a marker, none of them is delivered, and the line carries on from that marker. If a marker is echoed twice or out of order, or the host sends a line of over 16 KiB, the line is hung up. At most 256 lines may be dialed in.
+- A line of text from the host may be a notice if it has a notice's shape, or no declared shape at all. A reply with a notice's shape is never delivered, so with the demo catalog the status of a diverted flight always fails.
 - Notices go to the log, and not to clerks. The text of a line that may be a reply, or has no declared shape, isn't logged.
 - A question that fits several catalog entries is a change if any of them is. A clerk can't send an echo request.
 - A question with a byte over 127 is unknown, since a 7-bit host could read another request in it. Replies and notices may have such bytes.

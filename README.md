@@ -71,6 +71,15 @@ A shape is compared word by word, ignoring ASCII case.
 
 The relay can only be as right as the catalog, so declare every reply and notice. A line that fits both a reply and a notice is never delivered.
 
+## When a reply can be wrong
+
+The relay takes it that the host sends one line of text for each message, that all its notices are declared, and that it answers in order, so that a marker never overtakes a reply. If not, a clerk can get a wrong reply:
+
+- **An undeclared notice with a reply's shape** is delivered as the reply, if the real one was skipped.
+- **A host that answers out of order** can give a clerk another's reply. If the shape is `BOOKED *`, Bob can get `OK BOOKED ANN`.
+
+The relay catches these only when they leave no matching. To guard against them, repeat a word of the request in the reply's shape, as in `BOOKED {name}`, wherever the host's reply has one. A line with any other word there is then never taken for that question's reply.
+
 ## What's proved, and what's tested
 
 The proofs cover the relay's state, and the calls that connect it to the sockets. They trust the catalog, and assume Stet's own libraries, such as the listener and the shared state.
