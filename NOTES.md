@@ -2,7 +2,8 @@
 
 ## Open questions about the spec
 
-- **What counts as a notice when a line is judged silent?** Text with no declared shape may be a notice and can't be a reply, so we count it as one, and a line that answers only with noise becomes silent. A reply that fits no open question is neither a notice nor an answer. It starts the count again, but doesn't end a silence.
+- **What does `RELAY CHECKED` give for a change that was checked, and has since had a late reply?** It's no longer uncertain, so we give `FAILED not_uncertain`, though the command is a repeat.
+- **How long may a command wait for the disk?** The ticket gives no limit, so saving doesn't count against `--timeout`. A write that the disk hasn't confirmed in 30 s counts as not saved.
 
 ## Rules that must always hold
 
@@ -14,21 +15,25 @@
 6. A skipped or late reply doesn't spoil the line for the questions that come after it.
 7. While a sound line is dialed in, my booking is never put on a silent one.
 8. My question isn't asked again on a line that missed it while a sound line hasn't had it.
+9. However often I repeat my reference, from any connection and across any restart, the host gets one change for it at most.
+10. If I'm told `FAILED not_sent`, nothing under my reference has reached the host.
+11. A reply that's recorded under my reference is mine, and never changes.
+12. What a command has told me survives a shutdown, a kill or a power cut. But an outcome that couldn't be saved may become uncertain.
 
 ## Other rules that a user would notice
 
 Times are for the default `--timeout` of 10 s, and scale with it. It can't be under 10 ms.
 
 - A clerk's next question starts only when the last has been answered. An uncertain change may still take effect after that.
-- A change that a clerk types again is a new question, and is sent too.
+- A change with no reference that a clerk types again is a new question, and is sent too.
 - Waiting for a line counts against the timeout. If the host needs over 3 s for a batch, a long queue makes its questions time out.
 - A question that no line has taken in 7 s fails, so a first try has at least 3 s for its reply. A retry that's waiting at 7 s goes behind the other retries, and fails at 10 s.
 - A line takes one batch at a time, of up to 8 questions. A change or a retry has a marker on each side.
 - A harmless question is sent three times at most. A retry goes behind other retries, and otherwise ahead of the questions that were asked after it.
 - A new line gets no questions until it has echoed a marker, and whatever it says before that is dropped.
 - While a line owes an echo, it's sent another marker after 1, 3, 7 and 15 s, and is hung up after 30 s. An idle line is sent one every 10 s, and takes no questions until it echoes.
-- After 3 s, a line's open harmless questions are offered to the other lines. The first certain reply is delivered. A reply that comes after its question has ended is dropped.
-- A line becomes *silent* when its echoes have closed three questions in a row with nothing but echoes and notices heard. It stops being silent when it gives anything that may be a reply to an open question. The log says each once, as `line 1 is silent` and `line 1 is answering again`.
+- After 3 s, a line's open harmless questions are offered to the other lines. The first certain reply is delivered. A reply that comes after its question has ended is dropped, unless that's a change with a reference.
+- A line becomes *silent* when its echoes have closed three questions in a row with nothing but echoes and notices heard. It stops being silent when it gives anything that may be a reply to an open question. The log says each once, as `line 1 is silent` and `line 1 is answering again`. Text with no declared shape counts as a notice here. A reply that fits no open question starts the count again, but doesn't end a silence.
 - A line is *sound* if it has echoed a marker, and is neither overdue (owing an echo for 3 s) nor silent. While any line is sound, changes and retries go only to sound lines, and a silent one takes only first tries of harmless questions. With no sound line, any ready line takes any question.
 - If a sound line hasn't had a question, its retry goes to such a line, and waits if they're all busy. Otherwise any sound line will do. A question that waits for a sound line doesn't hold up others that a ready line may take.
 - When a line closes, the replies that the relay has read are delivered if they're certain.
@@ -39,5 +44,16 @@ Times are for the default `--timeout` of 10 s, and scale with it. It can't be un
 - A question with a byte over 127 is unknown, since a 7-bit host could read another request in it. Replies and notices may have such bytes.
 - A line of text that's blank or has a control character other than a tab fits no shape. The relay ends its lines with LF, and accepts LF or CR LF. Text with no line ending before a close may have been cut short. The host's is dropped, and a clerk's gets `FAILED cut_short`, even if it's blank.
 - An unknown or blank line closes the connection only if it's the first, and is an HTTP request or has a control character other than a tab. A well-formed HTTP request gets no answer. Questions behind such a line, or behind one that's too long, are neither sent nor answered. A clerk who's silent for an hour, or takes over a minute to send one line, is disconnected.
-- A question is withdrawn if its clerk's connection is reset before it's sent, though a reset can take 100 ms to notice. An ordinary close doesn't withdraw it, since the clerk may still be reading. But an answer to a clerk who has gone causes a reset, which drops their later questions.
-- In a shutdown, queued questions fail, including those that are queued for another try. The rest have been sent, and get 2 s more if their timeout allows. Nothing is saved, so nothing is sent again after a restart.
+- A question with no reference is withdrawn if its clerk's connection is reset before it's sent, though a reset can take 100 ms to notice. An ordinary close doesn't withdraw it, since the clerk may still be reading. But an answer to a clerk who has gone causes a reset, which drops their later questions.
+- In a shutdown, queued questions fail, including those that are queued for another try. The rest have been sent, and get 2 s more if their timeout allows. Nothing is sent again after a restart.
+
+With `--ledger`:
+
+- A change's timeout starts once its reference is saved. It's under way from the moment that it's asked, so other words get `FAILED reference_in_use` even then.
+- Whoever waits for a change that's under way gets that change's own answer, such as `FAILED no_line` or `FAILED ledger`. `RELAY CHECKED` doesn't wait for it, and gives `FAILED not_uncertain`.
+- A command's answer waits until all that happened before it has been saved, or has failed to be. In a shutdown, that wait ends after 3 s. A question that isn't a command never waits for the disk.
+- An outcome that couldn't be saved is tried again every second. A reference or a check that got `FAILED ledger` may have reached the disk all the same, so it's undone there too. After a crash before that, the reference is `UNCERTAIN restarted`, or the check stands.
+- The request in `RELAY ONCE` is the rest of the line from its first word, unchanged. Spacing doesn't count when words are compared. The limit of 1,024 bytes is for the whole line.
+- The number in `RELAY DOUBT` is a word of digits, of any length, that isn't zero. A command with a control character other than a tab is malformed, and a malformed command counts as an unknown line.
+- A reference that's freed and taken again has its place in the doubt list from when it was last taken.
+- A late reply is logged as `reference A1 got a late reply`. It has to come on the line that had the change, before that line is hung up.
