@@ -1,0 +1,39 @@
+// The commands that a clerk can give a relay that keeps a ledger.
+import ./catalog { Catalog, Request }
+import ./shape
+
+const max_reference_size = 32
+
+// A clerk's name for a change. It's kept in capitals, so that case is ignored.
+pub type Reference = Text
+  where 1 <= it.size <= max_reference_size
+    and it.bytes.all(byte => byte is 'A'..='Z' | '0'..='9' | '-')
+
+pub type Command = once(Reference, Request) | outcome(Reference)
+
+pub fn is_command(line: [u8]) -> Bool {
+  line.words().first() is some(word) and word.equals_no_case_ascii("RELAY")
+}
+
+// Returns none unless the line is a well-formed command.
+pub fn parse(catalog: Catalog, line: [u8]) -> Command? {
+  if shape.has_control_byte(line) { return none }
+  match (try line.upper_ascii().into_text()).words().list() {
+    ["RELAY", "ONCE", word, ..] => {
+      request = try catalog.request(after_words(line, 3))
+      if request.effect is not :changes { return none }
+      :once(try Reference.of(word), request)
+    }
+    ["RELAY", "OUTCOME", word] => :outcome(try Reference.of(word))
+    else => none
+  }
+}
+
+fn after_words(line: [u8], count: Size) -> [u8] {
+  var rest = line.trim_start()
+  for _ in 0..count {
+    rest = rest[(rest.find_where(byte => byte.is_space()) else rest.size)..].trim_start()
+  }
+
+  rest
+}

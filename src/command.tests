@@ -1,0 +1,38 @@
+import ./helpers { airline, request }
+
+fn parsed(line: [u8]) -> Command? { parse(airline(), line) }
+
+test "a line is a command just if its first word is RELAY" {
+  expect is_command(each("RELAY", "relay x", " \tRelay\tONCE"))
+  expect not is_command(each("", " ", "RELAYS", "RELAY-1 A", "STATUS RELAY"))
+}
+
+test "command words and references ignore case, and the request is kept as it was typed" {
+  expect parsed(" relay\tOnce  a-1 \t book  Ba1\tAnn ") == :once("A-1", request("book  Ba1\tAnn "))
+  expect parsed("Relay outcome a-1 ") == :outcome("A-1")
+}
+
+test "a reference has 1 to 32 characters" {
+  size = each(0..40)
+  expect (parsed("RELAY OUTCOME {"A".repeat(size)}") is not none) == (1 <= size <= 32)
+}
+
+test "a reference has only ASCII letters, digits and hyphens" {
+  byte = u8(each(0..256))
+  expect (parsed(concat(["RELAY OUTCOME A", [byte], "1"])) is not none)
+    == (byte.is_letter() or byte.is_digit() or byte == '-')
+}
+
+test "a command with a word wrong, missing or left over is malformed" {
+  rest = each("", "HELLO A1", "ONCE", "ONCE A1", "ONCE BOOK BA1 ANN", "OUTCOME", "OUTCOME A1 A2")
+  expect parsed("RELAY {rest}") is none
+}
+
+test "only a change that the catalog allows can be asked for once" {
+  text = each("STATUS BA1", "ECHO 1", "BOOK BA1", "BOOK BA1 MÜLLER", "RELAY ONCE A2 BOOK BA1 ANN")
+  expect parsed("RELAY ONCE A1 {text}") is none
+}
+
+test "a control character doesn't separate a command's words" {
+  expect parsed(each("RELAY\rOUTCOME A1", "RELAY ONCE A1\rBOOK BA1 ANN")) is none
+}
