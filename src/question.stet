@@ -9,6 +9,7 @@ pub type Reason =
   | line_lost  // Its line closed first.
   | timeout    // Its time ran out after it was sent.
   | stopping   // The relay is shutting down.
+  | restarted  // It was under way when the relay last stopped.
 
 pub type Outcome = reply(List<u8>) | failed(Reason) | uncertain(Reason)
 pub type Stage = waiting | sent | ended(Outcome)

@@ -1,0 +1,53 @@
+// What's recorded under each reference, and the events that rebuild it after a restart.
+import bytes { Bytes }
+import ./command { Reference }
+import ./question { Outcome }
+
+// One record on the disk. A change that has failed frees its reference.
+pub type Event = taken(Reference, List<u8>) | ended(Reference, Outcome)
+pub Event is Bytes
+
+// `number` gives the order in which changes were asked. There's no outcome while it's under way.
+pub data Entry { number: Int, request: List<u8>, outcome: Outcome? = none }
+
+pub fn Entry.has_words_of(self, request: [u8]) -> Bool {
+  @request.upper_ascii().words().list() == request.upper_ascii().words().list()
+}
+
+pub type Book { pub readonly entries: Map<Reference, Entry> = Map(), last_number: Int = 0 }
+
+pub fn Book.new() -> Book { Book {} }
+
+// Returns false, and changes nothing, if the event can't follow those before it.
+pub fn Book.apply(edit self, event: Event) -> Bool {
+  match event {
+    :taken(reference, request) => {
+      if @entries.has(reference) { return false }
+      @last_number += 1
+      @entries[reference] = Entry { number: @last_number, request }
+    }
+    :ended(reference, outcome) => {
+      edit entry = @entries.get(reference) else return false
+      if not may_follow(entry.outcome, outcome) { return false }
+      if outcome is :failed(_) {
+        _ = @entries.swap_remove(reference)
+      } else {
+        entry.outcome = outcome
+      }
+    }
+  }
+
+  true
+}
+
+// Only a late reply can replace an outcome.
+fn may_follow(recorded: Outcome?, outcome: Outcome) -> Bool {
+  recorded is none or (recorded is some(:uncertain(_)) and outcome is :reply(_))
+}
+
+// Call this once the disk's events have been applied. It needs no event, as every start does it.
+pub fn Book.restart(edit self) {
+  for _, edit entry in @entries {
+    if entry.outcome is none { entry.outcome = :uncertain(:restarted) }
+  }
+}
