@@ -10,6 +10,9 @@ pub type Reason =
   | timeout    // Its time ran out after it was sent.
   | stopping   // The relay is shutting down.
   | restarted  // It was under way when the relay last stopped.
+  | ledger  // The ledger couldn't save it.
+  | not_sent  // Its reference is free.
+  | reference_in_use  // Its reference was taken for other words.
 
 pub type Outcome = reply(List<u8>) | failed(Reason) | uncertain(Reason)
 pub type Stage = waiting | sent | ended(Outcome)

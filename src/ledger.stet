@@ -1,0 +1,143 @@
+// Decides each command's answer, and what has to be on the disk first. The keeper does the saving.
+//
+// Writes go to the disk in batches, in the order that they arose. An answer is held with the next
+// batch, so a clerk is told nothing until all that came before has been saved or has failed to be.
+import tasks
+import ./book { Book, Event }
+import ./catalog { Request }
+import ./command { Command, Reference }
+import ./question { Outcome }
+
+pub const work_to_save = tasks.Notify.new()
+pub const change_cleared = tasks.Notify.new()
+const answered = tasks.Notify.new()
+
+pub fn answer_to(ticket: Int) -> tasks.Notify { answered.derive(ticket) }
+
+// This is edited in place, as it's too large to draft. So a panic in it ends the process.
+pub shared port Books = Ledger {
+  submit,
+  has_answer,
+  take_answer,
+  end,
+  take_cleared,
+  has_work,
+  begin_save,
+  end_save,
+}
+
+pub data Change { reference: Reference, request: Request }
+
+type Write =
+  | take_reference(Change)  // The change waits for this, and fails if it isn't saved.
+  | record(Event)           // This has happened, whether or not it's saved.
+
+fn Write.event(self) -> Event {
+  match self {
+    :take_reference(change) => :taken(change.reference, change.request.text)
+    :record(event) => event
+  }
+}
+
+data Batch { writes: List<Write> = [], answers: List<(Int, Outcome)> = [] }
+
+// A ticket is the number of one command, under which its clerk collects the answer.
+pub type Ledger {
+  book: Book,
+  waiters: Map<Reference, List<Int>> = Map(),  // the tickets that wait for each change under way
+  next: Batch = Batch {},
+  saving: Batch = Batch {},
+  cleared: Deque<Change> = Deque(),  // changes whose references are saved, so they may be sent
+  answers: Map<Int, Outcome> = Map(),
+  last_ticket: Int = 0,
+}
+
+// Starts from the book as the disk had it.
+pub fn Ledger.new(take book: Book) -> Ledger {
+  book.restart()
+  Ledger { book }
+}
+
+// Takes a command, and returns its ticket.
+pub fn Ledger.submit(edit self, command: Command) -> Int {
+  @last_ticket += 1
+  ticket = @last_ticket
+  match command {
+    :once(reference, request) => @once(ticket, Change { reference, request })
+    :outcome(reference) => @give_outcome(ticket, reference)
+  }
+
+  work_to_save.wake_all()
+  ticket
+}
+
+fn Ledger.once(edit self, ticket: Int, change: Change) {
+  if @book.entries.get(change.reference) is some(entry) {
+    if not entry.has_words_of(change.request.text) {
+      return @hold(ticket, :failed(:reference_in_use))
+    }
+  } else {
+    @apply(:taken(change.reference, change.request.text))
+    @next.writes.push(:take_reference(change))
+  }
+
+  @give_outcome(ticket, change.reference)
+}
+
+fn Ledger.give_outcome(edit self, ticket: Int, reference: Reference) {
+  entry = @book.entries.get(reference) else return @hold(ticket, :failed(:not_sent))
+  match entry.outcome {
+    some(outcome) => @hold(ticket, outcome)
+    none => @waiters.get_or_insert(reference, []).push(ticket)
+  }
+}
+
+fn Ledger.apply(edit self, event: Event) {
+  if not @book.apply(event) { panic("the ledger's events are in order") }
+}
+
+fn Ledger.hold(edit self, ticket: Int, take answer: Outcome) {
+  @next.answers.push((ticket, answer))
+}
+
+fn Ledger.release(edit self, ticket: Int, take answer: Outcome) {
+  @answers[ticket] = answer
+  answer_to(ticket).wake_all()
+}
+
+pub fn Ledger.has_answer(self, ticket: Int) -> Bool { @answers.has(ticket) }
+
+pub fn Ledger.take_answer(edit self, ticket: Int) -> Outcome? { @answers.swap_remove(ticket) }
+
+pub fn Ledger.take_cleared(edit self) -> Change? { @cleared.pop_front() }
+
+// Records how a change that was cleared has ended.
+pub fn Ledger.end(edit self, reference: Reference, outcome: Outcome) {
+  @apply(:ended(reference, outcome))
+  @next.writes.push(:record(:ended(reference, outcome)))
+  for ticket in @take_waiters(reference) { @hold(ticket, outcome) }
+  work_to_save.wake_all()
+}
+
+fn Ledger.take_waiters(edit self, reference: Reference) -> List<Int> {
+  @waiters.swap_remove(reference) else []
+}
+
+pub fn Ledger.has_work(self) -> Bool { not (@next.writes.is_empty() and @next.answers.is_empty()) }
+
+// Returns the events to add to the disk. Call `end_save` before the next call.
+pub fn Ledger.begin_save(edit self) -> List<Event> {
+  @saving = replace(edit @next, Batch {})
+  @saving.writes.map(write => write.event())
+}
+
+// Takes the news that the batch is safe on the disk.
+pub fn Ledger.end_save(edit self) {
+  batch = replace(edit @saving, Batch {})
+  for write in batch.writes {
+    if write is :take_reference(change) { @cleared.push_back(change) }
+  }
+
+  change_cleared.wake_all()
+  for (ticket, answer) in batch.answers { @release(ticket, answer) }
+}

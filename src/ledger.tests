@@ -1,0 +1,56 @@
+import ./helpers { airline }
+
+fn Ledger.give(edit self, words: Str) -> Int {
+  @submit(command.parse(airline(), "RELAY {words}") else panic("a malformed command"))
+}
+
+fn Ledger.save(edit self) -> List<Event> {
+  events = @begin_save()
+  @end_save()
+  events
+}
+
+// Gives a command that doesn't wait for the host, and returns its answer.
+fn Ledger.answer(edit self, words: Str) -> Outcome? {
+  ticket = @give(words)
+  _ = @save()
+  @take_answer(ticket)
+}
+
+test "a change is cleared once, and only after its reference is saved" {
+  var ledger = Ledger(Book())
+  for _ in 0..2 { _ = ledger.give("ONCE A1 BOOK BA1 ANN") }
+  expect ledger.begin_save() == [:taken("A1", "BOOK BA1 ANN")]
+  _ = ledger.give("ONCE A2 BOOK BA1 BOB")
+  expect ledger.take_cleared() is none
+  ledger.end_save()
+  expect ledger.take_cleared()?.reference == "A1" and ledger.take_cleared() is none
+}
+
+test "nobody is told an outcome until it's saved" {
+  var ledger = Ledger(Book())
+  first = ledger.give("ONCE A1 BOOK BA1 ANN")
+  _ = ledger.save()
+  ledger.end("A1", :reply("FULL"))
+  expect ledger.begin_save() == [:ended("A1", :reply("FULL"))]
+  second = ledger.give("OUTCOME A1")
+  expect not ledger.has_answer(first) and not ledger.has_answer(second)
+
+  ledger.end_save()
+  expect ledger.take_answer(first) == :reply("FULL") and ledger.has_work()
+  expect ledger.save().is_empty() and ledger.take_answer(second) == :reply("FULL")
+  expect not ledger.has_work() and ledger.answers.is_empty() and ledger.waiters.is_empty()
+}
+
+test "whoever waits for a change that fails gets its answer, though the reference is taken again" {
+  var ledger = Ledger(Book())
+  tickets = [ledger.give("ONCE A1 BOOK BA1 ANN"), ledger.give("OUTCOME A1")]
+  expect ledger.answer("ONCE A1 BOOK BA1 BOB") == :failed(:reference_in_use)
+  ledger.end("A1", :failed(:no_line))
+  expect ledger.answer("OUTCOME A1") == :failed(:not_sent)
+
+  expect ledger.answer("ONCE A1 BOOK BA1 BOB") is none
+  ledger.end("A1", :reply("BOOKED BOB"))
+  expect ledger.answer("OUTCOME A1") == :reply("BOOKED BOB")
+  for ticket in tickets { expect ledger.take_answer(ticket) == :failed(:no_line) }
+}
