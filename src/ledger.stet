@@ -24,6 +24,7 @@ pub shared port Books = Ledger {
   has_work,
   begin_save,
   end_save,
+  owes_disk,
 }
 
 pub data Change { reference: Reference, request: Request }
@@ -47,6 +48,7 @@ pub type Ledger {
   waiters: Map<Reference, List<Int>> = Map(),  // the tickets that wait for each change under way
   next: Batch = Batch {},
   saving: Batch = Batch {},
+  owed: List<Event> = [],  // what the disk still needs to agree with the book, ahead of `next`
   cleared: Deque<Change> = Deque(),  // changes whose references are saved, so they may be sent
   answers: Map<Int, Outcome> = Map(),
   last_ticket: Int = 0,
@@ -125,19 +127,44 @@ fn Ledger.take_waiters(edit self, reference: Reference) -> List<Int> {
 
 pub fn Ledger.has_work(self) -> Bool { not (@next.writes.is_empty() and @next.answers.is_empty()) }
 
+pub fn Ledger.owes_disk(self) -> Bool { not @owed.is_empty() }
+
 // Returns the events to add to the disk. Call `end_save` before the next call.
 pub fn Ledger.begin_save(edit self) -> List<Event> {
-  @saving = replace(edit @next, Batch {})
+  batch = replace(edit @next, Batch {})
+  again = replace(edit @owed, []).map(event => Write.record(event))
+  @saving = Batch { ..batch, writes: again + batch.writes }
   @saving.writes.map(write => write.event())
 }
 
-// Takes the news that the batch is safe on the disk.
-pub fn Ledger.end_save(edit self) {
+// What became of one write. The disk goes on trying one that's unconfirmed, so a restart may or may
+// not find it.
+type Fate = saved | unconfirmed | refused
+
+// Takes the news that the disk accepted this many of the batch's first events, and whether it has
+// made those safe.
+pub fn Ledger.end_save(edit self, accepted: Size, is_synced: Bool) {
   batch = replace(edit @saving, Batch {})
-  for write in batch.writes {
-    if write is :take_reference(change) { @cleared.push_back(change) }
+  for at, write in batch.writes {
+    fate: Fate = if at >= accepted { :refused } else if is_synced { :saved } else { :unconfirmed }
+    match write {
+      :take_reference(change) => @finish_taking(change, fate)
+      :record(event) => if fate is :refused { @owed.push(event) }
+    }
   }
 
-  change_cleared.wake_all()
   for (ticket, answer) in batch.answers { @release(ticket, answer) }
+}
+
+fn Ledger.finish_taking(edit self, change: Change, fate: Fate) {
+  if fate is :saved {
+    @cleared.push_back(change)
+    change_cleared.wake_all()
+    return
+  }
+
+  undo: Event = :ended(change.reference, :failed(:ledger))
+  @apply(undo)
+  if fate is :unconfirmed { @owed.push(undo) }
+  for ticket in @take_waiters(change.reference) { @release(ticket, :failed(:ledger)) }
 }

@@ -6,7 +6,7 @@ fn Ledger.give(edit self, words: Str) -> Int {
 
 fn Ledger.save(edit self) -> List<Event> {
   events = @begin_save()
-  @end_save()
+  @end_save(accepted: events.size, is_synced: true)
   events
 }
 
@@ -23,7 +23,7 @@ test "a change is cleared once, and only after its reference is saved" {
   expect ledger.begin_save() == [:taken("A1", "BOOK BA1 ANN")]
   _ = ledger.give("ONCE A2 BOOK BA1 BOB")
   expect ledger.take_cleared() is none
-  ledger.end_save()
+  ledger.end_save(accepted: 1, is_synced: true)
   expect ledger.take_cleared()?.reference == "A1" and ledger.take_cleared() is none
 }
 
@@ -36,7 +36,7 @@ test "nobody is told an outcome until it's saved" {
   second = ledger.give("OUTCOME A1")
   expect not ledger.has_answer(first) and not ledger.has_answer(second)
 
-  ledger.end_save()
+  ledger.end_save(accepted: 1, is_synced: true)
   expect ledger.take_answer(first) == :reply("FULL") and ledger.has_work()
   expect ledger.save().is_empty() and ledger.take_answer(second) == :reply("FULL")
   expect not ledger.has_work() and ledger.answers.is_empty() and ledger.waiters.is_empty()
@@ -53,4 +53,32 @@ test "whoever waits for a change that fails gets its answer, though the referenc
   ledger.end("A1", :reply("BOOKED BOB"))
   expect ledger.answer("OUTCOME A1") == :reply("BOOKED BOB")
   for ticket in tickets { expect ledger.take_answer(ticket) == :failed(:no_line) }
+}
+
+test "a reference that can't be saved is free again, and on the disk too if it got there" {
+  var ledger = Ledger(Book())
+  tickets = [ledger.give("ONCE A1 BOOK BA1 ANN"), ledger.give("OUTCOME A1")]
+  _ = ledger.begin_save()
+  was_accepted = each(false, true)
+  ledger.end_save(accepted: if was_accepted { 1 } else { 0 }, is_synced: not was_accepted)
+  for ticket in tickets { expect ledger.take_answer(ticket) == :failed(:ledger) }
+  expect ledger.take_cleared() is none
+
+  _ = ledger.give("ONCE A1 BOOK BA1 BOB")
+  undo: List<Event> = if was_accepted { [:ended("A1", :failed(:ledger))] } else { [] }
+  expect ledger.save() == undo + [Event.taken("A1", "BOOK BA1 BOB")]
+}
+
+test "an outcome that the disk refuses is still given, and is saved ahead of what comes later" {
+  var ledger = Ledger(Book())
+  ticket = ledger.give("ONCE A1 BOOK BA1 ANN")
+  _ = ledger.save()
+  ledger.end("A1", :failed(:no_line))
+  _ = ledger.begin_save()
+  ledger.end_save(accepted: 0, is_synced: false)
+  expect ledger.take_answer(ticket) == :failed(:no_line) and ledger.owes_disk()
+
+  _ = ledger.give("ONCE A1 BOOK BA1 BOB")
+  expect ledger.save() == [:ended("A1", :failed(:no_line)), :taken("A1", "BOOK BA1 BOB")]
+  expect not ledger.owes_disk()
 }
