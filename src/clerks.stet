@@ -1,13 +1,16 @@
-// Serves a clerk's connection. Each line is a question, and gets one line back, in order.
+// Serves a clerk's connection. Each line is a question or a command, and gets one line back, in
+// order.
 import net
 import shared_state
 import tasks
 import server/listener
+import ./asking
 import ./catalog { Catalog, Request }
+import ./command { Command }
+import ./ledger { Books }
 import ./question { Outcome }
 import ./relay { Shared }
 import ./shape
-import ./watchdog
 
 const max_question_size = 1024
 const reset_check_interval = 100ms
@@ -20,7 +23,12 @@ pub const options: listener.Options = listener.Options {
   limits: tasks.Limits { cpu: :per_slice(10s), memory: 4 << 20 },
 }
 
-pub fn serve(edit connection: listener.Connection, catalog: Catalog, timeout: Duration) {
+pub fn serve(
+  edit connection: listener.Connection,
+  catalog: Catalog,
+  timeout: Duration,
+  has_ledger: Bool,
+) {
   // Each line is answered once before the next is read, and is asked as the catalog reads it.
   claim before listener.Connection.read_line(_, _) {
     tell.calls.size == listener.Connection.read_line.calls.size
@@ -31,12 +39,24 @@ pub fn serve(edit connection: listener.Connection, catalog: Catalog, timeout: Du
   claim before answer(request: asked) {
     last listener.Connection.read_line returned line
       and identical(catalog.request(line), some(asked))
+      and not (has_ledger and command.is_command(line))
   }
 
-  // No question that the catalog allows is refused.
-  claim never uses tell except [answer, refuse, refuse_cut_short]
+  claim before obey(given: obeyed) {
+    has_ledger
+      and last listener.Connection.read_line returned line
+      and identical(command.parse(catalog, line), some(obeyed))
+  }
+
+  // No well-formed command is refused, and no other line that the catalog allows.
+  claim never uses tell except [answer, obey, refuse, refuse_cut_short]
   claim before refuse(_) {
-    last listener.Connection.read_line returned line and catalog.request(line) is none
+    last listener.Connection.read_line returned line
+      and if has_ledger and command.is_command(line) {
+        command.parse(catalog, line) is none
+      } else {
+        catalog.request(line) is none
+      }
   }
 
   // Only text that's left when the clerk has stopped sending is said to be cut short.
@@ -50,7 +70,10 @@ pub fn serve(edit connection: listener.Connection, catalog: Catalog, timeout: Du
       return
     }
 
-    if catalog.request(line) is some(request) {
+    is_command = has_ledger and command.is_command(line)
+    if is_command and command.parse(catalog, line) is some(given) {
+      obey(edit connection, given)
+    } else if not is_command and catalog.request(line) is some(request) {
       answer(edit connection, request, timeout)
     } else {
       refuse(edit connection)
@@ -94,6 +117,14 @@ fn answer(edit connection: listener.Connection, request: Request, timeout: Durat
   tell(edit connection, answer_line(outcome))
 }
 
+// This waits even if the clerk has gone, so there are never more changes under way than clerks.
+fn obey(edit connection: listener.Connection, given: Command) {
+  ticket = Books.submit(given)
+  _ = ledger.answer_to(ticket).wait_until(forever, () => Books.has_answer(ticket))
+  outcome = Books.take_answer(ticket) else fail listener.EndReason.aborted
+  tell(edit connection, answer_line(outcome))
+}
+
 // Sends at once, so that an answer isn't held up by the next question, or overtaken by a goodbye.
 fn tell(edit connection: listener.Connection, line: [u8]) {
   claim if succeeds {
@@ -103,11 +134,6 @@ fn tell(edit connection: listener.Connection, line: [u8]) {
   connection.send(line) catch _ { fail listener.EndReason.aborted }
   connection.flush()
 }
-
-// However the wait ends, the relay forgets the question, and so doesn't send it later.
-unique type Ticket { id: Int } cleanup forget(id)
-
-fn forget(id: Int) { shared_state.change(Shared, (relay, _) => relay.forget(id)) }
 
 fn ask(edit connection: listener.Connection, request: Request, timeout: Duration) -> Outcome {
   // Only the first change queues the request. Calls can't be counted, as a draft may be made again.
@@ -121,21 +147,9 @@ fn ask(edit connection: listener.Connection, request: Request, timeout: Duration
   // The question isn't kept once its clerk has the outcome.
   claim last relay.Relay.ask returned id and relay.Relay.forget(_, id) called
 
-  ticket = Ticket { id: shared_state.change(Shared, (relay, tx) => relay.ask(edit tx, request)) }
-  wait_for_end(edit connection, ticket.id, timeout)
+  ticket = asking.begin(request)
+  asking.wait_for_end(ticket.id, timeout, time => wait_until(edit connection, ticket.id, time))
   shared_state.change(Shared, (relay, _) => relay.conclude(ticket.id))
-}
-
-// Waits until the question has ended, its time is up, or the connection can't wait any longer.
-//
-// One that no line has taken gives up while a reply would still have had time, and a retry that's
-// waiting then gives way. Or else a long queue would send every question just as it timed out.
-fn wait_for_end(edit connection: listener.Connection, id: Int, timeout: Duration) {
-  deadline = Clock.monotonic() + timeout
-  if not wait_until(edit connection, id, deadline - watchdog.overdue_after(timeout)) { return }
-  if not shared_state.read(Shared, relay => relay.was_sent(id)) { return }
-  shared_state.change(Shared, (relay, _) => relay.give_way(id))
-  _ = wait_until(edit connection, id, deadline)
 }
 
 // Waits until that time. Returns false as soon as the question ends or the connection can't wait.

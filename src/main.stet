@@ -1,4 +1,4 @@
-// relay --catalog FILE --clerks HOST:PORT --lines HOST:PORT [--timeout 10s]
+// relay --catalog FILE --clerks HOST:PORT --lines HOST:PORT [--timeout 10s] [--ledger DIR]
 //
 // Shares a few lines to an old host among many clerks. README.md has the protocol.
 
@@ -9,19 +9,24 @@ import shared_state
 import tasks
 import server/config
 import server/listener
+import server/wal
+import ./book { Book }
 import ./catalog { Catalog, CatalogFile }
 import ./clerks
 import ./host_lines
+import ./keeper
+import ./ledger { Books, Ledger }
 import ./relay { Shared }
 
 // This has to be well inside the listeners' `shutdown_timeout`, so that clerks get their answers.
 const shutdown_grace = 2s
 
 data Options is cli.Cli {
-  catalog: cli.File,        // the JSON file that declares the host's questions and replies
-  clerks: net.Address,      // where clerks connect
-  lines: net.Address,       // where the host's lines dial in
-  timeout: Duration = 10s,  // how long a clerk waits for an answer
+  catalog: cli.File,         // the JSON file that declares the host's questions and replies
+  clerks: net.Address,       // where clerks connect
+  lines: net.Address,        // where the host's lines dial in
+  timeout: Duration = 10s,   // how long a clerk waits for an answer
+  ledger: cli.File? = none,  // the folder in which to record changes that have a reference
 }
 
 fn load_catalog(file: cli.File) -> Catalog {
@@ -35,7 +40,12 @@ fn serve_clerks(options: Options, declared: Catalog) {
     options.clerks.port,
     clerks.options,
     port => Console.line("clerks connect to {options.clerks.line_with_port(port)}"),
-    connection => clerks.serve(edit connection, declared, options.timeout),
+    connection => clerks.serve(
+      edit connection,
+      declared,
+      options.timeout,
+      has_ledger: options.ledger is not none,
+    ),
     clerks.send_goodbye,
   )
   if not has_listened { tasks.quit(1) }
@@ -66,6 +76,13 @@ fn watch_for_shutdown() {
   _ = tasks.sleep(forever)
 }
 
+fn serve(options: Options, declared: Catalog) {
+  _ = tasks.cancel_when(
+    () => tasks.all(() => serve_lines(options, declared), () => serve_clerks(options, declared)),
+    watch_for_shutdown,
+  )
+}
+
 // The exit code is 2 for a bad option or catalog, and 1 for any other failure.
 fn main() {
   options = cli.read<Options>("relay")
@@ -75,9 +92,14 @@ fn main() {
 
   declared = load_catalog(options.catalog)
   with Shared = relay.new() {
-    _ = tasks.cancel_when(
-      () => tasks.all(() => serve_lines(options, declared), () => serve_clerks(options, declared)),
-      watch_for_shutdown,
-    )
+    if options.ledger is some(folder) {
+      var book = Book()
+      var log = keeper.open(folder.path(), edit book)
+      with Books = Ledger(book), wal.Wal = edit log {
+        keeper.run(options.timeout, () => serve(options, declared))
+      }
+    } else {
+      with Books = Ledger(Book()) { serve(options, declared) }  // No command will reach it.
+    }
   }
 }

@@ -1,19 +1,18 @@
 // These tests run the real main on a simulated network and clock.
 import tasks
 import server/scenarios {
-  checkpoint, close, connect_to, kill, run_command, send_sigterm, start, wait, write_bytes,
-  write_bytes_until,
+  checkpoint, close, connect_to, kill, power_loss, run_command, send_sigterm, start, wait,
+  write_bytes, write_bytes_until,
 }
 import ../demo/fake_host { FakeHost, Host, true_reply }
 import ./helpers { airline_json }
 
-fn with_relay(scenario: fn()) {
+fn with_relay(options: Str = "", catalog_json: [u8] = airline_json, scenario: fn()) {
+  arguments = "--catalog catalog.json --clerks 127.0.0.1:8090 --lines 127.0.0.1:9000 {options}"
   scenarios.run(
     main,
-    settings: [
-      "--catalog", "catalog.json", "--clerks", "127.0.0.1:8090", "--lines", "127.0.0.1:9000",
-    ],
-    files: [("catalog.json", airline_json)],
+    settings: arguments.words().list(),
+    files: [("catalog.json", catalog_json)],
     scenario,
   )
 }
@@ -159,8 +158,8 @@ test "the log says once that a line is silent, and once that it's answering agai
 }
 
 // Echoes the markers that have come, and answers the questions unless it's mute. Returns those.
-fn HostLine.respond(self, is_mute: Bool) -> List<Text> {
-  var questions = List<Text>(), sent = @receive()
+fn HostLine.respond(self, is_mute: Bool, first_says: Str = "") -> List<Text> {
+  var questions = List<Text>(), sent = @say(first_says)
   while not sent.is_empty() {
     var to_say = ""
     for request in sent.trim_suffix("|").split('|') {
@@ -854,5 +853,103 @@ test "a restart among many clerks never sends a change twice, and only a crash l
     }
 
     expect exchanges.any(exchange => not exchange.answer.starts_with("OK"))
+  })
+}
+
+// The rest of these tests are of a relay that keeps a ledger.
+fn with_ledger(timeout: Duration = 10s, scenario: fn()) {
+  with_relay("--ledger desk/ledger --timeout {timeout}", scenario)
+}
+
+// Sends `RELAY` and these words, and returns what arrives at once.
+fn order(clerk: Str, words: Str) -> Text { send(clerk, "RELAY {words}\n") }
+
+// Dials in, and answers all that's waiting. Returns those questions.
+fn answer_on_new_line(name: Str) -> List<Text> {
+  dial(name).respond(is_mute: false, first_says: "ECHO 1|")
+}
+
+// Stops the relay in each of the three ways, and starts it again.
+fn restart_each_way() {
+  match each(0..3) {
+    0 => send_sigterm()
+    1 => kill()
+    else => power_loss()
+  }
+
+  start([])
+}
+
+test "a reference books once, whoever repeats it" with scenarios {
+  with_ledger(() => {
+    line = ready_line("line")
+    _ = order("ann", "ONCE A1 BOOK BA117 ANN")
+    expect line.say("BOOKED ANN|ECHO 2|") == "BOOK BA117 ANN|ECHO 2|"
+    expect receive("ann") == "OK BOOKED ANN\n"
+    expect send("bob", "relay once a1 book ba117 ann\nRELAY OUTCOME A1\n")
+      == "OK BOOKED ANN\n".repeat(2)
+    expect order("bob", "ONCE A1 BOOK BA117 BOB") == "FAILED reference_in_use\n"
+    expect order("bob", "OUTCOME A2") == "FAILED not_sent\n"
+    expect line.receive() == ""
+  })
+}
+
+test "a change outlives its connection, and all who ask meanwhile get its answer" with scenarios {
+  with_ledger(() => {
+    _ = order("ann", "ONCE A1 BOOK BA117 ANN")
+    close("ann")
+    for at in 0..20 {
+      expect order("clerk-{at}", if at < 10 { "OUTCOME A1" } else { "ONCE A1 BOOK BA117 ANN" })
+        == ""
+    }
+
+    expect answer_on_new_line("line") == ["BOOK BA117 ANN"]
+    for at in 0..20 { expect receive("clerk-{at}") == "OK BOOKED ANN\n" }
+  })
+}
+
+test "a change that fails frees its reference, even across a restart" with scenarios {
+  with_ledger(timeout: 1s, () => {
+    _ = order("ann", "ONCE A1 BOOK BA117 ANN")
+    wait(700ms)
+    expect receive("ann") == "FAILED no_line\n"
+    if each(false, true) { restart_each_way() }
+    expect order("bob", "OUTCOME A1") == "FAILED not_sent\n"
+    line = dial("line")
+    expect line.respond(is_mute: false, first_says: "ECHO 1|").is_empty()
+    _ = order("bob", "ONCE A1 BOOK BA117 BOB")
+    expect line.respond(is_mute: false) == ["BOOK BA117 BOB"]
+    expect receive("bob") == "OK BOOKED BOB\n"
+  })
+}
+
+test "a malformed command fails in its turn, and a plain change isn't recorded" with scenarios {
+  with_ledger(() => {
+    line = ready_line("line")
+    malformed: List<Text> = [
+      "",
+      "ONCE A1",
+      "ONCE A1 STATUS BA117",
+      "ONCE A_1 BOOK BA117 ANN",
+      "OUTCOME {"A".repeat(33)}",
+      "DOUBT 0",
+    ]
+    for words in malformed { expect order("ann", words) == "FAILED unknown_question\n" }
+    _ = send("ann", "BOOK BA117 ANN\nRELAY\nBOOK BA117 ANN\n")
+    expect line.respond(is_mute: false) == ["BOOK BA117 ANN", "BOOK BA117 ANN"]
+    expect receive("ann") == "OK BOOKED ANN\nFAILED unknown_question\nOK BOOKED ANN\n"
+    expect scenarios.count_files_containing("ANN") == 0
+  })
+}
+
+test "RELAY begins a command just if there's a ledger, whatever the catalog says" with scenarios {
+  has_ledger = each(false, true)
+  options = if has_ledger { "--ledger ledger" } else { "" }
+  with_relay(options, airline_json.replace(`SEATS {flight}`, `RELAY {flight}`), () => {
+    line = ready_line("line")
+    expect order("ann", "OUTCOME A1")
+      == if has_ledger { "FAILED not_sent\n" } else { "FAILED unknown_question\n" }
+    expect order("ann", "BA1") == if has_ledger { "FAILED unknown_question\n" } else { "" }
+    expect line.receive() == if has_ledger { "" } else { "RELAY BA1|ECHO 2|" }
   })
 }

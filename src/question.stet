@@ -4,14 +4,14 @@ import ./catalog { Request }
 const max_sends = 3
 
 pub type Reason =
-  | no_line    // No line could take it while there was still time for a reply.
-  | unmatched  // No reply could be matched to it for certain.
-  | line_lost  // Its line closed first.
-  | timeout    // Its time ran out after it was sent.
-  | stopping   // The relay is shutting down.
-  | restarted  // It was under way when the relay last stopped.
-  | ledger  // The ledger couldn't save it.
-  | not_sent  // Its reference is free.
+  | no_line           // No line could take it while there was still time for a reply.
+  | unmatched         // No reply could be matched to it for certain.
+  | line_lost         // Its line closed first.
+  | timeout           // Its time ran out after it was sent.
+  | stopping          // The relay is shutting down.
+  | restarted         // It was under way when the relay last stopped.
+  | ledger            // The ledger couldn't save it.
+  | not_sent          // Its reference is free.
   | reference_in_use  // Its reference was taken for other words.
 
 pub type Outcome = reply(List<u8>) | failed(Reason) | uncertain(Reason)

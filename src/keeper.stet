@@ -1,0 +1,93 @@
+// Does the ledger's work: saves its events, and takes its changes to the host. None of that belongs
+// to a connection, so a clerk who leaves doesn't stop it.
+import bytes
+import shared_state
+import tasks
+import server/config
+import server/wal
+import ./asking
+import ./book { Book, Event }
+import ./command { Reference }
+import ./ledger { Books, Change }
+import ./relay { Shared }
+
+const retry_interval = 1s
+
+// Opens and locks the ledger in this folder, or makes one, and applies its events to the book.
+pub fn open(folder: Path, edit book: Book) -> wal.Writer {
+  var log = wal.open(folder, "ledger", record => replay(edit book, record)) catch e {
+    fail config.exit_error(1, "the ledger can't be opened: {e.detail()}")
+  }
+
+  log.disable_checkpoints()
+  log
+}
+
+fn replay(edit book: Book, record: [u8]) -> Bool {
+  bytes.try_decode<Event>(record) is some(event) and book.apply(event)
+}
+
+// Keeps the ledger while `serve` runs. Each task is canceled after those that give it work.
+pub fn run(timeout: Duration, serve: fn()) {
+  tasks.cancel_when(
+    () => {
+      tasks.cancel_when(() => tasks.cancel_when(serve, () => carry_out_all(timeout)), keep_saving)
+      save_batch()
+    },
+    () => wal.run_writer(dump: _ => false, can_replay: _ => true),  // It makes no checkpoints.
+  )
+}
+
+fn keep_saving() {
+  loop {
+    pause = if Books.owes_disk() { retry_interval } else { forever }
+    _ = ledger.work_to_save.wait_until(pause, () => Books.has_work())
+    if tasks.is_canceled() { return }
+    save_batch()
+  }
+}
+
+fn save_batch() {
+  accepted = write_all(Books.begin_save())
+  Books.end_save(accepted, is_synced: accepted > 0 and wal.wait_synced(wal.last_seq()))
+}
+
+// Stops at the first event that's refused, so that none is overtaken. Returns how many weren't.
+fn write_all(events: [Event]) -> Size {
+  for at, event in events {
+    _ = wal.write(bytes.encode(event)) catch _ { return at }
+  }
+
+  events.size
+}
+
+fn carry_out_all(timeout: Duration) {
+  tasks.workers(
+    max_tasks: tasks.unlimited,
+    () => ledger.change_cleared.wait_for_item(() => Books.take_cleared()),
+    change => carry_out(change, timeout),
+  )
+}
+
+// If a panic or a limit stops a change's task, those who wait for it still get a safe answer.
+unique type Errand { reference: Reference } cleanup abandon(reference)
+
+fn abandon(reference: Reference) { Books.end(reference, :uncertain(:stopping)) }
+
+fn carry_out(change: Change, timeout: Duration) {
+  errand = Errand { reference: change.reference }
+  ticket = asking.begin(change.request)
+  asking.wait_for_end(ticket.id, timeout, time => wait_until(ticket.id, time))
+  outcome = shared_state.change(Shared, (relay, _) => relay.conclude(ticket.id))
+  errand.cancel_cleanup()
+  Books.end(change.reference, outcome)
+}
+
+// Waits until that time. Returns false as soon as the question ends or the task is canceled.
+fn wait_until(id: Int, time: MonotonicTime) -> Bool {
+  has_ended = relay.end_of(id).wait_until(
+    time - Clock.monotonic(),
+    () => shared_state.read(Shared, relay => relay.has_ended(id)),
+  )
+  not has_ended and not tasks.is_canceled()
+}
