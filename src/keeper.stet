@@ -81,6 +81,17 @@ fn carry_out(change: Change, timeout: Duration) {
   outcome = shared_state.change(Shared, (relay, _) => relay.conclude(ticket.id))
   errand.cancel_cleanup()
   Books.end(change.reference, outcome)
+  if wait_for_late_reply(ticket.id) is some(reply) {
+    Books.end(change.reference, :reply(reply))
+    Log.line("reference {change.reference} got a late reply")  // A reply may name a passenger.
+  }
+}
+
+// This doesn't wait for ever, since a line that doesn't settle its questions is hung up.
+fn wait_for_late_reply(id: Int) -> List<u8>? {
+  _ = relay.end_of(id)
+    .wait_until(forever, () => not shared_state.read(Shared, relay => relay.may_reply_late(id)))
+  shared_state.read(Shared, relay => relay.late_reply(id))
 }
 
 // Waits until that time. Returns false as soon as the question ends or the task is canceled.

@@ -113,7 +113,7 @@ pub fn Ledger.take_answer(edit self, ticket: Int) -> Outcome? { @answers.swap_re
 
 pub fn Ledger.take_cleared(edit self) -> Change? { @cleared.pop_front() }
 
-// Records how a change that was cleared has ended.
+// Records how a change that was cleared has ended, or its late reply.
 pub fn Ledger.end(edit self, reference: Reference, outcome: Outcome) {
   @apply(:ended(reference, outcome))
   @next.writes.push(:record(:ended(reference, outcome)))

@@ -953,3 +953,57 @@ test "RELAY begins a command just if there's a ledger, whatever the catalog says
     expect line.receive() == if has_ledger { "" } else { "RELAY BA1|ECHO 2|" }
   })
 }
+
+// Has the only line take Ann's booking under A1, and say nothing until her time has run out.
+fn time_out_booking() -> HostLine {
+  _ = order("ann", "ONCE A1 BOOK BA117 ANN")
+  line = dial("line")
+  expect line.say("ECHO 1|") == "ECHO 2|BOOK BA117 ANN|ECHO 3|"
+  wait(1500ms)
+  expect receive("ann") == "UNCERTAIN timeout\n"
+  line
+}
+
+test "a late reply is recorded and logged, and no clerk is sent an extra line" with scenarios {
+  with_ledger(timeout: 1s, () => {
+    since = checkpoint()
+    line = time_out_booking()
+    _ = line.say("BOOKED ANN|")
+    expect order("bob", "OUTCOME A1") == "UNCERTAIN timeout\n"
+    if each(false, true) { close("line") } else { _ = line.say("ECHO 3|") }
+    expect order("bob", "OUTCOME A1") == "OK BOOKED ANN\n"
+    expect receive("ann") == ""
+    expect since.was_logged("reference A1 got a late reply") and not since.was_logged("ANN")
+
+    restart_each_way()
+    expect order("cat", "ONCE A1 BOOK BA117 ANN") == "OK BOOKED ANN\n"
+  })
+}
+
+test "a late reply that comes in a shutdown is saved" with scenarios {
+  with_ledger(timeout: 1s, () => {
+    line = time_out_booking()
+    _ = tasks.all(send_sigterm, () => {
+      wait(500ms)
+      _ = line.say("BOOKED ANN|ECHO 3|")
+    })
+
+    start([])
+    expect order("bob", "OUTCOME A1") == "OK BOOKED ANN\n"
+  })
+}
+
+test "a late reply that may be either of two changes' is recorded for neither" with scenarios {
+  with_ledger(timeout: 1s, () => {
+    _ = order("ann", "ONCE A1 BOOK BA117 ANN")
+    _ = order("bob", "ONCE A2 BOOK BA117 BOB")
+    line = dial("line")
+    expect line.say("ECHO 1|") == "ECHO 2|BOOK BA117 ANN|ECHO 3|BOOK BA117 BOB|ECHO 4|"
+    wait(1500ms)
+    for clerk in ["ann", "bob"] { expect receive(clerk) == "UNCERTAIN timeout\n" }
+    _ = line.respond(is_mute: false, first_says: "BOOKED BOB|ECHO 4|")
+    for reference in ["A1", "A2"] {
+      expect order("cat", "OUTCOME {reference}") == "UNCERTAIN timeout\n"
+    }
+  })
+}

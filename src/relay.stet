@@ -18,12 +18,14 @@ pub shared port Shared = SharedState<Relay>
 // In a shutdown, no more is sent. Lines first wait for what's open, and then hang up regardless.
 pub type Phase = serving | draining | closing
 
-// A question is kept only while its clerk waits, so a line may have news of one that's gone. Ids
-// are never used again, so that news can't reach another question.
+// A question is kept only while its clerk or the ledger waits, so a line may have news of one
+// that's gone. Ids are never used again, so that news can't reach another question.
 pub type Relay {
   questions: Table<Int, Question> = Table(),
   queue: Queue = Queue(),
   lines: Table<Int, Line> = Table(),
+  // For a change whose line settled it after its time ran out, the reply if one was certain.
+  late: Table<Int, List<u8>?> = Table(),
   last_id: Int = 0,
   phase: Phase = :serving,
   // Every attempt that `next_output` has ever returned, for any line.
@@ -162,6 +164,7 @@ fn Relay.visit_tables(edit self, edit visitor: Visitor) {
   @questions.visit(edit visitor)
   @queue.visit(edit visitor)
   @lines.visit(edit visitor)
+  @late.visit(edit visitor)
 }
 
 pub fn new() -> SharedState<Relay> { shared_state.new(Relay {}, Relay.visit_tables) }
@@ -213,6 +216,14 @@ fn Relay.offer_queue(edit self, edit tx: Tx) {
 
 pub fn Relay.has_ended(self, id: Int) -> Bool { @questions.at(id).stage is :ended(_) }
 
+// Whether the change ran out of time on a line that hasn't settled it yet, so a reply may still
+// come.
+pub fn Relay.may_reply_late(self, id: Int) -> Bool {
+  @questions.at(id).stage is :ended(:uncertain(:timeout)) and not @late.has(id)
+}
+
+pub fn Relay.late_reply(self, id: Int) -> List<u8>? { try @late.get(id) }
+
 pub fn Relay.was_sent(self, id: Int) -> Bool { @questions.at(id).sends > 0 }
 
 // If the question is waiting for another try, moves it behind the other retries.
@@ -246,6 +257,7 @@ pub fn Relay.forget(edit self, id: Int) {
   }
 
   @questions.remove(id)
+  @late.remove(id)
   @queue.remove(id)
 }
 
@@ -274,6 +286,10 @@ fn Relay.update(edit self, edit tx: Tx, attempt: Attempt, take news: News) {
 
   id = attempt.question
   edit question = @questions.get_to_edit(id) else return
+  if question.stage is :ended(:uncertain(:timeout)) and news is not :overdue {
+    @late.put(id, if news is :reply(text) { some(text) } else { none })
+  }
+
   match news {
     :reply(text) => question.deliver(text)
     :missed(reason) => question.miss(attempt.number, reason)

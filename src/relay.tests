@@ -233,6 +233,34 @@ test "what a silent line takes out of turn goes back to its place in the queue" 
   ]
 }
 
+test "a change whose time has run out is given a late reply just if that's certain" {
+  var world = World {}
+  for _ in 0..2 { world.ask(2) }
+  world.dial()
+  world.write(0)
+  world.answer(0)
+  world.write(0)
+  for clerk in world.clerks {
+    expect world.relay.conclude(clerk.id) == :uncertain(:timeout)
+  }
+
+  // The host gives or skips each of the two replies, and the marker between them.
+  gives = [each(false, true), each(false, true), each(false, true), true]
+  for is_given in gives {
+    expect world.relay.may_reply_late(world.clerks[1].id)
+    if is_given { world.answer(0) } else { _ = world.calls[0].backlog.pop_front() }
+  }
+
+  for at, clerk in world.clerks {
+    is_certain = gives[2 * at] and (gives[1] or gives[0] == gives[2])
+    reply: List<u8>? = if is_certain { copy true_reply(clerk.text).bytes } else { none }
+    expect not world.relay.may_reply_late(clerk.id) and world.relay.late_reply(clerk.id) == reply
+    world.relay.forget(clerk.id)
+  }
+
+  expect world.relay.late.is_empty()
+}
+
 test "a question that's forgotten while it waits is never sent" {
   var world = World {}
   world.ask(2)
