@@ -3,12 +3,25 @@ import bytes { Bytes }
 import ./command { Reference }
 import ./question { Outcome }
 
-// One record on the disk. A change that has failed frees its reference.
-pub type Event = taken(Reference, List<u8>) | ended(Reference, Outcome)
+// One record on the disk.
+pub type Event =
+  | taken(Reference, List<u8>)
+  | ended(Reference, Outcome)  // A change that has failed frees its reference.
+  | checked(Reference, Bool)   // False undoes a check whose clerk was told that it had failed.
+
 pub Event is Bytes
 
 // `number` gives the order in which changes were asked. There's no outcome while it's under way.
-pub data Entry { number: Int, request: List<u8>, outcome: Outcome? = none }
+pub data Entry {
+  number: Int,
+  request: List<u8>,
+  outcome: Outcome? = none,
+  is_checked: Bool = false,
+}
+
+pub fn Entry.is_uncertain(self) -> Bool { @outcome is some(:uncertain(_)) }
+
+pub fn Entry.is_in_doubt(self) -> Bool { @is_uncertain() and not @is_checked }
 
 pub fn Entry.has_words_of(self, request: [u8]) -> Bool {
   @request.upper_ascii().words().list() == request.upper_ascii().words().list()
@@ -34,6 +47,11 @@ pub fn Book.apply(edit self, event: Event) -> Bool {
       } else {
         entry.outcome = outcome
       }
+    }
+    // The entry may have no outcome yet, if a restart made it uncertain, or a late reply already.
+    :checked(reference, is_checked) => {
+      edit entry = @entries.get(reference) else return false
+      entry.is_checked = is_checked
     }
   }
 

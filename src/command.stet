@@ -9,7 +9,7 @@ pub type Reference = Text
   where 1 <= it.size <= max_reference_size
     and it.bytes.all(byte => byte is 'A'..='Z' | '0'..='9' | '-')
 
-pub type Command = once(Reference, Request) | outcome(Reference)
+pub type Command = once(Reference, Request) | outcome(Reference) | doubt(Int) | checked(Reference)
 
 pub fn is_command(line: [u8]) -> Bool {
   line.words().first() is some(word) and word.equals_no_case_ascii("RELAY")
@@ -25,8 +25,16 @@ pub fn parse(catalog: Catalog, line: [u8]) -> Command? {
       :once(try Reference.of(word), request)
     }
     ["RELAY", "OUTCOME", word] => :outcome(try Reference.of(word))
+    ["RELAY", "DOUBT", word] => :doubt(try parse_position(word))
+    ["RELAY", "CHECKED", word] => :checked(try Reference.of(word))
     else => none
   }
+}
+
+fn parse_position(word: Str) -> Int? {
+  if not word.bytes.all(byte => byte.is_digit()) { return none }
+  position = word.to_int() else Int.max_value()  // Either is past the end of any list.
+  if position >= 1 { position } else { none }
 }
 
 fn after_words(line: [u8], count: Size) -> [u8] {

@@ -10,6 +10,7 @@ test "a line is a command just if its first word is RELAY" {
 test "command words and references ignore case, and the request is kept as it was typed" {
   expect parsed(" relay\tOnce  a-1 \t book  Ba1\tAnn ") == :once("A-1", request("book  Ba1\tAnn "))
   expect parsed("Relay outcome a-1 ") == :outcome("A-1")
+  expect parsed("Relay checked a-1") == :checked("A-1")
 }
 
 test "a reference has 1 to 32 characters" {
@@ -26,6 +27,14 @@ test "a reference has only ASCII letters, digits and hyphens" {
 test "a command with a word wrong, missing or left over is malformed" {
   rest = each("", "HELLO A1", "ONCE", "ONCE A1", "ONCE BOOK BA1 ANN", "OUTCOME", "OUTCOME A1 A2")
   expect parsed("RELAY {rest}") is none
+  expect parsed("RELAY {each("DOUBT", "DOUBT 1 2", "CHECKED", "CHECKED A_1", "CHECKED A1 A2")}")
+    is none
+}
+
+test "a place in the doubt list is any word of digits but zero" {
+  expect parsed("relay doubt {each("7", "007", "7".pad_start(40, '0'))}") == :doubt(7)
+  expect parsed("RELAY DOUBT {"9".repeat(40)}") == :doubt(Int.max_value())
+  expect parsed("RELAY DOUBT {each("0", "0".repeat(40), "-1", "+1", "1.0", "1_0", "A1")}") is none
 }
 
 test "only a change that the catalog allows can be asked for once" {

@@ -6,7 +6,10 @@ import tasks
 import ./book { Book, Event }
 import ./catalog { Request }
 import ./command { Command, Reference }
+import ./doubts { Doubts }
 import ./question { Outcome }
+
+const ok_checked: Outcome = :reply("CHECKED")
 
 pub const work_to_save = tasks.Notify.new()
 pub const change_cleared = tasks.Notify.new()
@@ -31,11 +34,13 @@ pub data Change { reference: Reference, request: Request }
 
 type Write =
   | take_reference(Change)  // The change waits for this, and fails if it isn't saved.
+  | check(Reference, Int)   // So does the check with this ticket.
   | record(Event)           // This has happened, whether or not it's saved.
 
 fn Write.event(self) -> Event {
   match self {
     :take_reference(change) => :taken(change.reference, change.request.text)
+    :check(reference, _) => :checked(reference, true)
     :record(event) => event
   }
 }
@@ -45,6 +50,7 @@ data Batch { writes: List<Write> = [], answers: List<(Int, Outcome)> = [] }
 // A ticket is the number of one command, under which its clerk collects the answer.
 pub type Ledger {
   book: Book,
+  doubts: Doubts,
   waiters: Map<Reference, List<Int>> = Map(),  // the tickets that wait for each change under way
   next: Batch = Batch {},
   saving: Batch = Batch {},
@@ -57,7 +63,7 @@ pub type Ledger {
 // Starts from the book as the disk had it.
 pub fn Ledger.new(take book: Book) -> Ledger {
   book.restart()
-  Ledger { book }
+  Ledger { doubts: Doubts(book), book }
 }
 
 // Takes a command, and returns its ticket.
@@ -67,6 +73,8 @@ pub fn Ledger.submit(edit self, command: Command) -> Int {
   match command {
     :once(reference, request) => @once(ticket, Change { reference, request })
     :outcome(reference) => @give_outcome(ticket, reference)
+    :doubt(position) => @hold(ticket, :reply(@describe_doubt(position)))
+    :checked(reference) => @check(ticket, reference)
   }
 
   work_to_save.wake_all()
@@ -94,8 +102,26 @@ fn Ledger.give_outcome(edit self, ticket: Int, reference: Reference) {
   }
 }
 
+fn Ledger.describe_doubt(self, position: Int) -> List<u8> {
+  total = "{@doubts.total()}"
+  reference = @doubts.nth(position) else return total.into_bytes()
+  concat(["{total} {reference} ", @book.entries[reference].request])
+}
+
+fn Ledger.check(edit self, ticket: Int, reference: Reference) {
+  match @book.entries.get(reference) {
+    some(entry) if entry.is_in_doubt() => @next.writes.push(:check(reference, ticket))
+    some(entry) if entry.is_uncertain() => @hold(ticket, ok_checked)
+    else => @hold(ticket, :failed(:not_uncertain))
+  }
+}
+
 fn Ledger.apply(edit self, event: Event) {
   if not @book.apply(event) { panic("the ledger's events are in order") }
+  if event is :ended(reference, _) | :checked(reference, _)
+      and @book.entries.get(reference) is some(entry) {
+    @doubts.update(reference, entry)
+  }
 }
 
 fn Ledger.hold(edit self, ticket: Int, take answer: Outcome) {
@@ -149,6 +175,7 @@ pub fn Ledger.end_save(edit self, accepted: Size, is_synced: Bool) {
     fate: Fate = if at >= accepted { :refused } else if is_synced { :saved } else { :unconfirmed }
     match write {
       :take_reference(change) => @finish_taking(change, fate)
+      :check(reference, ticket) => @finish_check(reference, ticket, fate)
       :record(event) => if fate is :refused { @owed.push(event) }
     }
   }
@@ -167,4 +194,13 @@ fn Ledger.finish_taking(edit self, change: Change, fate: Fate) {
   @apply(undo)
   if fate is :unconfirmed { @owed.push(undo) }
   for ticket in @take_waiters(change.reference) { @release(ticket, :failed(:ledger)) }
+}
+
+fn Ledger.finish_check(edit self, reference: Reference, ticket: Int, fate: Fate) {
+  if fate is :saved { @apply(:checked(reference, true)) }
+
+  // Another clerk's check may have been saved, though this one wasn't.
+  if @book.entries[reference].is_checked { return @release(ticket, ok_checked) }
+  if fate is :unconfirmed { @owed.push(:checked(reference, false)) }
+  @release(ticket, :failed(:ledger))
 }

@@ -82,3 +82,44 @@ test "an outcome that the disk refuses is still given, and is saved ahead of wha
   expect ledger.save() == [:ended("A1", :failed(:no_line)), :taken("A1", "BOOK BA1 BOB")]
   expect not ledger.owes_disk()
 }
+
+// Each reference's booking has ended as uncertain, the last one first.
+fn ledger_in_doubt(references: [Reference]) -> Ledger {
+  var ledger = Ledger(Book())
+  for reference in references { _ = ledger.give("ONCE {reference} book  BA1 Ann") }
+  _ = ledger.save()
+  for _, reference in reverse references { ledger.end(reference, :uncertain(:timeout)) }
+  _ = ledger.save()
+  ledger
+}
+
+test "doubts are listed in the order that they were asked, until they're checked or answered" {
+  var ledger = ledger_in_doubt(["C", "A", "B"])
+  expect ledger.answer("DOUBT 1") == :reply("3 C book  BA1 Ann")
+  expect ledger.answer("CHECKED C") == ok_checked
+  ledger.end("A", :reply("FULL"))
+  expect ledger.answer("DOUBT 1") == :reply("1 B book  BA1 Ann")
+  expect ledger.answer("DOUBT 2") == :reply("1")
+
+  ledger.end("C", :reply("FULL"))
+  expect ledger.answer("OUTCOME C") == :reply("FULL")
+  _ = ledger.give("ONCE D BOOK BA1 DAN")
+  expect ledger.answer("CHECKED {each("A", "C", "D", "E")}") == :failed(:not_uncertain)
+}
+
+test "a check that isn't saved is undone, unless another has been" {
+  var ledger = ledger_in_doubt(["A1"])
+  first = ledger.give("CHECKED A1")
+  _ = ledger.begin_save()
+  second = ledger.give("CHECKED A1")
+  is_first_saved = each(false, true)
+  ledger.end_save(accepted: 1, is_synced: is_first_saved)
+  ledger.end_save(accepted: ledger.begin_save().size, is_synced: false)
+
+  for ticket in [first, second] {
+    expect ledger.take_answer(ticket) == if is_first_saved { ok_checked } else { :failed(:ledger) }
+  }
+
+  expect ledger.save() == if is_first_saved { [] } else { [Event.checked("A1", false)] }
+  expect ledger.doubts.total() == if is_first_saved { 0 } else { 1 }
+}

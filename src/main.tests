@@ -890,6 +890,7 @@ test "a reference books once, whoever repeats it" with scenarios {
       == "OK BOOKED ANN\n".repeat(2)
     expect order("bob", "ONCE A1 BOOK BA117 BOB") == "FAILED reference_in_use\n"
     expect order("bob", "OUTCOME A2") == "FAILED not_sent\n"
+    expect order("bob", "CHECKED A1") == "FAILED not_uncertain\n"
     expect line.receive() == ""
   })
 }
@@ -968,10 +969,12 @@ test "a late reply is recorded and logged, and no clerk is sent an extra line" w
   with_ledger(timeout: 1s, () => {
     since = checkpoint()
     line = time_out_booking()
+    expect order("bob", "DOUBT 1") == "OK 1 A1 BOOK BA117 ANN\n"
     _ = line.say("BOOKED ANN|")
     expect order("bob", "OUTCOME A1") == "UNCERTAIN timeout\n"
     if each(false, true) { close("line") } else { _ = line.say("ECHO 3|") }
     expect order("bob", "OUTCOME A1") == "OK BOOKED ANN\n"
+    expect order("bob", "DOUBT 1") == "OK 0\n"
     expect receive("ann") == ""
     expect since.was_logged("reference A1 got a late reply") and not since.was_logged("ANN")
 
@@ -1005,5 +1008,52 @@ test "a late reply that may be either of two changes' is recorded for neither" w
     for reference in ["A1", "A2"] {
       expect order("cat", "OUTCOME {reference}") == "UNCERTAIN timeout\n"
     }
+  })
+}
+
+// The host skips two bookings, and a supervisor checks the first.
+fn check_one_of_two(line: HostLine) {
+  for booking in ["A1 BOOK BA117 ANN", "A2 BOOK BA117 BOB"] {
+    _ = order("ann", "ONCE {booking}")
+    expect line.respond(is_mute: true).size == 1
+    expect receive("ann") == "UNCERTAIN unmatched\n"
+  }
+
+  expect order("boss", "DOUBT 2") == "OK 2 A2 BOOK BA117 BOB\n"
+  expect order("boss", "DOUBT 3") == "OK 2\n"
+  for _ in 0..2 { expect order("boss", "CHECKED a1") == "OK CHECKED\n" }
+  expect order("boss", "DOUBT 1") == "OK 1 A2 BOOK BA117 BOB\n"
+  expect order("ann", "ONCE A1 BOOK BA117 ANN") == "UNCERTAIN unmatched\n"
+  expect line.receive() == ""
+}
+
+test "a supervisor goes through the uncertain changes, and checks them off" with scenarios {
+  with_ledger(() => check_one_of_two(ready_line("line")))
+}
+
+test "outcomes and checks survive a crash, and a change under way becomes uncertain"
+    with scenarios {
+  with_ledger(() => {
+    line = ready_line("line")
+    check_one_of_two(line)
+    _ = order("cat", "ONCE A3 BOOK BA117 CAT")
+    _ = line.respond(is_mute: false)
+    expect receive("cat") == "OK BOOKED CAT\n"
+    _ = order("dan", "ONCE A4 BOOK BA117 DAN")
+    expect line.receive() == "BOOK BA117 DAN|ECHO 5|"
+    if each(false, true) { kill() } else { power_loss() }
+    start([])
+
+    new_line = ready_line("new line")
+    expect order("eve", "OUTCOME A3") == "OK BOOKED CAT\n"
+    expect order("eve", "OUTCOME A1") == "UNCERTAIN unmatched\n"
+    expect order("eve", "ONCE A4 BOOK BA117 DAN") == "UNCERTAIN restarted\n"
+    expect order("eve", "DOUBT 2") == "OK 2 A4 BOOK BA117 DAN\n"
+    expect new_line.receive() == ""
+
+    expect order("eve", "CHECKED A4") == "OK CHECKED\n"
+    restart_each_way()
+    expect order("fay", "DOUBT 1") == "OK 1 A2 BOOK BA117 BOB\n"
+    expect order("fay", "OUTCOME A4") == "UNCERTAIN restarted\n"
   })
 }

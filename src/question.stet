@@ -13,6 +13,7 @@ pub type Reason =
   | ledger            // The ledger couldn't save it.
   | not_sent          // Its reference is free.
   | reference_in_use  // Its reference was taken for other words.
+  | not_uncertain     // Its reference has no uncertain change to check.
 
 pub type Outcome = reply(List<u8>) | failed(Reason) | uncertain(Reason)
 pub type Stage = waiting | sent | ended(Outcome)
