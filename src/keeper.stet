@@ -32,7 +32,7 @@ pub fn run(timeout: Duration, serve: fn()) {
   tasks.cancel_when(
     () => {
       tasks.cancel_when(() => tasks.cancel_when(serve, () => carry_out_all(timeout)), keep_saving)
-      save_batch()
+      _ = write_all(Books.begin_save())  // The writer syncs these as it closes.
     },
     () => wal.run_writer(dump: _ => false, can_replay: _ => true),  // It makes no checkpoints.
   )
@@ -49,7 +49,14 @@ fn keep_saving() {
 
 fn save_batch() {
   accepted = write_all(Books.begin_save())
-  Books.end_save(accepted, is_synced: accepted > 0 and wal.wait_synced(wal.last_seq()))
+  Books.end_save(accepted, is_synced: accepted > 0 and wait_for_sync())
+}
+
+fn wait_for_sync() -> Bool {
+  tasks.cancel_when(
+    () => wal.wait_synced(wal.last_seq()),
+    () => _ = ledger.hurried.wait_until(forever, () => Books.is_hurried()),
+  )
 }
 
 // Stops at the first event that's refused, so that none is overtaken. Returns how many weren't.

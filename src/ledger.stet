@@ -13,6 +13,7 @@ const ok_checked: Outcome = :reply("CHECKED")
 
 pub const work_to_save = tasks.Notify.new()
 pub const change_cleared = tasks.Notify.new()
+pub const hurried = tasks.Notify.new()
 const answered = tasks.Notify.new()
 
 pub fn answer_to(ticket: Int) -> tasks.Notify { answered.derive(ticket) }
@@ -28,6 +29,8 @@ pub shared port Books = Ledger {
   begin_save,
   end_save,
   owes_disk,
+  hurry,
+  is_hurried,
 }
 
 pub data Change { reference: Reference, request: Request }
@@ -58,6 +61,7 @@ pub type Ledger {
   cleared: Deque<Change> = Deque(),  // changes whose references are saved, so they may be sent
   answers: Map<Int, Outcome> = Map(),
   last_ticket: Int = 0,
+  is_out_of_time: Bool = false,
 }
 
 // Starts from the book as the disk had it.
@@ -154,6 +158,14 @@ fn Ledger.take_waiters(edit self, reference: Reference) -> List<Int> {
 pub fn Ledger.has_work(self) -> Bool { not (@next.writes.is_empty() and @next.answers.is_empty()) }
 
 pub fn Ledger.owes_disk(self) -> Bool { not @owed.is_empty() }
+
+// Call this when a shutdown leaves no more time to wait for the disk.
+pub fn Ledger.hurry(edit self) {
+  @is_out_of_time = true
+  hurried.wake_all()
+}
+
+pub fn Ledger.is_hurried(self) -> Bool { @is_out_of_time }
 
 // Returns the events to add to the disk. Call `end_save` before the next call.
 pub fn Ledger.begin_save(edit self) -> List<Event> {

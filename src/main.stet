@@ -18,8 +18,10 @@ import ./keeper
 import ./ledger { Books, Ledger }
 import ./relay { Shared }
 
-// This has to be well inside the listeners' `shutdown_timeout`, so that clerks get their answers.
+// These have to add up to well inside the listeners' `shutdown_timeout`, so that clerks get their
+// answers. The first is for the host, and the second for the ledger's disk.
 const shutdown_grace = 2s
+const saving_grace = 800ms
 
 data Options is cli.Cli {
   catalog: cli.File,         // the JSON file that declares the host's questions and replies
@@ -73,6 +75,8 @@ fn watch_for_shutdown() {
   shared_state.change(Shared, (relay, tx) => relay.enter(edit tx, :draining))
   if tasks.sleep(shutdown_grace) is not :woke { return }
   shared_state.change(Shared, (relay, tx) => relay.enter(edit tx, :closing))
+  if tasks.sleep(saving_grace) is not :woke { return }
+  Books.hurry()
   _ = tasks.sleep(forever)
 }
 

@@ -1,8 +1,8 @@
 // These tests run the real main on a simulated network and clock.
 import tasks
 import server/scenarios {
-  checkpoint, close, connect_to, kill, power_loss, run_command, send_sigterm, start, wait,
-  write_bytes, write_bytes_until,
+  checkpoint, close, connect_to, kill, power_loss, run_command, send_sigterm, set_disk_fault, start,
+  wait, write_bytes, write_bytes_until,
 }
 import ../demo/fake_host { FakeHost, Host, true_reply }
 import ./helpers { airline_json }
@@ -1055,5 +1055,94 @@ test "outcomes and checks survive a crash, and a change under way becomes uncert
     restart_each_way()
     expect order("fay", "DOUBT 1") == "OK 1 A2 BOOK BA117 BOB\n"
     expect order("fay", "OUTCOME A4") == "UNCERTAIN restarted\n"
+  })
+}
+
+test "a reference or a check that can't be saved fails, and leaves no trace" with scenarios {
+  with_ledger(() => {
+    line = ready_line("line")
+    check_one_of_two(line)
+    set_disk_fault(each(:full, :error))
+    for words in ["ONCE A3 BOOK BA117 CAT", "CHECKED A2"] {
+      expect write_bytes("ann", "RELAY {words}\n", 2s).bytes() == "FAILED ledger\n"
+    }
+
+    _ = send("bob", "BOOK BA117 BOB\n")
+    expect line.respond(is_mute: false) == ["BOOK BA117 BOB"]
+    expect order("ann", "CHECKED A1") == "OK CHECKED\n"
+    expect order("ann", "OUTCOME A3") == "FAILED not_sent\n"
+    expect order("ann", "DOUBT 1") == "OK 1 A2 BOOK BA117 BOB\n"
+
+    set_disk_fault(:ok)
+    wait(3s)
+    restart_each_way()
+    expect order("cat", "OUTCOME A3") == "FAILED not_sent\n"
+    expect order("cat", "DOUBT 1") == "OK 1 A2 BOOK BA117 BOB\n"
+  })
+}
+
+test "an outcome that can't be saved is still given, and is saved once the disk works"
+    with scenarios {
+  with_ledger(() => {
+    line = ready_line("line")
+    _ = order("ann", "ONCE A1 BOOK BA117 ANN")
+    set_disk_fault(each(:full, :error))
+    _ = line.respond(is_mute: false)
+    expect write_bytes("ann", "", 2s).bytes() == "OK BOOKED ANN\n"
+    expect order("bob", "ONCE A1 BOOK BA117 ANN") == "OK BOOKED ANN\n"
+
+    has_recovered = each(false, true)
+    if has_recovered {
+      set_disk_fault(:ok)
+      wait(3s)
+    }
+
+    power_loss()
+    set_disk_fault(:ok)
+    start([])
+    expect order("cat", "ONCE A1 BOOK BA117 ANN")
+      == if has_recovered { "OK BOOKED ANN\n" } else { "UNCERTAIN restarted\n" }
+  })
+}
+
+test "a slow disk holds up a change with a reference, and no other question" with scenarios {
+  with_ledger(() => {
+    line = ready_line("line")
+    set_disk_fault(:slow(2s))
+    _ = order("ann", "ONCE A1 BOOK BA117 ANN")
+    _ = send("bob", "BOOK BA117 BOB\n")
+    expect line.respond(is_mute: false) == ["BOOK BA117 BOB"]
+    expect receive("bob") == "OK BOOKED BOB\n"
+    wait(2s)
+    expect line.respond(is_mute: false) == ["BOOK BA117 ANN"]
+    expect receive("ann") == ""
+    wait(2s)
+    expect receive("ann") == "OK BOOKED ANN\n"
+  })
+}
+
+test "a shutdown answers every command, however slow the disk" with scenarios {
+  with_ledger(() => {
+    line = ready_line("line")
+    _ = order("ann", "ONCE A1 BOOK BA117 ANN")
+    _ = order("bob", "ONCE A2 BOOK BA117 BOB")
+    _ = order("cat", "OUTCOME A2")
+    is_slow = each(false, true)
+    if is_slow { set_disk_fault(:slow(10s)) }
+    _ = order("dan", "ONCE A3 BOOK BA117 DAN")
+    since = checkpoint()
+    send_sigterm()
+    expect since.exit_codes() == [0]
+    expect line.receive().starts_with("BOOK BA117 ANN|ECHO 2|")
+    expect receive("ann") == "UNCERTAIN line_lost\n"
+    for clerk in ["bob", "cat"] { expect receive(clerk) == "FAILED stopping\n" }
+    expect receive("dan") == if is_slow { "FAILED ledger\n" } else { "FAILED stopping\n" }
+
+    set_disk_fault(:ok)
+    start([])
+    expect order("eve", "OUTCOME A1") == "UNCERTAIN line_lost\n"
+    for reference in ["A2", "A3"] {
+      expect order("eve", "OUTCOME {reference}") == "FAILED not_sent\n"
+    }
   })
 }
