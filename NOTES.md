@@ -53,6 +53,7 @@ With `--ledger`:
 - Whoever waits for a change that's under way gets that change's own answer, such as `FAILED no_line` or `FAILED ledger`. `RELAY CHECKED` doesn't wait for it, and gives `FAILED not_uncertain`.
 - A command's answer waits until all that happened before it has been saved, or has failed to be. In a shutdown, that wait ends after 3 s. A question that isn't a command never waits for the disk.
 - An outcome that couldn't be saved is tried again every second. A reference or a check that got `FAILED ledger` may have reached the disk all the same, so it's undone there too. After a crash before that, the reference is `UNCERTAIN restarted`, or the check stands.
+- The log says once that `the ledger can't be saved`, and once that `the ledger is being saved again`.
 - The request in `RELAY ONCE` is the rest of the line from its first word, unchanged. Spacing doesn't count when words are compared. The limit of 1,024 bytes is for the whole line.
 - The number in `RELAY DOUBT` is a word of digits, of any length, that isn't zero. A command with a control character other than a tab is malformed, and a malformed command counts as an unknown line.
 - A reference that's freed and taken again has its place in the doubt list from when it was last taken.

@@ -39,17 +39,25 @@ pub fn run(timeout: Duration, serve: fn()) {
 }
 
 fn keep_saving() {
+  var was_failing = false
   loop {
     pause = if Books.owes_disk() { retry_interval } else { forever }
     _ = ledger.work_to_save.wait_until(pause, () => Books.has_work())
     if tasks.is_canceled() { return }
-    save_batch()
+    is_failing = not (save_batch() else continue)
+    if is_failing and not was_failing { Log.line("the ledger can't be saved") }
+    if was_failing and not is_failing { Log.line("the ledger is being saved again") }
+    was_failing = is_failing
   }
 }
 
-fn save_batch() {
-  accepted = write_all(Books.begin_save())
-  Books.end_save(accepted, is_synced: accepted > 0 and wait_for_sync())
+// Returns whether all of its events were saved, or none if it only had answers.
+fn save_batch() -> Bool? {
+  events = Books.begin_save()
+  accepted = write_all(events)
+  is_synced = accepted > 0 and wait_for_sync()
+  Books.end_save(accepted, is_synced)
+  if events.is_empty() { none } else { is_synced and accepted == events.size }
 }
 
 fn wait_for_sync() -> Bool {

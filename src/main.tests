@@ -1062,6 +1062,7 @@ test "a reference or a check that can't be saved fails, and leaves no trace" wit
   with_ledger(() => {
     line = ready_line("line")
     check_one_of_two(line)
+    since = checkpoint()
     set_disk_fault(each(:full, :error))
     for words in ["ONCE A3 BOOK BA117 CAT", "CHECKED A2"] {
       expect write_bytes("ann", "RELAY {words}\n", 2s).bytes() == "FAILED ledger\n"
@@ -1075,6 +1076,11 @@ test "a reference or a check that can't be saved fails, and leaves no trace" wit
 
     set_disk_fault(:ok)
     wait(3s)
+    expect order("ann", "ONCE A4 BOOK BA117 DAN") == ""
+    expect line.respond(is_mute: false) == ["BOOK BA117 DAN"]
+    expect since.log_lines().filter(text => text.starts_with("the ledger"))
+      == ["the ledger can't be saved", "the ledger is being saved again"]
+
     restart_each_way()
     expect order("cat", "OUTCOME A3") == "FAILED not_sent\n"
     expect order("cat", "DOUBT 1") == "OK 1 A2 BOOK BA117 BOB\n"
@@ -1144,5 +1150,143 @@ test "a shutdown answers every command, however slow the disk" with scenarios {
     for reference in ["A2", "A3"] {
       expect order("eve", "OUTCOME {reference}") == "FAILED not_sent\n"
     }
+  })
+}
+
+const second_relay =
+  "--catalog catalog.json --clerks 127.0.0.1:8091 --lines 127.0.0.1:9001 --ledger desk/ledger"
+
+test "a second relay on the same ledger refuses to start" with scenarios {
+  with_ledger(() => {
+    result = run_command(second_relay)
+    expect result.exit_code == 1 and result.stderr.contains("another process is using")
+    expect order("ann", "OUTCOME A1") == "FAILED not_sent\n"
+  })
+}
+
+test "a damaged ledger stops the relay from starting" with scenarios {
+  with_ledger(() => {
+    check_one_of_two(ready_line("line"))
+    if each(false, true) { kill() } else { send_sigterm() }
+    saved = scenarios.read_file_bytes("desk/ledger/ledger.0") else panic("the ledger has its file")
+    scenarios.write_file("desk/ledger/ledger.0", saved.replace(each("ANN", "BOB"), "EVE"))
+    result = run_command(second_relay)
+    expect result.exit_code == 1 and result.stderr.contains("damaged")
+  })
+}
+
+test "a last write that a crash cut short isn't damage" with scenarios {
+  with_ledger(() => {
+    line = ready_line("line")
+    _ = order("ann", "ONCE A1 BOOK BA117 ANN")
+    _ = line.respond(is_mute: false)
+    kill()
+    saved = scenarios.read_file_bytes("desk/ledger/ledger.0") else panic("the ledger has its file")
+    reply_at = saved.find_bytes("BOOKED ANN") else panic("the reply was saved")
+    scenarios.write_file("desk/ledger/ledger.0", saved[..reply_at + each(-12, 0, 8)])
+    start([])
+    expect order("bob", "OUTCOME A1") == "UNCERTAIN restarted\n"
+  })
+}
+
+// Returns a command's answer, or "" if the connection breaks.
+fn order_and_wait(clerk: Str, words: Str) -> Text {
+  write_bytes_until(clerk, "RELAY {words}\n", 70s, reply => reply.bytes().has('\n'))
+    .bytes()
+    .utf8_lossy()
+}
+
+// Two clerks book each passenger at once, under the passenger's name.
+fn book_in_pairs(names: [Text], round: Int) -> List<Exchange> {
+  tasks.map_index(names.size * 2, at => {
+    name = names[at / 2]
+    question = "ONCE {name} BOOK BA1 {name}"
+    Exchange { clerk: name, question, answer: order_and_wait("clerk-{round}-{at}", question) }
+  })
+}
+
+// Checks an answer against what the host has seen, and what the ledger says now. A reply may only
+// have been lost if the disk has failed.
+fn check_reference(told: Exchange, has_disk_failed: Bool) {
+  name = told.clerk
+  now = order_and_wait("auditor", "OUTCOME {name}")
+  reply = "OK BOOKED {name}\n"
+  match now.words().list() {
+    ["FAILED", "not_sent"] => expect Host.times_booked(name) == 0
+    ["UNCERTAIN", _] => expect Host.times_booked(name) <= 1
+    else => expect now == reply and Host.times_booked(name) == 1
+  }
+
+  if told.answer == "" or told.answer.starts_with("FAILED") { return }
+  expect told.answer == reply or told.answer.starts_with("UNCERTAIN")
+  expect now == told.answer or now == reply or (has_disk_failed and now == "UNCERTAIN restarted\n")
+}
+
+test "clerks who repeat their references across restarts book once with an unreliable host"
+    with scenarios, Host = FakeHost(each(0..6), 25), Play = Progress {} {
+  set_time_limit(120s)
+  stop_after = each(0ms, 150ms, 1s, 11s)
+  with_ledger(() => {
+    names = List.filled_by(6, at => "PAX{at}")
+    (exchanges, _, _) = tasks.all(
+      () => {
+        var told = List<Exchange>()
+        for round in 0..3 {
+          told.append(book_in_pairs(names[..2 * round + 2], round))
+          _ = tasks.sleep(500ms)
+        }
+
+        _ = tasks.sleep(15s)
+        Play.finish()
+        told
+      },
+      () => tasks.each_index(2, line => play_line("line-{line}")),
+      () => {
+        _ = tasks.sleep(stop_after)
+        restart_each_way()
+      },
+    )
+
+    for told in exchanges { check_reference(told, has_disk_failed: false) }
+    expect exchanges.any(told => told.answer.starts_with("OK"))
+  })
+}
+
+// Runs `f` while a host answers on one line.
+fn with_host<R: Owned>(f: fn() -> R) -> R {
+  with Play = Progress {} {
+    tasks.all(
+      () => {
+        result = f()
+        Play.finish()
+        result
+      },
+      () => {
+        play_line("line")
+        _ = receive("line")  // Only a connection that's open can be closed.
+        close("line")
+      },
+    ).0
+  }
+}
+
+test "whatever fails, a reference books once at most, and what a clerk was told survives"
+    with scenarios, Host = FakeHost(0, 0) {
+  set_time_limit(120s)
+  with_ledger(() => {
+    names: List<Text> = ["ANN", "BOB"]
+    since = checkpoint()
+    first = simulate(() => with_host(() => book_in_pairs(names, round: 0)))
+    wait(11s)  // A change whose connections were reset may still be under way.
+    has_disk_failed = since.was_logged("the ledger can't be saved")
+    for told in first { check_reference(told, has_disk_failed) }
+
+    second = with_host(() => book_in_pairs(names, round: 1))
+    expect second.all(told => told.answer.starts_with("OK") or told.answer.starts_with("UNCERTAIN"))
+    close("auditor")
+    power_loss()
+    start([])
+    for told in first { check_reference(told, has_disk_failed) }
+    for told in second { check_reference(told, has_disk_failed: false) }
   })
 }
