@@ -1,6 +1,6 @@
 // Runs the built relay on real sockets, with many clerks and questions of the largest size. The
 // host is first sound, and then unreliable. It also has clerks leave in ways that a scene can't,
-// and fills the relay.
+// fills the relay, and kills one that has a large ledger.
 import exec
 import io
 import net
@@ -51,15 +51,21 @@ fn check(exchange: Exchange) -> Bool {
   is_reply
 }
 
-// Runs the relay, and calls `play` with its ports for clerks and for lines.
-fn with_relay<E>(timeout: Duration, max_files: Int? = none, play: fn(net.Port, net.Port) fails E) {
+// Runs the relay, and calls `play` with its ports for clerks and for lines. `limit` is a shell
+// command to run first.
+fn with_relay<E>(
+  timeout: Duration,
+  limit: Str = "true",
+  options: Str = "",
+  is_killed: Bool = false,
+  play: fn(net.Port, net.Port) fails E,
+) {
   program = Env.get("PROGRAM") else panic("PROGRAM isn't set")
   port = settings.port("PORT") else panic("PORT isn't set")
   line_port = net.Port.of(port.number() + 1) else panic("PORT is too high")
-  limit = if max_files is some(count) { "ulimit -n {count} && " } else { "" }
   command = exec.any_program("sh", [
     "-c",
-    "{limit}exec \"$0\" \"$@\"",
+    "{limit} && exec \"$0\" \"$@\" {options}",
     copy Str(program),
     "--catalog=catalog.json",
     "--clerks=127.0.0.1:{port}",
@@ -74,7 +80,8 @@ fn with_relay<E>(timeout: Duration, max_files: Int? = none, play: fn(net.Port, n
   }
 
   play(port, line_port)
-  if exec.stop(relay, :term, 10s) is not :exited(0) { panic("the relay didn't stop cleanly") }
+  ending = exec.stop(relay, if is_killed { :kill } else { :term }, 10s)
+  if not is_killed and ending is not :exited(0) { panic("the relay didn't stop cleanly") }
 }
 
 // Returns the number of questions that got a reply.
@@ -203,7 +210,7 @@ fn check_answers(port: net.Port, text: Str, expected: Str) {
 // More clerks book than the relay has room for, and only then does a line dial in.
 fn check_full_relay() {
   with Host = FakeHost(1, 0) {
-    with_relay(30s, max_files: 256, (port, line_port) => {
+    with_relay(30s, limit: "ulimit -n 256", (port, line_port) => {
       exchanges = tasks.cancel_when(
         () => tasks.map_index(120, clerk => play_clerk(port, clerk, turns: 1)[0]),
         () => {
@@ -221,11 +228,89 @@ fn check_full_relay() {
   }
 }
 
+// A reset doesn't withdraw a change that has a reference, and all who ask about it get its answer.
+fn check_reset_with_reference() {
+  with Host = FakeHost(1, 0) {
+    with_relay(30s, options: "--ledger=reset", (port, line_port) => {
+      socket = net.connect("127.0.0.1", port)
+      socket.add("RELAY ONCE A1 BOOK BA117 ANN\n")
+      _ = tasks.sleep(500ms)
+      net.reset(socket)
+      _ = tasks.cancel_when(
+        () => tasks.map_index(20, clerk => {
+          _ = tasks.sleep(if clerk < 10 { 500ms } else { 700ms })
+          words = if clerk < 10 { "OUTCOME A1" } else { "ONCE A1 BOOK BA117 ANN" }
+          check_answers(port, "RELAY {words}\n", "OK BOOKED ANN\n")
+        }),
+        () => {
+          _ = tasks.sleep(1s)
+          fake_host.keep_line("127.0.0.1", line_port, 0s)
+        },
+      )
+
+      if Host.times_booked("ANN") != 1 { panic("a reference didn't book once") }
+    })
+  }
+}
+
+// The longest reference, and a name that makes the longest line of `once(serial)`.
+fn reference_of(serial: Int) -> Text { serial.zero_pad(32) }
+
+fn name_of(serial: Int) -> Text { "PAX{serial}".pad_end(largest_question - 53, 'X') }
+
+fn once(serial: Int) -> Text {
+  "RELAY ONCE {reference_of(serial)} BOOK BA1 {name_of(serial)}\n"
+}
+
+// Has 200 clerks book under this many references. Returns how many got `FAILED ledger`.
+fn book_many(port: net.Port, line_port: net.Port, count: Int) -> Int {
+  tasks
+    .cancel_when(
+      () => tasks.map_index(200, clerk => {
+        socket = net.connect("127.0.0.1", port)
+        var connection = listener.wrap_outgoing(socket.id(), 60s), refusals = 0
+        for serial in clerk..count by 200 {
+          connection.send(once(serial))
+          answer = connection.read_line(2048).utf8_lossy()
+          if answer == "FAILED ledger" {
+            refusals += 1
+          } else if answer != "OK BOOKED {name_of(serial)}" {
+            panic("reference {serial} got {answer}")
+          }
+
+          if Host.times_booked(name_of(serial)) != if answer == "FAILED ledger" { 0 } else { 1 } {
+            panic("reference {serial} was booked the wrong number of times")
+          }
+        }
+
+        refusals
+      }),
+      () => tasks.each_index(4, _ => fake_host.keep_line("127.0.0.1", line_port, 0s)),
+    )
+    .sum()
+}
+
+fn check_large_ledger() {
+  with Host = FakeHost(1, 0) {
+    with_relay(30s, options: "--ledger=large", is_killed: true, (port, line_port) => {
+      if book_many(port, line_port, 100_000) > 0 { panic("a reference wasn't saved") }
+    })
+
+    started = Clock.monotonic()
+    with_relay(30s, options: "--ledger=large", (port, line_port) => {
+      if Clock.monotonic() - started > 10s { panic("a large ledger took too long to open") }
+      if book_many(port, line_port, 100_000) > 0 { panic("a reference was lost") }
+    })
+  }
+}
+
 fn main() {
   io.save("catalog.json", catalog_json)
   check_clerks_who_leave()
   check_last_lines()
   check_full_relay()
+  check_reset_with_reference()
+  check_large_ledger()
   if run_relay(30s, trouble_percent: 0, clerks: 400, turns: 100) != 40_000 {
     panic("a sound host's reply was lost")
   }
