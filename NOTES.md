@@ -58,3 +58,4 @@ With `--ledger`:
 - The number in `RELAY DOUBT` is a word of digits, of any length, that isn't zero. A command with a control character other than a tab is malformed, and a malformed command counts as an unknown line.
 - A reference that's freed and taken again has its place in the doubt list from when it was last taken.
 - A late reply is logged as `reference A1 got a late reply`. It has to come on the line that had the change, before that line is hung up.
+- The whole ledger is kept in memory too. Once it fills 70% of what the process may use, a new reference gets `FAILED ledger`, so that other questions go on.

@@ -3,6 +3,7 @@
 import net
 import shared_state
 import tasks
+import server/config
 import server/listener
 import ./asking
 import ./catalog { Catalog, Request }
@@ -119,7 +120,7 @@ fn answer(edit connection: listener.Connection, request: Request, timeout: Durat
 
 // This waits even if the clerk has gone, so there are never more changes under way than clerks.
 fn obey(edit connection: listener.Connection, given: Command) {
-  ticket = Books.submit(given)
+  ticket = Books.submit(given, has_room: config.has_memory_for_growth())
   _ = ledger.answer_to(ticket).wait_until(forever, () => Books.has_answer(ticket))
   outcome = Books.take_answer(ticket) else fail listener.EndReason.aborted
   tell(edit connection, answer_line(outcome))

@@ -70,12 +70,12 @@ pub fn Ledger.new(take book: Book) -> Ledger {
   Ledger { doubts: Doubts(book), book }
 }
 
-// Takes a command, and returns its ticket.
-pub fn Ledger.submit(edit self, command: Command) -> Int {
+// Takes a command, and returns its ticket. `has_room` says if there's memory for a new reference.
+pub fn Ledger.submit(edit self, command: Command, has_room: Bool) -> Int {
   @last_ticket += 1
   ticket = @last_ticket
   match command {
-    :once(reference, request) => @once(ticket, Change { reference, request })
+    :once(reference, request) => @once(ticket, Change { reference, request }, has_room)
     :outcome(reference) => @give_outcome(ticket, reference)
     :doubt(position) => @hold(ticket, :reply(@describe_doubt(position)))
     :checked(reference) => @check(ticket, reference)
@@ -85,12 +85,13 @@ pub fn Ledger.submit(edit self, command: Command) -> Int {
   ticket
 }
 
-fn Ledger.once(edit self, ticket: Int, change: Change) {
+fn Ledger.once(edit self, ticket: Int, change: Change, has_room: Bool) {
   if @book.entries.get(change.reference) is some(entry) {
     if not entry.has_words_of(change.request.text) {
       return @hold(ticket, :failed(:reference_in_use))
     }
   } else {
+    if not has_room { return @hold(ticket, :failed(:ledger)) }
     @apply(:taken(change.reference, change.request.text))
     @next.writes.push(:take_reference(change))
   }

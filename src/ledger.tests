@@ -1,7 +1,10 @@
 import ./helpers { airline }
 
 fn Ledger.give(edit self, words: Str) -> Int {
-  @submit(command.parse(airline(), "RELAY {words}") else panic("a malformed command"))
+  @submit(
+    command.parse(airline(), "RELAY {words}") else panic("a malformed command"),
+    has_room: true,
+  )
 }
 
 fn Ledger.save(edit self) -> List<Event> {

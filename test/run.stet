@@ -304,6 +304,28 @@ fn check_large_ledger() {
   }
 }
 
+// A ledger that has outgrown the relay's memory takes no more references, and stops nothing else.
+fn check_ledger_without_room() {
+  with Host = FakeHost(1, 0) {
+    with_relay(
+      30s,
+      limit: "export STET_MEMORY=100M",
+      options: "--ledger=full",
+      (port, line_port) => {
+        if book_many(port, line_port, 50_000) == 0 { panic("the ledger didn't fill") }
+        tasks.cancel_when(
+          () => check_answers(
+            port,
+            "SEATS BA42\n{once(0)}",
+            "OK 42 SEATS\nOK BOOKED {name_of(0)}\n",
+          ),
+          () => fake_host.keep_line("127.0.0.1", line_port, 0s),
+        )
+      },
+    )
+  }
+}
+
 fn main() {
   io.save("catalog.json", catalog_json)
   check_clerks_who_leave()
@@ -311,6 +333,7 @@ fn main() {
   check_full_relay()
   check_reset_with_reference()
   check_large_ledger()
+  check_ledger_without_room()
   if run_relay(30s, trouble_percent: 0, clerks: 400, turns: 100) != 40_000 {
     panic("a sound host's reply was lost")
   }
