@@ -28,11 +28,46 @@ pub fn Entry.has_words_of(self, request: [u8]) -> Bool {
 }
 
 pub type Book { pub readonly entries: Map<Reference, Entry> = Map(), last_number: Int = 0 }
+  claim every method { @continues(old self) }
+
+// Whether each reference that had an outcome is still taken for the same change, and has that
+// outcome or a late reply in place of an uncertain one. So a reply never changes.
+pub spec fn Book.continues(self, before: Book) -> Bool {
+  every reference: Reference {
+    if before.entries.get(reference) is some(was) and was.outcome is some(outcome) {
+      @entries.get(reference) is some(now)
+        and now.request == was.request
+        and now.number == was.number
+        and (now.outcome == outcome
+          or (outcome is :uncertain(_) and now.outcome is some(:reply(_))))
+    }
+  }
+}
 
 pub fn Book.new() -> Book { Book {} }
 
 // Returns false, and changes nothing, if the event can't follow those before it.
 pub fn Book.apply(edit self, event: Event) -> Bool {
+  claim result or identical(self, old self)
+
+  // Only a free reference is taken, and only its own change's failure frees it.
+  claim if event is :taken(reference, _) { result == not (old @entries).has(reference) }
+  claim every reference: Reference {
+    @entries.has(reference) == match event {
+      :taken(taken, _) if taken == reference => true
+      :ended(ended, :failed(_)) if ended == reference and result => false
+      else => (old @entries).has(reference)
+    }
+  }
+
+  // An outcome is only recorded under the reference that it's for.
+  claim every reference: Reference {
+    if @entries.get(reference) is some(entry) and entry.outcome is some(outcome) {
+      event == :ended(reference, outcome)
+        or ((old @entries).get(reference) is some(was) and was.outcome == outcome)
+    }
+  }
+
   match event {
     :taken(reference, request) => {
       if @entries.has(reference) { return false }

@@ -120,6 +120,18 @@ fn answer(edit connection: listener.Connection, request: Request, timeout: Durat
 
 // This waits even if the clerk has gone, so there are never more changes under way than clerks.
 fn obey(edit connection: listener.Connection, given: Command) {
+  claim if succeeds { listener.Connection.send.calls.size == 1 }
+  claim if fails { fails :aborted }
+
+  // The command is given once, and the answer is the ledger's to that command.
+  claim Books.submit.calls.size <= 1
+  claim before Books.submit(submitted, _) { identical(submitted, given) }
+  claim before listener.Connection.send(_, line) {
+    last Books.submit returned number
+      and last Books.take_answer(number) returned some(answered)
+      and line == answer_line(answered)
+  }
+
   ticket = Books.submit(given, has_room: config.has_memory_for_growth())
   _ = ledger.answer_to(ticket).wait_until(forever, () => Books.has_answer(ticket))
   outcome = Books.take_answer(ticket) else fail listener.EndReason.aborted

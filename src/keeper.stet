@@ -9,6 +9,7 @@ import ./asking
 import ./book { Book, Event }
 import ./command { Reference }
 import ./ledger { Books, Change }
+import ./question { Outcome }
 import ./relay { Shared }
 
 const retry_interval = 1s
@@ -53,6 +54,10 @@ fn keep_saving() {
 
 // Returns whether all of its events were saved, or none if it only had answers.
 fn save_batch() -> Bool? {
+  claim before Books.end_save(_, is_safe) {
+    if is_safe { last wal.wait_synced returned true }
+  }
+
   events = Books.begin_save()
   accepted = write_all(events)
   is_synced = accepted > 0 and wait_for_sync()
@@ -90,17 +95,30 @@ unique type Errand { reference: Reference } cleanup abandon(reference)
 fn abandon(reference: Reference) { Books.end(reference, :uncertain(:stopping)) }
 
 fn carry_out(change: Change, timeout: Duration) {
+  // The change is asked once, and what's recorded for it is that question's outcome or late reply.
+  claim asking.begin.calls.size <= 1
+  claim before asking.begin(request) { identical(request, change.request) }
+  claim never uses Books.end except [record, abandon]
+  claim before record(reference, recorded) {
+    reference == change.reference
+      and last relay.Relay.ask returned id
+      and (last relay.Relay.conclude(_, id) returned recorded
+        or (recorded is :reply(text) and last relay.Relay.late_reply(_, id) returned some(text)))
+  }
+
   errand = Errand { reference: change.reference }
   ticket = asking.begin(change.request)
   asking.wait_for_end(ticket.id, timeout, time => wait_until(ticket.id, time))
   outcome = shared_state.change(Shared, (relay, _) => relay.conclude(ticket.id))
   errand.cancel_cleanup()
-  Books.end(change.reference, outcome)
+  record(change.reference, outcome)
   if wait_for_late_reply(ticket.id) is some(reply) {
-    Books.end(change.reference, :reply(reply))
+    record(change.reference, :reply(reply))
     Log.line("reference {change.reference} got a late reply")  // A reply may name a passenger.
   }
 }
+
+fn record(reference: Reference, outcome: Outcome) { Books.end(reference, outcome) }
 
 // This doesn't wait for ever, since a line that doesn't settle its questions is hung up.
 fn wait_for_late_reply(id: Int) -> List<u8>? {

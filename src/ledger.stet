@@ -62,6 +62,33 @@ pub type Ledger {
   answers: Map<Int, Outcome> = Map(),
   last_ticket: Int = 0,
   is_out_of_time: Bool = false,
+  // The reference of each change that `take_cleared` has given out, and of each that then failed.
+  given_out: ProofOnly<List<Reference>> = proof_only([]),
+  failed: ProofOnly<List<Reference>> = proof_only([]),
+}
+  // A reference has one change given out or on its way, besides those that failed, and a free
+  // reference has none.
+  claim every reference: Reference { @spare_sends(reference) >= 0 }
+  claim every pub method except [take_cleared] { @given_out == old @given_out }
+  claim every pub method except [end] { @failed == old @failed }
+
+  claim every method { @book.continues((old self).book) }
+
+  // Only a save clears a change.
+  claim every pub method except [end_save, take_cleared] { identical(@cleared, old @cleared) }
+
+spec fn takes(writes: [Write], reference: Reference) -> Int {
+  writes.count(write => write is :take_reference(change) and change.reference == reference)
+}
+
+spec fn Ledger.spare_sends(self, reference: Reference) -> Int {
+  allowed = @failed.count(each => each == reference)
+    + if @book.entries.has(reference) { 1 } else { 0 }
+  allowed
+    - @given_out.count(each => each == reference)
+    - @cleared.count(change => change.reference == reference)
+    - takes(@saving.writes, reference)
+    - takes(@next.writes, reference)
 }
 
 // Starts from the book as the disk had it.
@@ -100,6 +127,12 @@ fn Ledger.once(edit self, ticket: Int, change: Change, has_room: Bool) {
 }
 
 fn Ledger.give_outcome(edit self, ticket: Int, reference: Reference) {
+  claim @next.answers
+    == old @next.answers + match @book.entries.get(reference) {
+      none => [(ticket, Outcome.failed(:not_sent))]
+      some(entry) => if entry.outcome is some(outcome) { [(ticket, outcome)] } else { [] }
+    }
+
   entry = @book.entries.get(reference) else return @hold(ticket, :failed(:not_sent))
   match entry.outcome {
     some(outcome) => @hold(ticket, outcome)
@@ -122,6 +155,8 @@ fn Ledger.check(edit self, ticket: Int, reference: Reference) {
 }
 
 fn Ledger.apply(edit self, event: Event) {
+  proved require if event is :ended(freed, :failed(_)) { @spare_sends(freed) >= 1 }
+
   if not @book.apply(event) { panic("the ledger's events are in order") }
   if event is :ended(reference, _) | :checked(reference, _)
       and @book.entries.get(reference) is some(entry) {
@@ -142,10 +177,20 @@ pub fn Ledger.has_answer(self, ticket: Int) -> Bool { @answers.has(ticket) }
 
 pub fn Ledger.take_answer(edit self, ticket: Int) -> Outcome? { @answers.swap_remove(ticket) }
 
-pub fn Ledger.take_cleared(edit self) -> Change? { @cleared.pop_front() }
+pub fn Ledger.take_cleared(edit self) -> Change? {
+  claim @given_out
+    == if result is some(change) { old @given_out + [change.reference] } else { old @given_out }
+
+  change = try @cleared.pop_front()
+  @given_out = proof_only(@given_out + [change.reference])
+  change
+}
 
 // Records how a change that was cleared has ended, or its late reply.
 pub fn Ledger.end(edit self, reference: Reference, outcome: Outcome) {
+  claim @failed == if outcome is :failed(_) { old @failed + [reference] } else { old @failed }
+
+  if outcome is :failed(_) { @failed = proof_only(@failed + [reference]) }
   @apply(:ended(reference, outcome))
   @next.writes.push(:record(:ended(reference, outcome)))
   for ticket in @take_waiters(reference) { @hold(ticket, outcome) }
@@ -183,8 +228,20 @@ type Fate = saved | unconfirmed | refused
 // Takes the news that the disk accepted this many of the batch's first events, and whether it has
 // made those safe.
 pub fn Ledger.end_save(edit self, accepted: Size, is_synced: Bool) {
+  // A change is cleared only if the event that took its reference is safe.
+  claim every change in @cleared {
+    (old @cleared).any(each => each == change)
+      or (is_synced and any at in 0..(old @saving.writes).size {
+        at < accepted and (old @saving.writes)[at] == :take_reference(change)
+      })
+  }
+
   batch = replace(edit @saving, Batch {})
   for at, write in batch.writes {
+    invariant every reference: Reference {
+      @spare_sends(reference) >= takes(batch.writes[at..], reference)
+    }
+
     fate: Fate = if at >= accepted { :refused } else if is_synced { :saved } else { :unconfirmed }
     match write {
       :take_reference(change) => @finish_taking(change, fate)
@@ -197,6 +254,8 @@ pub fn Ledger.end_save(edit self, accepted: Size, is_synced: Bool) {
 }
 
 fn Ledger.finish_taking(edit self, change: Change, fate: Fate) {
+  proved require @spare_sends(change.reference) >= 1
+
   if fate is :saved {
     @cleared.push_back(change)
     change_cleared.wake_all()

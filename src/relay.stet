@@ -127,13 +127,21 @@ spec fn Relay.reply_to(self, id: Int) -> List<u8>? {
   }
 }
 
-// Whether each reply that's new was given to that same question by one of these verdicts.
+// Whether each reply that's new, late or not, was given to that same question by one of these
+// verdicts.
 spec fn Relay.has_replies_from(self, before: Relay, verdicts: [Verdict]) -> Bool {
-  every id: Int {
+  (every id: Int {
     @reply_to(id) is none or @reply_to(id) == before.reply_to(id) or any verdict in verdicts {
       verdict.attempt.question == id and verdict.reply == @reply_to(id)
     }
-  }
+  })
+    and every id: Int {
+      @late_reply(id) is none
+        or @late_reply(id) == before.late_reply(id)
+        or any verdict in verdicts {
+          verdict.attempt.question == id and verdict.reply == @late_reply(id)
+        }
+    }
 }
 
 // Whether a question that hadn't ended got the verdict's reply. If there's none and it was relying
@@ -266,11 +274,17 @@ type News = reply(List<u8>) | missed(Reason) | overdue
 
 // Changes a question if it's still here, and keeps the queue and its clerk up to date.
 fn Relay.update(edit self, edit tx: Tx, attempt: Attempt, take news: News) {
-  claim identical(self, Relay { ..old self, questions: @questions, queue: @queue })
+  claim identical(self, Relay { ..old self, questions: @questions, queue: @queue, late: @late })
   claim @has_same_questions(old self)
   claim every id: Int {
     @reply_to(id) == (old self).reply_to(id)
       or (id == attempt.question and news is :reply(text) and @reply_to(id) == text)
+  }
+
+  claim every id: Int {
+    @late_reply(id) is none
+      or @late_reply(id) == (old self).late_reply(id)
+      or (id == attempt.question and news is :reply(text) and @late_reply(id) == text)
   }
 
   claim if @phase is :serving {
@@ -315,7 +329,7 @@ fn Relay.settle(edit self, edit tx: Tx, verdicts: [Verdict], reason: Reason) {
   }
 
   claim @has_settled(old self, verdicts)
-  claim identical(self, Relay { ..old self, questions: @questions, queue: @queue })
+  claim identical(self, Relay { ..old self, questions: @questions, queue: @queue, late: @late })
   claim @has_same_questions(old self)
 
   for at, verdict in verdicts {
@@ -344,7 +358,7 @@ fn Relay.settle(edit self, edit tx: Tx, verdicts: [Verdict], reason: Reason) {
 }
 
 fn Relay.hurry(edit self, edit tx: Tx, attempts: [Attempt]) {
-  claim identical(self, Relay { ..old self, questions: @questions, queue: @queue })
+  claim identical(self, Relay { ..old self, questions: @questions, queue: @queue, late: @late })
   claim @has_same_questions(old self)
   claim @has_replies_from(old self, [])
 
