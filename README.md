@@ -49,8 +49,45 @@ A clerk sends one question on each line of text, and gets one line back for each
 | `cut_short` | It had no line ending when the clerk closed their sending side. It wasn't sent. |
 | `too_long` | It's over 1,024 bytes. The connection is closed. |
 | `busy` | The relay has no room for this connection, and closes it. |
+| `not_sent` | The reference is free, so nothing under it has reached the host. |
+| `reference_in_use` | The reference was taken for other words. |
+| `not_uncertain` | The reference has no uncertain change to check. |
+| `ledger` | The new reference or the check couldn't be saved. |
+| `restarted` | It was under way when the relay stopped. |
 
-If the connection breaks before the answer to a change arrives, take that as uncertain.
+If the connection breaks before the answer to a change arrives, take that as uncertain. If the change had a reference, just ask again.
+
+## The ledger
+
+With `--ledger DIR`, a clerk can give a change a *reference*, and then repeat it safely, from any connection and across restarts. Add `--ledger data` to the relay's options above, and
+
+    printf 'RELAY ONCE A1 BOOK BA117 ANN\nRELAY ONCE A1 BOOK BA117 ANN\nRELAY OUTCOME A2\n' >&3
+    head -3 <&3
+
+books once, and prints
+
+    OK BOOKED ANN
+    OK BOOKED ANN
+    FAILED not_sent
+
+A reference is 1 to 32 ASCII letters, digits or hyphens. All clerks share them, and case is ignored. A line whose first word is `RELAY` is one of these commands, or gets `FAILED unknown_question`:
+
+| Command | What it does |
+|-|-|
+| `RELAY ONCE ref request` | Takes the reference and sends the change, even if the clerk then leaves. If it fails, the reference is free again. A repeat with the same words is answered like `RELAY OUTCOME`. |
+| `RELAY OUTCOME ref` | Gives the recorded answer, or waits for it if the change is under way. It sends nothing. |
+| `RELAY DOUBT n` | Gives `OK total ref request` for the nth uncertain change that nobody has checked, oldest first, or `OK total` if there are fewer. |
+| `RELAY CHECKED ref` | Takes an uncertain change off that list for good. Its outcome stays, and its reference stays taken. |
+
+If a reply becomes certain after its change has timed out, the record becomes `OK REPLY`, and the log gives the reference. A supervisor goes through the rest, and looks each one up on the host:
+
+    RELAY DOUBT 1       OK 1 A2 BOOK BA117 BOB
+    RELAY CHECKED A2    OK CHECKED
+    RELAY DOUBT 1       OK 0
+
+**The ledger holds passengers' names.** It keeps each request and reply for good, unencrypted, even if the change failed. Only the relay's user can read its files, but anyone who can reach the clerks' port can read the uncertain requests, and the reply under any reference that they know.
+
+The relay makes the folder if it's missing. It refuses to start if the ledger is damaged or another relay has it open. After a crash, it can't tell a file that has lost its end from a last write that was cut short. Such a ledger, like an old backup, has forgotten its latest references, and would send their changes again.
 
 ## The catalog
 
@@ -82,7 +119,7 @@ The relay catches these only when they leave no matching. To guard against them,
 
 ## What's proved, and what's tested
 
-The proofs cover the relay's state, and the calls that connect it to the sockets. They trust the catalog, and assume Stet's own libraries, such as the listener and the shared state.
+The proofs cover the relay's state, and the calls that connect it to the sockets. They trust the catalog, and assume Stet's own libraries, such as the listener, the shared state and the ledger's log file.
 
 Proved:
 - **Whose reply.** A question gets a reply only at an echo, or as its line closes. Some matching then fits the questions that were written before that marker (at a close, all that are open) and the replies since the last echo, and every one that fits gives it that reply. The limit on held replies never changes that answer. Lines that may be notices are left out first, and so are replies that come while no question is open.
@@ -91,9 +128,11 @@ Proved:
 - **Which line.** While the relay counts any line as sound, it gives no change or retry to a line that isn't, such as a silent one. Nor does it give a question to a line that has had it, while a sound line hasn't. Finding out that a line is silent or overdue is only tested.
 - **Failed or uncertain.** A change that ends as failed was never given to a line, and never will be. Only a change that was given to one is uncertain, and only a question that was given to one has a reply.
 - **One answer.** A question's outcome never changes. Each whole line that's read from a clerk is answered once before the next is read, unless the connection breaks. A known question's answer is its own outcome, under the right one of `OK`, `FAILED` and `UNCERTAIN`, with any reply unchanged.
-- **What's a change.** A clerk's line is a change just if it fits an entry that the catalog file calls one. It's refused just if it fits no entry, has a byte over 127, or is an echo request. Its text is kept unchanged, has no CR or LF, and reads the same to a 7-bit host.
+- **What's a change.** A clerk's line that isn't a command is a change just if it fits an entry that the catalog file calls one. It's refused just if it fits no entry, has a byte over 127, or is an echo request. Its text is kept unchanged, has no CR or LF, and reads the same to a 7-bit host.
 - **The catalog's shapes.** A question takes the reply shapes of the entries that it fits, and no others. No reply or notice in the catalog file is left out.
 - **Recovery.** No reply is kept past an echo. Once a line's last open question is settled, it's ready for another batch, whatever the host did before.
+- **One change for a reference.** In one run, the ledger gives out one change for a reference at most, besides those that failed, and a free reference has had only changes that failed. Each that's given out is asked once at most. It's given out only after the log has confirmed a sync of its batch. That this carries over a restart is only tested.
+- **A reference's reply.** A reply is recorded only from that change's own question, and a late one meets the same rule as any other. In one run, a reference that has an outcome stays taken for the same request, a reply never changes, and only a reply replaces an uncertain outcome. Each command is given to the ledger once, and its clerk is sent what the ledger answers.
 
 Only tested:
 - Parsing shapes, comparing one word with a shape's, and filling in a reply's `{name}`. The proofs use the same code to say what fits.
@@ -103,10 +142,12 @@ Only tested:
 - Which first lines close a connection, and that a last line with no ending is answered.
 - That answers do arrive, and in time: waking clerks and lines, the timers, moving overdue questions, leaving time for a reply however long the queue, and that nothing ends a question early. Random runs of clerks, lines, skips and delays check that every question ends, and that the lines recover.
 - Shutdown, a crash, clerks who leave, the limits on sizes, clerks and lines, and what's logged. Many clerks ask at once of an unreliable host, both in simulation and on real sockets.
+- Parsing commands, which answer each gets, the doubt list, and that a late reply does get recorded.
+- That an answer waits for the disk, and survives a restart. A simulation kills the relay, cuts the power and fails the disk while clerks repeat their references. Examples cover a full or slow disk, damage, a second relay, and a start with 100,000 references.
 
-Checked at run time: an id that's read from the queue is really in it, only a question that has been sent takes a reply, and a batch is never empty and only goes to a line that's ready.
+Checked at run time: an id that's read from the queue is really in it, only a question that has been sent takes a reply, and a batch is never empty and only goes to a line that's ready. So is the order of each reference's events, both as they happen and as they're read back.
 
-Not tested: running short of memory.
+Not tested: running short of memory, other than through a ledger that grows.
 
 ## The code
 
@@ -118,4 +159,7 @@ Not tested: running short of memory.
 | line, watchdog, silence | one line's batches, markers and timers, and whether it answers |
 | queue | which question is next |
 | relay | the shared queue, questions and lines, and which line may take what |
+| asking | how long a question is waited for |
+| command, book, doubts | the ledger's commands, what's recorded under each reference, and the doubt list |
+| ledger, keeper | each command's answer, and the tasks that save events and send changes |
 | clerks, host_lines, main | the two listeners |
