@@ -81,8 +81,8 @@ A reference is 1 to 32 ASCII letters, digits or hyphens. All clerks share them, 
 
 If a reply becomes certain after its change has timed out, the record becomes `OK REPLY`, and the log gives the reference. A supervisor goes through the rest, and looks each one up on the host:
 
-    RELAY DOUBT 1       OK 1 A2 BOOK BA117 BOB
-    RELAY CHECKED A2    OK CHECKED
+    RELAY DOUBT 1       OK 1 B7 BOOK BA117 BOB
+    RELAY CHECKED B7    OK CHECKED
     RELAY DOUBT 1       OK 0
 
 **The ledger holds passengers' names.** It keeps each request and reply for good, unencrypted, even if the change failed. Only the relay's user can read its files, but anyone who can reach the clerks' port can read the uncertain requests, and the reply under any reference that they know.
@@ -131,7 +131,7 @@ Proved:
 - **What's a change.** A clerk's line that isn't a command is a change just if it fits an entry that the catalog file calls one. It's refused just if it fits no entry, has a byte over 127, or is an echo request. Its text is kept unchanged, has no CR or LF, and reads the same to a 7-bit host.
 - **The catalog's shapes.** A question takes the reply shapes of the entries that it fits, and no others. No reply or notice in the catalog file is left out.
 - **Recovery.** No reply is kept past an echo. Once a line's last open question is settled, it's ready for another batch, whatever the host did before.
-- **One change for a reference.** In one run, the ledger gives out one change for a reference at most, besides those that failed, and a free reference has had only changes that failed. Each that's given out is asked once at most. It's given out only after the log has confirmed a sync of its batch. That this carries over a restart is only tested.
+- **One change for a reference.** In one run, the ledger gives out one change for a reference at most, besides those that failed, and a free reference has had only changes that failed. Each that's given out is asked once at most. It's given out only after the log has reported a sync. That the sync covers its reference, so that this holds across a restart, is only tested.
 - **A reference's reply.** A reply is recorded only from that change's own question, and a late one meets the same rule as any other. In one run, a reference that has an outcome stays taken for the same request, a reply never changes, and only a reply replaces an uncertain outcome. Each command is given to the ledger once, and its clerk is sent what the ledger answers.
 
 Only tested:

@@ -188,6 +188,7 @@ pub fn Ledger.take_cleared(edit self) -> Change? {
 
 // Records how a change that was cleared has ended, or its late reply.
 pub fn Ledger.end(edit self, reference: Reference, outcome: Outcome) {
+  claim before Book.apply(_, event) { event == :ended(reference, outcome) }
   claim @failed == if outcome is :failed(_) { old @failed + [reference] } else { old @failed }
 
   if outcome is :failed(_) { @failed = proof_only(@failed + [reference]) }
