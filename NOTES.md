@@ -2,8 +2,7 @@
 
 ## Open questions about the spec
 
-- **What does `RELAY CHECKED` give for a change that was checked, and has since had a late reply?** It's no longer uncertain, so we give `FAILED not_uncertain`, though the command is a repeat.
-- **How long may a command wait for the disk?** The ticket gives no limit, so saving doesn't count against `--timeout`. A write that the disk hasn't confirmed in 30 s counts as not saved.
+- **What does a repeat of `RELAY ONCE` do after a cancel?** The reference is free again, so we take it as a new change, and send it. A clerk who lost the connection, and asks again without knowing of the cancel, thus makes the booking after all.
 
 ## Rules that must always hold
 
@@ -19,6 +18,8 @@
 10. If I'm told `FAILED not_sent`, nothing under my reference has reached the host.
 11. A reply that's recorded under my reference is mine, and never changes.
 12. What a command has told me survives a shutdown, a kill or a power cut. But an outcome that couldn't be saved may become uncertain.
+13. Once I'm told `OK CANCELED`, the relay doesn't send that change later.
+14. A cancel touches no question but the change under its reference.
 
 ## Other rules that a user would notice
 
@@ -50,9 +51,13 @@ Times are for the default `--timeout` of 10 s, and scale with it. It can't be un
 With `--ledger`:
 
 - A change's timeout starts once its reference is saved. It's under way from the moment that it's asked, so other words get `FAILED reference_in_use` even then.
-- Whoever waits for a change that's under way gets that change's own answer, such as `FAILED no_line` or `FAILED ledger`. `RELAY CHECKED` doesn't wait for it, and gives `FAILED not_uncertain`.
-- A command's answer waits until all that happened before it has been saved, or has failed to be. In a shutdown, that wait ends after 3 s. A question that isn't a command never waits for the disk.
-- An outcome that couldn't be saved is tried again every second. A reference or a check that got `FAILED ledger` may have reached the disk all the same, so it's undone there too. After a crash before that, the reference is `UNCERTAIN restarted`, or the check stands.
+- Whoever waits for a change that's under way gets that change's own answer, such as `FAILED no_line` or `FAILED ledger`. `RELAY CHECKED` doesn't wait for it, and gives `FAILED not_uncertain`. It gives that too for a checked change that has since had a late reply.
+- A change can be canceled until it's given to a line, even while its reference is being saved. After that it's too late, though the line may never have passed it on. So it is for any uncertain change.
+- A cancel takes effect at some moment before its answer. Until then the change is under way, so a repeat of it gets `FAILED canceled`, and other words get `FAILED reference_in_use`.
+- Of several cancels of one change, the first gets `OK CANCELED`, and the rest `FAILED not_sent`. That's also the answer if the change has just failed for another reason.
+- If a change is canceled while its reference is being saved, and that save fails, its clerks get `FAILED canceled`, and not `FAILED ledger`.
+- A command's answer waits until all that happened before it has been saved, or has failed to be. That doesn't count against `--timeout`, and a write that the disk hasn't confirmed in 30 s counts as not saved. In a shutdown, the wait ends after 3 s. A question that isn't a command never waits for the disk.
+- An outcome that couldn't be saved, such as a cancel, is tried again every second. A reference or a check that got `FAILED ledger` may have reached the disk all the same, so it's undone there too. After a crash before that, the reference is `UNCERTAIN restarted`, or the check stands.
 - The log says once that `the ledger can't be saved`, and once that `the ledger is being saved again`.
 - The request in `RELAY ONCE` is the rest of the line from its first word, unchanged. Spacing doesn't count when words are compared. The limit of 1,024 bytes is for the whole line.
 - The number in `RELAY DOUBT` is a word of digits, of any length, that isn't zero. A command with a control character other than a tab is malformed, and a malformed command counts as an unknown line.
