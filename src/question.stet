@@ -14,6 +14,8 @@ pub type Reason =
   | not_sent          // Its reference is free.
   | reference_in_use  // Its reference was taken for other words.
   | not_uncertain     // Its reference has no uncertain change to check.
+  | canceled          // A clerk called it off before it was sent.
+  | too_late          // The change under its reference can't be called off.
 
 pub type Outcome = reply(List<u8>) | failed(Reason) | uncertain(Reason)
 pub type Stage = waiting | sent | ended(Outcome)

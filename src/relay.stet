@@ -241,6 +241,14 @@ pub fn Relay.give_way(edit self, id: Int) {
   @queue.push(id, :retries)
 }
 
+// Ends the question, unless a line has been given it. Returns false if one has.
+pub fn Relay.call_off(edit self, id: Int) -> Bool {
+  if @was_sent(id) { return false }
+  @questions.at_to_edit(id).give_up(:canceled)
+  @queue.remove(id)
+  true
+}
+
 // Returns the question's outcome. If it has none yet, its time has run out, and it ends now.
 pub fn Relay.conclude(edit self, id: Int) -> Outcome {
   claim @questions.get(id) is some(question) and question.stage == :ended(result)

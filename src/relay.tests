@@ -54,7 +54,7 @@ fn Health.said(edit self, text: Str) {
 }
 
 // Each clerk's question has a text and a reply of its own.
-data Clerk { id: Int, text: Text, outcome: Outcome? = none }
+data Clerk { id: Int, text: Text, outcome: Outcome? = none, is_canceled: Bool = false }
 
 type World {
   catalog: Catalog = airline(),
@@ -75,6 +75,14 @@ fn World.leave(edit self, clerk: Int) {
   if @clerks[clerk].outcome is not none { return }
   @clerks[clerk].outcome = @relay.conclude(@clerks[clerk].id)
   @relay.forget(@clerks[clerk].id)
+}
+
+// A change can be called off just if no line has had it, and that ends nobody else's question.
+fn World.cancel(edit self, at: Int) {
+  clerk = @clerks[at]
+  if clerk.outcome is not none or not clerk.text.starts_with("BOOK") { return }
+  expect @relay.call_off(clerk.id) == not @written_to.has(clerk.text)
+  @clerks[at].is_canceled = not @written_to.has(clerk.text)
 }
 
 fn World.dial(edit self) {
@@ -133,7 +141,7 @@ fn World.answer(edit self, call: Int) {
 fn World.take_step(edit self, edit rng: random.Rng) {
   if @calls.is_empty() { return @dial() }
   call = rng.below(@calls.size)
-  match rng.below(42) {
+  match rng.below(44) {
     0..=5 => @ask(rng.below(3))
     6 => if not @clerks.is_empty() { @leave(rng.below(@clerks.size)) }
     7 => if @calls.size < 3 { @dial() } else { @hang_up(call) }
@@ -142,6 +150,9 @@ fn World.take_step(edit self, edit rng: random.Rng) {
     14 => @say(call, ["NOTICE HI", "FLT BA1 DIVERTED", "@#!"][rng.below(3)])
     15..=23 => @write(call)
     24 | 25 => @calls[call].is_mute = not @calls[call].is_mute
+    26 | 27 => if not @clerks.is_empty() {
+      @cancel(@clerks.size - 1 - rng.below(min(@clerks.size, 6)))  // Older ones have been sent.
+    }
     else => @answer(call)
   }
 }
@@ -164,10 +175,11 @@ fn World.check(self, clerk: Clerk, outcome: Outcome) {
   times = @written_to.get(clerk.text)?.size else 0
   is_change = clerk.text.starts_with("BOOK")
   expect times <= if is_change { 1 } else { 3 }
+  expect clerk.is_canceled == (outcome is :failed(:canceled))
   match outcome {
     :reply(text) => expect text == true_reply(clerk.text) and times > 0
     :uncertain(_) => expect is_change and times == 1
-    :failed(:no_line) => expect times == 0
+    :failed(:no_line | :canceled) => expect times == 0
     :failed(:timeout) => expect not is_change and times > 0
     :failed(_) => expect not is_change and times == 3
   }
@@ -267,4 +279,12 @@ test "a question that's forgotten while it waits is never sent" {
   world.relay.forget(world.clerks[0].id)
   world.recover()
   expect not world.written_to.has("BOOK BA1 PAX0")
+}
+
+test "a question that has ended keeps its outcome when it's called off" {
+  var world = World {}
+  world.ask(2)
+  world.relay.enter(edit world.tx, :draining)
+  expect world.relay.call_off(world.clerks[0].id)
+  expect world.relay.conclude(world.clerks[0].id) == :failed(:stopping)
 }
