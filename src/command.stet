@@ -9,7 +9,12 @@ pub type Reference = Text
   where 1 <= it.size <= max_reference_size
     and it.bytes.all(byte => byte is 'A'..='Z' | '0'..='9' | '-')
 
-pub type Command = once(Reference, Request) | outcome(Reference) | doubt(Int) | checked(Reference)
+pub type Command =
+  | once(Reference, Request)
+  | outcome(Reference)
+  | doubt(Int)
+  | checked(Reference)
+  | cancel(Reference)
 
 pub fn is_command(line: [u8]) -> Bool {
   line.words().first() is some(word) and word.equals_no_case_ascii("RELAY")
@@ -27,6 +32,7 @@ pub fn parse(catalog: Catalog, line: [u8]) -> Command? {
     ["RELAY", "OUTCOME", word] => :outcome(try Reference.of(word))
     ["RELAY", "DOUBT", word] => :doubt(try parse_position(word))
     ["RELAY", "CHECKED", word] => :checked(try Reference.of(word))
+    ["RELAY", "CANCEL", word] => :cancel(try Reference.of(word))
     else => none
   }
 }

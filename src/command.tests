@@ -11,6 +11,7 @@ test "command words and references ignore case, and the request is kept as it wa
   expect parsed(" relay\tOnce  a-1 \t book  Ba1\tAnn ") == :once("A-1", request("book  Ba1\tAnn "))
   expect parsed("Relay outcome a-1 ") == :outcome("A-1")
   expect parsed("Relay checked a-1") == :checked("A-1")
+  expect parsed("Relay cancel a-1") == :cancel("A-1")
 }
 
 test "a reference has 1 to 32 characters" {
@@ -29,6 +30,7 @@ test "a command with a word wrong, missing or left over is malformed" {
   expect parsed("RELAY {rest}") is none
   expect parsed("RELAY {each("DOUBT", "DOUBT 1 2", "CHECKED", "CHECKED A_1", "CHECKED A1 A2")}")
     is none
+  expect parsed("RELAY {each("CANCEL", "CANCEL A_1", "CANCEL A1 A2")}") is none
 }
 
 test "a place in the doubt list is any word of digits but zero" {

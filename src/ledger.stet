@@ -10,13 +10,17 @@ import ./doubts { Doubts }
 import ./question { Outcome }
 
 const ok_checked: Outcome = :reply("CHECKED")
+const ok_canceled: Outcome = :reply("CANCELED")
 
 pub const work_to_save = tasks.Notify.new()
 pub const change_cleared = tasks.Notify.new()
 pub const hurried = tasks.Notify.new()
 const answered = tasks.Notify.new()
+const cancel_asked = tasks.Notify.new()
 
 pub fn answer_to(ticket: Int) -> tasks.Notify { answered.derive(ticket) }
+
+pub fn cancel_of(reference: Reference) -> tasks.Notify { cancel_asked.derive_from_text(reference) }
 
 // This is edited in place, as it's too large to draft. So a panic in it ends the process.
 pub shared port Books = Ledger {
@@ -25,6 +29,8 @@ pub shared port Books = Ledger {
   take_answer,
   end,
   take_cleared,
+  has_cancel,
+  refuse_cancels,
   has_work,
   begin_save,
   end_save,
@@ -55,6 +61,7 @@ pub type Ledger {
   book: Book,
   doubts: Doubts,
   waiters: Map<Reference, List<Int>> = Map(),  // the tickets that wait for each change under way
+  cancels: Map<Reference, List<Int>> = Map(),  // and those that ask for it to be called off
   next: Batch = Batch {},
   saving: Batch = Batch {},
   owed: List<Event> = [],  // what the disk still needs to agree with the book, ahead of `next`
@@ -106,6 +113,7 @@ pub fn Ledger.submit(edit self, command: Command, has_room: Bool) -> Int {
     :outcome(reference) => @give_outcome(ticket, reference)
     :doubt(position) => @hold(ticket, :reply(@describe_doubt(position)))
     :checked(reference) => @check(ticket, reference)
+    :cancel(reference) => @cancel(ticket, reference)
   }
 
   work_to_save.wake_all()
@@ -154,6 +162,38 @@ fn Ledger.check(edit self, ticket: Int, reference: Reference) {
   }
 }
 
+// Only the keeper can tell if a change under way has been sent, so the cancel is left for it. Until
+// then the reference stays taken, so that its events reach the disk in order.
+fn Ledger.cancel(edit self, ticket: Int, reference: Reference) {
+  entry = @book.entries.get(reference) else return @hold(ticket, :failed(:not_sent))
+  if entry.outcome is not none { return @hold(ticket, :failed(:too_late)) }
+  @cancels.get_or_insert(reference, []).push(ticket)
+  cancel_of(reference).wake_all()
+}
+
+pub fn Ledger.has_cancel(self, reference: Reference) -> Bool { @cancels.has(reference) }
+
+// Call this if the change has been sent.
+pub fn Ledger.refuse_cancels(edit self, reference: Reference) {
+  for ticket in @take_cancels(reference) { @hold(ticket, :failed(:too_late)) }
+  work_to_save.wake_all()
+}
+
+// Call this when the change has ended. Only the first cancel can have called it off.
+fn Ledger.answer_cancels(edit self, reference: Reference, outcome: Outcome) {
+  for at, ticket in @take_cancels(reference) {
+    @hold(ticket, match outcome {
+      :failed(:canceled) if at == 0 => ok_canceled
+      :failed(_) => :failed(:not_sent)
+      else => :failed(:too_late)
+    })
+  }
+}
+
+fn Ledger.take_cancels(edit self, reference: Reference) -> List<Int> {
+  @cancels.swap_remove(reference) else []
+}
+
 fn Ledger.apply(edit self, event: Event) {
   proved require if event is :ended(freed, :failed(_)) { @spare_sends(freed) >= 1 }
 
@@ -195,6 +235,7 @@ pub fn Ledger.end(edit self, reference: Reference, outcome: Outcome) {
   @apply(:ended(reference, outcome))
   @next.writes.push(:record(:ended(reference, outcome)))
   for ticket in @take_waiters(reference) { @hold(ticket, outcome) }
+  @answer_cancels(reference, outcome)
   work_to_save.wake_all()
 }
 
@@ -263,10 +304,12 @@ fn Ledger.finish_taking(edit self, change: Change, fate: Fate) {
     return
   }
 
-  undo: Event = :ended(change.reference, :failed(:ledger))
+  outcome: Outcome = :failed(if @has_cancel(change.reference) { :canceled } else { :ledger })
+  undo: Event = :ended(change.reference, outcome)
   @apply(undo)
   if fate is :unconfirmed { @owed.push(undo) }
-  for ticket in @take_waiters(change.reference) { @release(ticket, :failed(:ledger)) }
+  for ticket in @take_waiters(change.reference) { @release(ticket, outcome) }
+  @answer_cancels(change.reference, outcome)
 }
 
 fn Ledger.finish_check(edit self, reference: Reference, ticket: Int, fate: Fate) {

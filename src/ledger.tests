@@ -126,3 +126,60 @@ test "a check that isn't saved is undone, unless another has been" {
   expect ledger.save() == if is_first_saved { [] } else { [Event.checked("A1", false)] }
   expect ledger.doubts.total() == if is_first_saved { 0 } else { 1 }
 }
+
+test "a cancel of a free reference, or of one that has an outcome, changes nothing" {
+  var ledger = ledger_in_doubt(["A1"])
+  if each(false, true) { ledger.end("A1", :reply("FULL")) }
+  _ = ledger.save()
+  tickets = [ledger.give("CANCEL A1"), ledger.give("CANCEL A2")]
+  expect ledger.save().is_empty() and ledger.cancels.is_empty()
+  expect tickets.map(ticket => ledger.take_answer(ticket))
+    == [:failed(:too_late), :failed(:not_sent)]
+}
+
+test "cancels that wait are answered by how their own change ends, once that's saved" {
+  endings: List<(Outcome, Outcome, Outcome)> = [
+    (:failed(:canceled), ok_canceled, :failed(:not_sent)),
+    (:failed(:stopping), :failed(:not_sent), :failed(:not_sent)),
+    (:uncertain(:timeout), :failed(:too_late), :failed(:too_late)),
+    (:reply("FULL"), :failed(:too_late), :failed(:too_late)),
+  ]
+  (outcome, to_first, to_second) = each(endings)
+  var ledger = Ledger(Book())
+  for reference in ["A1", "A2"] { _ = ledger.give("ONCE {reference} BOOK BA1 ANN") }
+  _ = ledger.save()
+  (first, second) = (ledger.give("CANCEL A1"), ledger.give("CANCEL A1"))
+  expect ledger.has_cancel("A1") and not ledger.has_cancel("A2")
+  other = ledger.give("CANCEL A2")
+
+  ledger.end("A1", outcome)
+  expect not ledger.has_cancel("A1") and not ledger.has_answer(first)
+  expect ledger.save() == [:ended("A1", outcome)]
+  expect ledger.take_answer(first) == to_first and ledger.take_answer(second) == to_second
+  expect not ledger.has_answer(other)
+}
+
+test "a cancel that's refused leaves the change under way" {
+  var ledger = Ledger(Book())
+  booking = ledger.give("ONCE A1 BOOK BA1 ANN")
+  _ = ledger.save()
+  cancel = ledger.give("CANCEL A1")
+  ledger.refuse_cancels("A1")
+  expect ledger.save().is_empty() and ledger.take_answer(cancel) == :failed(:too_late)
+  expect not ledger.has_cancel("A1") and not ledger.has_answer(booking)
+}
+
+test "a change that's canceled while its reference fails to be saved is undone once" {
+  var ledger = Ledger(Book())
+  booking = ledger.give("ONCE A1 BOOK BA1 ANN")
+  _ = ledger.begin_save()
+  cancel = ledger.give("CANCEL A1")
+  was_accepted = each(false, true)
+  ledger.end_save(accepted: if was_accepted { 1 } else { 0 }, is_synced: false)
+  expect ledger.take_answer(booking) == :failed(:canceled) and ledger.take_cleared() is none
+
+  _ = ledger.give("ONCE A1 BOOK BA1 ANNE")
+  undo: List<Event> = if was_accepted { [:ended("A1", :failed(:canceled))] } else { [] }
+  expect ledger.save() == undo + [Event.taken("A1", "BOOK BA1 ANNE")]
+  expect ledger.take_answer(cancel) == ok_canceled and not ledger.has_cancel("A1")
+}
