@@ -106,10 +106,19 @@ fn carry_out(change: Change, timeout: Duration) {
         or (recorded is :reply(text) and last relay.Relay.late_reply(_, id) returned some(text)))
   }
 
+  if Books.has_cancel(change.reference) { return record(change.reference, :failed(:canceled)) }
+
   errand = Errand { reference: change.reference }
   ticket = asking.begin(change.request)
-  asking.wait_for_end(ticket.id, timeout, time => wait_until(ticket.id, time))
-  outcome = shared_state.change(Shared, (relay, _) => relay.conclude(ticket.id))
+  outcome = tasks.cancel_when(
+    () => {
+      // These belong together, or a line could take the question just after its time had run out.
+      asking.wait_for_end(ticket.id, timeout, time => wait_until(ticket.id, time))
+      shared_state.change(Shared, (relay, _) => relay.conclude(ticket.id))
+    },
+    () => wait_for_cancel(change.reference, ticket.id),
+  )
+
   errand.cancel_cleanup()
   record(change.reference, outcome)
   if wait_for_late_reply(ticket.id) is some(reply) {
@@ -119,6 +128,14 @@ fn carry_out(change: Change, timeout: Duration) {
 }
 
 fn record(reference: Reference, outcome: Outcome) { Books.end(reference, outcome) }
+
+// Returns once a cancel has called the question off, and refuses those that come too late.
+fn wait_for_cancel(reference: Reference, id: Int) {
+  while ledger.cancel_of(reference).wait_until(forever, () => Books.has_cancel(reference)) {
+    if shared_state.change(Shared, (relay, _) => relay.call_off(id)) { return }
+    Books.refuse_cancels(reference)
+  }
+}
 
 // This doesn't wait for ever, since a line that doesn't settle its questions is hung up.
 fn wait_for_late_reply(id: Int) -> List<u8>? {

@@ -1290,3 +1290,105 @@ test "whatever fails, a reference books once at most, and what a clerk was told 
     for told in second { check_reference(told, has_disk_failed: false) }
   })
 }
+
+test "a cancel answers all who wait, and frees the reference for the corrected booking"
+    with scenarios {
+  with_ledger(() => {
+    _ = order("ann", "ONCE A1 BOOK BA117 ANN")
+    wait(200ms)
+    _ = order("bob", "OUTCOME A1")
+    wait(200ms)
+    expect send("cat", "relay cancel a1\n") == "OK CANCELED\n"
+    for clerk in ["ann", "bob"] { expect receive(clerk) == "FAILED canceled\n" }
+    expect order("cat", "OUTCOME A1") == "FAILED not_sent\n"
+    expect order("cat", "DOUBT 1") == "OK 0\n"
+    line = ready_line("line")
+
+    _ = order("ann", "ONCE A1 BOOK BA117 ANNE")
+    expect line.respond(is_mute: false) == ["BOOK BA117 ANNE"]
+    expect receive("ann") == "OK BOOKED ANNE\n"
+    expect order("cat", "CANCEL A1") == "FAILED too_late\n"
+    expect order("cat", "OUTCOME A1") == "OK BOOKED ANNE\n"
+    expect line.receive() == ""
+  })
+}
+
+test "a cancel takes one change out of the queue, and the rest keep their order" with scenarios {
+  with_ledger(() => {
+    line = ready_line("line")
+    _ = send("dan", "STATUS BA117\n")
+    expect line.receive() == "STATUS BA117|ECHO 2|"
+    for at, name in ["ANN", "BOB", "CAT"] {
+      _ = order(name, "ONCE A{at + 1} BOOK BA117 {name}")
+      wait(200ms)
+    }
+
+    expect order("eve", "CANCEL A2") == "OK CANCELED\n"
+    expect receive("BOB") == "FAILED canceled\n"
+    wait(1s)
+    expect line.respond(is_mute: false, first_says: "FLT BA117 ON TIME|ECHO 2|")
+      == ["BOOK BA117 ANN", "BOOK BA117 CAT"]
+    expect receive("dan") == "OK FLT BA117 ON TIME\n"
+    for name in ["ANN", "CAT"] { expect receive(name) == "OK BOOKED {name}\n" }
+  })
+}
+
+test "a cancel spares the same booking under another reference, or under none" with scenarios {
+  with_ledger(() => {
+    _ = order("ann", "ONCE A1 BOOK BA117 ANN")
+    _ = order("bob", "ONCE A2 BOOK BA117 ANN")
+    _ = send("cat", "BOOK BA117 ANN\n")
+    expect order("dan", "CANCEL A2") == "OK CANCELED\n"
+    expect answer_on_new_line("line") == ["BOOK BA117 ANN", "BOOK BA117 ANN"]
+    for clerk in ["ann", "cat"] { expect receive(clerk) == "OK BOOKED ANN\n" }
+    expect receive("bob") == "FAILED canceled\n"
+  })
+}
+
+test "a cancel of a change that a line has had is refused at once, and its reply still counts"
+    with scenarios {
+  with_ledger(() => {
+    line = ready_line("line")
+    _ = order("ann", "ONCE A1 BOOK BA117 ANN")
+    expect line.receive() == "BOOK BA117 ANN|ECHO 2|"
+    is_late = each(false, true)
+    if is_late { wait(11s) }
+    for _ in 0..2 { expect order("bob", "CANCEL A1") == "FAILED too_late\n" }
+    expect receive("ann") == if is_late { "UNCERTAIN timeout\n" } else { "" }
+
+    _ = line.say("BOOKED ANN|ECHO 2|")
+    expect receive("ann") == if is_late { "" } else { "OK BOOKED ANN\n" }
+    expect order("bob", "OUTCOME A1") == "OK BOOKED ANN\n"
+  })
+}
+
+test "a cancel survives a restart, as does the reference's next use" with scenarios {
+  with_ledger(() => {
+    _ = order("ann", "ONCE A1 BOOK BA117 ANN")
+    wait(500ms)
+    expect order_and_wait("bob", "CANCEL A1") == "OK CANCELED\n"
+    restart_each_way()
+    expect order("cat", "OUTCOME A1") == "FAILED not_sent\n"
+    expect order("cat", "DOUBT 1") == "OK 0\n"
+    line = ready_line("line")
+
+    _ = order("cat", "ONCE A1 BOOK BA117 ANNE")
+    expect line.receive() == "BOOK BA117 ANNE|ECHO 2|"
+    kill()
+    start([])
+    expect order("dan", "CANCEL A1") == "FAILED too_late\n"
+    expect order("dan", "DOUBT 1") == "OK 1 A1 BOOK BA117 ANNE\n"
+  })
+}
+
+test "a cancel needs a ledger, and one reference that's taken" with scenarios {
+  has_ledger = each(false, true)
+  with_relay(if has_ledger { "--ledger ledger" } else { "" }, () => {
+    for words in ["CANCEL", "CANCEL A_1", "CANCEL A1 A2"] {
+      expect order("ann", words) == "FAILED unknown_question\n"
+    }
+
+    expect order("ann", "CANCEL A9")
+      == if has_ledger { "FAILED not_sent\n" } else { "FAILED unknown_question\n" }
+  })
+}

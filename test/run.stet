@@ -253,6 +253,25 @@ fn check_reset_with_reference() {
   }
 }
 
+// Another connection can still call that change off.
+fn check_cancel_after_reset() {
+  with Host = FakeHost(1, 0) {
+    with_relay(30s, options: "--ledger=cancel", (port, line_port) => {
+      socket = net.connect("127.0.0.1", port)
+      socket.add("RELAY ONCE A1 BOOK BA117 ANN\n")
+      _ = tasks.sleep(500ms)
+      net.reset(socket)
+      check_answers(port, "RELAY CANCEL A1\n".repeat(2), "OK CANCELED\nFAILED not_sent\n")
+      tasks.cancel_when(
+        () => check_answers(port, "SEATS BA42\n", "OK 42 SEATS\n"),  // This would queue behind it.
+        () => fake_host.keep_line("127.0.0.1", line_port, 0s),
+      )
+
+      if Host.times_booked("ANN") != 0 { panic("a canceled change was sent") }
+    })
+  }
+}
+
 // The longest reference, and a name that makes the longest line of `once(serial)`.
 fn reference_of(serial: Int) -> Text { serial.zero_pad(32) }
 
@@ -332,6 +351,7 @@ fn main() {
   check_last_lines()
   check_full_relay()
   check_reset_with_reference()
+  check_cancel_after_reset()
   check_large_ledger()
   check_ledger_without_room()
   if run_relay(30s, trouble_percent: 0, clerks: 400, turns: 100) != 40_000 {
