@@ -1392,3 +1392,128 @@ test "a cancel needs a ledger, and one reference that's taken" with scenarios {
       == if has_ledger { "FAILED not_sent\n" } else { "FAILED unknown_question\n" }
   })
 }
+
+test "a change that's canceled while its reference is being saved never reaches a ready line"
+    with scenarios {
+  with_ledger(() => {
+    line = ready_line("line")
+    set_disk_fault(:slow(1s))
+    is_behind_another = each(false, true)
+    if is_behind_another { _ = order("bob", "ONCE A2 BOOK BA117 BOB") }
+    _ = order("ann", "ONCE A1 BOOK BA117 ANN")
+    expect order_and_wait("cat", "CANCEL A1") == "OK CANCELED\n"
+    expect receive("ann") == "FAILED canceled\n"
+    expect line.respond(is_mute: false) == if is_behind_another { ["BOOK BA117 BOB"] } else { [] }
+
+    set_disk_fault(:ok)
+    restart_each_way()
+    expect order("dan", "OUTCOME A1") == "FAILED not_sent\n"
+  })
+}
+
+test "a cancel that can't be saved still stops the change, and is saved once the disk works"
+    with scenarios {
+  with_ledger(() => {
+    _ = order("ann", "ONCE A1 BOOK BA117 ANN")
+    set_disk_fault(each(:full, :error))
+    expect order_and_wait("bob", "CANCEL A1") == "OK CANCELED\n"
+    expect receive("ann") == "FAILED canceled\n"
+    expect answer_on_new_line("line").is_empty()
+
+    has_recovered = each(false, true)
+    if has_recovered {
+      set_disk_fault(:ok)
+      wait(3s)
+    }
+
+    power_loss()
+    set_disk_fault(:ok)
+    start([])
+    expect order("cat", "OUTCOME A1")
+      == if has_recovered { "FAILED not_sent\n" } else { "UNCERTAIN restarted\n" }
+    expect answer_on_new_line("new line").is_empty()
+  })
+}
+
+test "a shutdown answers a cancel, however slow the disk" with scenarios {
+  with_ledger(() => {
+    line = ready_line("line")
+    set_disk_fault(:slow(10s))
+    _ = order("ann", "ONCE A1 BOOK BA117 ANN")
+    _ = order("bob", "CANCEL A1")
+    since = checkpoint()
+    send_sigterm()
+    expect since.exit_codes() == [0] and line.receive() == ""
+    expect receive("ann") == "FAILED canceled\n" and receive("bob") == "OK CANCELED\n"
+
+    set_disk_fault(:ok)
+    start([])
+    expect order("cat", "OUTCOME A1") == "FAILED not_sent\n"
+  })
+}
+
+// What was told to the clerk who booked a passenger, and to two who canceled that.
+data Race { booking: Exchange, cancels: List<Text> }
+
+// Books each passenger at once. The first is canceled at once too, and each of the rest a bit
+// later.
+fn book_and_cancel(names: [Text], gap: Duration) -> List<Race> {
+  tasks.map_index(names.size, at => {
+    name = names[at]
+    question = "ONCE {name} BOOK BA1 {name}"
+    (answer, cancels) = tasks.all(
+      () => order_and_wait(name, question),
+      () => tasks.map_index(2, clerk => {
+        _ = tasks.sleep(gap * at)
+        order_and_wait("{name}-{clerk}", "CANCEL {name}")
+      }),
+    )
+
+    Race { booking: Exchange { clerk: name, question, answer }, cancels }
+  })
+}
+
+fn Race.is_canceled(self) -> Bool { @cancels.has("OK CANCELED\n") }
+
+test "whichever wins of a cancel and a line, the clerks are told what the host saw"
+    with scenarios, Host = FakeHost(0, 0) {
+  set_time_limit(120s)
+  with_ledger(() => {
+    names = List.filled_by(4, at => "PAX{at}")
+    races = simulate(only: [], () => with_host(() => book_and_cancel(names, gap: 100ms)))
+    for race in races {
+      name = race.booking.clerk
+      expect Host.times_booked(name) == if race.is_canceled() { 0 } else { 1 }
+      if race.is_canceled() {
+        expect race.booking.answer == "FAILED canceled\n"
+        expect race.cancels.sorted() == ["FAILED not_sent\n", "OK CANCELED\n"]
+      } else {
+        expect race.booking.answer == "OK BOOKED {name}\n"
+        for answer in race.cancels { expect answer is "FAILED too_late\n" | "FAILED not_sent\n" }
+      }
+    }
+  })
+}
+
+test "whatever fails, a change that a clerk was told is canceled never reaches the host"
+    with scenarios, Host = FakeHost(0, 0) {
+  set_time_limit(120s)
+  with_ledger(() => {
+    since = checkpoint()
+    races = simulate(() => with_host(() => book_and_cancel(["ANN", "BOB", "CAT"], gap: 100ms)))
+    with_host(() => wait(11s))  // Any change that's still under way is sent now.
+    has_disk_failed = since.was_logged("the ledger can't be saved")
+    power_loss()
+    start([])
+    with_host(() => wait(1s))
+
+    for race in races {
+      check_reference(race.booking, has_disk_failed)
+      if not race.is_canceled() { continue }
+      expect Host.times_booked(race.booking.clerk) == 0
+      expect race.booking.answer is "FAILED canceled\n" | ""
+      now = order_and_wait("auditor", "OUTCOME {race.booking.clerk}")
+      expect now == "FAILED not_sent\n" or (has_disk_failed and now == "UNCERTAIN restarted\n")
+    }
+  })
+}
