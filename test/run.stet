@@ -323,6 +323,53 @@ fn check_large_ledger() {
   }
 }
 
+// Has a clerk book, and cancels that from a second connection as soon as its reference is taken.
+// Returns whether it was called off.
+fn book_and_cancel(
+  edit booker: listener.Connection,
+  edit canceler: listener.Connection,
+  serial: Int,
+) -> Bool {
+  booker.send(once(serial))
+  booker.flush()
+  var said = "FAILED not_sent"
+  while said == "FAILED not_sent" {
+    canceler.send("RELAY CANCEL {reference_of(serial)}\n")
+    said = canceler.read_line(2048).utf8_lossy()
+  }
+
+  answer = booker.read_line(2048).utf8_lossy()
+  if said == "OK CANCELED" and answer == "FAILED canceled" { return true }
+  if said == "FAILED too_late" and answer == "OK BOOKED {name_of(serial)}" { return false }
+  panic("reference {serial} got {answer}, and its cancel got {said}")
+}
+
+// 200 clerks cancel bookings of the largest size, while two lines take what they can.
+fn check_many_cancels() {
+  with Host = FakeHost(1, 0) {
+    with_relay(30s, options: "--ledger=cancels", (port, line_port) => {
+      by_clerk = tasks.cancel_when(
+        () => tasks.map_index(200, clerk => {
+          (first, second) = (net.connect("127.0.0.1", port), net.connect("127.0.0.1", port))
+          var booker = listener.wrap_outgoing(first.id(), 60s)
+          var canceler = listener.wrap_outgoing(second.id(), 60s)
+          List.filled_by(50, turn => book_and_cancel(edit booker, edit canceler, clerk * 50 + turn))
+        }),
+        () => tasks.each_index(2, _ => fake_host.keep_line("127.0.0.1", line_port, 0s)),
+      )
+
+      were_canceled = by_clerk.flat_map(each => copy each)
+      for serial, was_canceled in were_canceled {
+        if Host.times_booked(name_of(serial)) != if was_canceled { 0 } else { 1 } {
+          panic("reference {serial} was booked the wrong number of times")
+        }
+      }
+
+      Log.line("{were_canceled.count(each => each)} of {were_canceled.size} cancels were in time")
+    })
+  }
+}
+
 // A ledger that has outgrown the relay's memory takes no more references, and stops nothing else.
 fn check_ledger_without_room() {
   with Host = FakeHost(1, 0) {
@@ -352,6 +399,7 @@ fn main() {
   check_full_relay()
   check_reset_with_reference()
   check_cancel_after_reset()
+  check_many_cancels()
   check_large_ledger()
   check_ledger_without_room()
   if run_relay(30s, trouble_percent: 0, clerks: 400, turns: 100) != 40_000 {
