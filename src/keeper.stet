@@ -101,9 +101,20 @@ fn carry_out(change: Change, timeout: Duration) {
   claim never uses Books.end except [record, abandon]
   claim before record(reference, recorded) {
     reference == change.reference
-      and last relay.Relay.ask returned id
-      and (last relay.Relay.conclude(_, id) returned recorded
-        or (recorded is :reply(text) and last relay.Relay.late_reply(_, id) returned some(text)))
+      and if asking.begin called {
+        last relay.Relay.ask returned id
+          and (last relay.Relay.conclude(_, id) returned recorded
+            or (recorded is :reply(text)
+              and last relay.Relay.late_reply(_, id) returned some(text)))
+      } else {
+        recorded is :failed(:canceled) and last Books.has_cancel(reference) returned true
+      }
+  }
+
+  // One that's canceled before it's asked never is, and a cancel only reaches its own question.
+  claim before asking.begin(_) { not record called }
+  claim before wait_for_cancel(reference, watched) {
+    reference == change.reference and last relay.Relay.ask returned watched
   }
 
   if Books.has_cancel(change.reference) { return record(change.reference, :failed(:canceled)) }
@@ -131,6 +142,14 @@ fn record(reference: Reference, outcome: Outcome) { Books.end(reference, outcome
 
 // Returns once a cancel has called the question off, and refuses those that come too late.
 fn wait_for_cancel(reference: Reference, id: Int) {
+  claim before relay.Relay.call_off(_, called_off) {
+    called_off == id and last Books.has_cancel(reference) returned true
+  }
+
+  claim before Books.refuse_cancels(refused) {
+    refused == reference and last relay.Relay.call_off returned false
+  }
+
   while ledger.cancel_of(reference).wait_until(forever, () => Books.has_cancel(reference)) {
     if shared_state.change(Shared, (relay, _) => relay.call_off(id)) { return }
     Books.refuse_cancels(reference)

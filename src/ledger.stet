@@ -165,6 +165,17 @@ fn Ledger.check(edit self, ticket: Int, reference: Reference) {
 // Only the keeper can tell if a change under way has been sent, so the cancel is left for it. Until
 // then the reference stays taken, so that its events reach the disk in order.
 fn Ledger.cancel(edit self, ticket: Int, reference: Reference) {
+  claim identical(@book, old @book) and identical(@next.writes, old @next.writes)
+  claim every other: Reference {
+    other == reference or @cancels.get(other) == (old @cancels).get(other)
+  }
+
+  claim @next.answers
+    == old @next.answers + match @book.entries.get(reference) {
+      none => [(ticket, Outcome.failed(:not_sent))]
+      some(entry) => if entry.outcome is none { [] } else { [(ticket, Outcome.failed(:too_late))] }
+    }
+
   entry = @book.entries.get(reference) else return @hold(ticket, :failed(:not_sent))
   if entry.outcome is not none { return @hold(ticket, :failed(:too_late)) }
   @cancels.get_or_insert(reference, []).push(ticket)
@@ -181,6 +192,15 @@ pub fn Ledger.refuse_cancels(edit self, reference: Reference) {
 
 // Call this when the change has ended. Only the first cancel can have called it off.
 fn Ledger.answer_cancels(edit self, reference: Reference, outcome: Outcome) {
+  proved require if outcome is :failed(_) { not @book.entries.has(reference) }
+
+  // Only a cancel of this reference is told OK, and only if its change has failed as canceled.
+  claim before Ledger.hold(_, ticket, answer) {
+    (old @cancels).get(reference) is some(tickets)
+      and tickets.has(ticket)
+      and (answer is :failed(_) or outcome is :failed(:canceled))
+  }
+
   for at, ticket in @take_cancels(reference) {
     @hold(ticket, match outcome {
       :failed(:canceled) if at == 0 => ok_canceled
@@ -229,6 +249,7 @@ pub fn Ledger.take_cleared(edit self) -> Change? {
 // Records how a change that was cleared has ended, or its late reply.
 pub fn Ledger.end(edit self, reference: Reference, outcome: Outcome) {
   claim before Book.apply(_, event) { event == :ended(reference, outcome) }
+  claim before Ledger.answer_cancels(_, ended, how) { ended == reference and how == outcome }
   claim @failed == if outcome is :failed(_) { old @failed + [reference] } else { old @failed }
 
   if outcome is :failed(_) { @failed = proof_only(@failed + [reference]) }

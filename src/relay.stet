@@ -243,6 +243,24 @@ pub fn Relay.give_way(edit self, id: Int) {
 
 // Ends the question, unless a line has been given it. Returns false if one has.
 pub fn Relay.call_off(edit self, id: Int) -> Bool {
+  claim result == (times_in(@written, id) == 0)
+  claim result or identical(self, old self)
+
+  // It has failed, so it will never be written.
+  claim if result {
+    @questions.get(id) is some(question) and question.stage is :ended(:failed(_))
+  }
+
+  claim if result and (old self).is_waiting(id) {
+    @questions.get(id) is some(question) and question.stage is :ended(:failed(:canceled))
+  }
+
+  // No other question or line is touched.
+  claim identical(self, Relay { ..old self, questions: @questions, queue: @queue })
+  claim every other: Int {
+    other == id or identical(@questions.get(other), (old self).questions.get(other))
+  }
+
   if @was_sent(id) { return false }
   @questions.at_to_edit(id).give_up(:canceled)
   @queue.remove(id)
