@@ -52,7 +52,7 @@ With `--ledger`:
 
 - A change's timeout starts once its reference is saved. It's under way from the moment that it's asked, so other words get `FAILED reference_in_use` even then.
 - Whoever waits for a change that's under way gets that change's own answer, such as `FAILED no_line` or `FAILED ledger`. `RELAY CHECKED` doesn't wait for it, and gives `FAILED not_uncertain`. It gives that too for a checked change that has since had a late reply.
-- A change can be canceled until it's given to a line, even while its reference is being saved. After that it's too late, though the line may never have passed it on. So it is for any uncertain change.
+- A change can be canceled until it's given to a line, even while its reference is being saved. After that it's too late, though the line may never have passed it on. It's too late for any uncertain change, even one that a restart caught before it was sent.
 - A cancel takes effect at some moment before its answer. Until then the change is under way, so a repeat of it gets `FAILED canceled`, and other words get `FAILED reference_in_use`.
 - Of several cancels of one change, the first gets `OK CANCELED`, and the rest `FAILED not_sent`. That's also the answer if the change has just failed for another reason.
 - If a change is canceled while its reference is being saved, and that save fails, its clerks get `FAILED canceled`, and not `FAILED ledger`.

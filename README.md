@@ -54,6 +54,8 @@ A clerk sends one question on each line of text, and gets one line back for each
 | `not_uncertain` | The reference has no uncertain change to check. |
 | `ledger` | The new reference or the check couldn't be saved. |
 | `restarted` | It was under way when the relay stopped. |
+| `canceled` | A clerk called the change off before it was sent. |
+| `too_late` | The change can't be canceled, as it has or may have reached the host. |
 
 If the connection breaks before the answer to a change arrives, take that as uncertain. If the change had a reference, just ask again.
 
@@ -78,6 +80,7 @@ A reference is 1 to 32 ASCII letters, digits or hyphens. All clerks share them, 
 | `RELAY OUTCOME ref` | Gives the recorded answer, or waits for it if the change is under way. It sends nothing. |
 | `RELAY DOUBT n` | Gives `OK total ref request` for the nth uncertain change that nobody has checked, oldest first, or `OK total` if there are fewer. |
 | `RELAY CHECKED ref` | Takes an uncertain change off that list for good. Its outcome stays, and its reference stays taken. |
+| `RELAY CANCEL ref` | Calls off the change if no line has been given it, and gives `OK CANCELED`. Otherwise it gives `FAILED too_late` and changes nothing, or `FAILED not_sent` if the reference is free. It sends nothing, and doesn't wait for the host. |
 
 If a reply becomes certain after its change has timed out, the record becomes `OK REPLY`, and the log gives the reference. A supervisor goes through the rest, and looks each one up on the host:
 
@@ -85,7 +88,18 @@ If a reply becomes certain after its change has timed out, the record becomes `O
     RELAY CHECKED B7    OK CHECKED
     RELAY DOUBT 1       OK 0
 
-**The ledger holds passengers' names.** It keeps each request and reply for good, unencrypted, even if the change failed. Only the relay's user can read its files, but anyone who can reach the clerks' port can read the uncertain requests, and the reply under any reference that they know.
+Any clerk can cancel a change that's still waiting for a line. Commands are answered in turn, so its own clerk needs a second connection:
+
+    first     RELAY ONCE C3 BOOK BA117 ANN     (waits)
+    second    RELAY CANCEL C3                  OK CANCELED
+    first                                      FAILED canceled
+    second    RELAY CANCEL C3                  FAILED not_sent
+    first     RELAY ONCE C3 BOOK BA117 ANNE    OK BOOKED ANNE
+    second    RELAY CANCEL C3                  FAILED too_late
+
+Everyone who's waiting for the change gets `FAILED canceled`, and the reference is free again. So a later `RELAY ONCE` is a new change, even with the same words. A cancel doesn't stop a `RELAY ONCE` that the relay hasn't read yet, such as one behind another question: it gets `FAILED not_sent`, and the change goes ahead. A cancel survives a restart. One that can't be saved still stops the change, though a restart may then make it uncertain.
+
+**The ledger holds passengers' names.** It keeps each request and reply for good, unencrypted, even if the change failed. Only the relay's user can read its files, but anyone who can reach the clerks' port can read the uncertain requests, and read the reply or cancel the change under any reference that they know.
 
 The relay makes the folder if it's missing. It refuses to start if the ledger is damaged or another relay has it open. After a crash, it can't tell a file that has lost its end from a last write that was cut short. Such a ledger, like an old backup, has forgotten its latest references, and would send their changes again.
 
@@ -133,6 +147,7 @@ Proved:
 - **Recovery.** No reply is kept past an echo. Once a line's last open question is settled, it's ready for another batch, whatever the host did before.
 - **One change for a reference.** In one run, the ledger gives out one change for a reference at most, besides those that failed, and a free reference has had only changes that failed. Each that's given out is asked once at most. It's given out only after the log has reported a sync. That the sync covers its reference, so that this holds across a restart, is only tested.
 - **A reference's reply.** A reply is recorded only from that change's own question, and a late one meets the same rule as any other. In one run, a reference that has an outcome stays taken for the same request, a reply never changes, and only a reply replaces an uncertain outcome. Each command is given to the ledger once, and its clerk is sent what the ledger answers.
+- **Calling off.** A question is called off just if no line has been given it. It has then failed, so none ever will be, and no other question is altered. The task that watches for a reference's cancels calls off only that change's question, and only when one is waiting. Cancels that are waiting when a change ends get `OK CANCELED` only if it failed as canceled. That a cancel is acted on promptly, and that nothing else gives it that answer, is only tested.
 
 Only tested:
 - Parsing shapes, comparing one word with a shape's, and filling in a reply's `{name}`. The proofs use the same code to say what fits.
@@ -143,6 +158,7 @@ Only tested:
 - That answers do arrive, and in time: waking clerks and lines, the timers, moving overdue questions, leaving time for a reply however long the queue, and that nothing ends a question early. Random runs of clerks, lines, skips and delays check that every question ends, and that the lines recover.
 - Shutdown, a crash, clerks who leave, the limits on sizes, clerks and lines, and what's logged. Many clerks ask at once of an unreliable host, both in simulation and on real sockets.
 - Parsing commands, which answer each gets, the doubt list, and that a late reply does get recorded.
+- That a cancel reaches everyone who's waiting, and leaves the queue in order. Cancels race with lines on real sockets, and with kills, power cuts and a failing disk in simulation.
 - That an answer waits for the disk, and survives a restart. A simulation kills the relay, cuts the power and fails the disk while clerks repeat their references. Examples cover a full or slow disk, damage, a second relay, and a start with 100,000 references.
 
 Checked at run time: an id that's read from the queue is really in it, only a question that has been sent takes a reply, and a batch is never empty and only goes to a line that's ready. So is the order of each reference's events, both as they happen and as they're read back.
@@ -161,5 +177,5 @@ Not tested: running short of memory, other than through a ledger that grows.
 | relay | the shared queue, questions and lines, and which line may take what |
 | asking | how long a question is waited for |
 | command, book, doubts | the ledger's commands, what's recorded under each reference, and the doubt list |
-| ledger, keeper | each command's answer, and the tasks that save events and send changes |
+| ledger, keeper | each command's answer, and the tasks that save events, and send or call off changes |
 | clerks, host_lines, main | the two listeners |
