@@ -133,33 +133,37 @@ The relay catches these only when they leave no matching. To guard against them,
 
 ## What's proved, and what's tested
 
-The proofs cover the relay's state, and the calls that connect it to the sockets. They trust the catalog, and assume Stet's own libraries, such as the listener, the shared state and the ledger's log file.
+The proofs cover one run of the relay, so all that happens across a restart is only tested. They trust the catalog, and assume Stet's own libraries, such as the listener, the shared state and the ledger's log file.
 
-Proved:
-- **Whose reply.** A question gets a reply only at an echo, or as its line closes. Some matching then fits the questions that were written before that marker (at a close, all that are open) and the replies since the last echo, and every one that fits gives it that reply. The limit on held replies never changes that answer. Lines that may be notices are left out first, and so are replies that come while no question is open.
+Proved of questions:
+- **Whose reply.** A question gets a reply only if some matching fits, and every one that fits gives it that reply. That's decided at an echo, from the questions before its marker and all the replies since the last echo. When a line closes, it's decided for all of its open questions. Text that may be a notice is left out first, and so are replies that come while no question is open.
 - **Delivering and asking again.** At that point, a question that hasn't ended gets its reply if that's certain. If it isn't, and this was the question's latest try, a harmless one is queued again unless it has had three, and any other ends. In a shutdown, this is only tested.
-- **Sent once.** In all that the relay ever gives its lines to write, a change appears once at most. What's given is passed to a connection once at most, each request as a line of text. Only a question that's in the queue is given out, and the queue holds exactly those that are waiting.
-- **Which line.** While the relay counts any line as sound, it gives no change or retry to a line that isn't, such as a silent one. Nor does it give a question to a line that has had it, while a sound line hasn't. Finding out that a line is silent or overdue is only tested.
+- **Sent once.** A change that's been queued is written to the host once at most, as one line of text. Only a question that's waiting is given to a line, and the queue holds exactly those.
+- **Which line.** While the relay counts any line as sound, it gives no change or retry to a line that isn't, such as a silent one. Nor does it give a question to a line that has had it, while a sound line hasn't.
 - **Failed or uncertain.** A change that ends as failed was never given to a line, and never will be. Only a change that was given to one is uncertain, and only a question that was given to one has a reply.
-- **One answer.** A question's outcome never changes. Each whole line that's read from a clerk is answered once before the next is read, unless the connection breaks. A known question's answer is its own outcome, under the right one of `OK`, `FAILED` and `UNCERTAIN`, with any reply unchanged.
-- **What's a change.** A clerk's line that isn't a command is a change just if it fits an entry that the catalog file calls one. It's refused just if it fits no entry, has a byte over 127, or is an echo request. Its text is kept unchanged, has no CR or LF, and reads the same to a 7-bit host.
+- **One answer.** A question's outcome never changes. Each whole line that's read from a clerk is answered once before the next is read, unless the connection breaks. A question with no reference is queued once, and its answer is its own outcome, under the right one of `OK`, `FAILED` and `UNCERTAIN`, with any reply unchanged.
+- **What's a change.** A question with no reference is a change just if it fits an entry that the catalog file calls one. It's unknown just if it fits no entry, has a byte over 127, or is an echo request. Its text is kept unchanged, has no CR or LF, and reads the same to a 7-bit host.
 - **The catalog's shapes.** A question takes the reply shapes of the entries that it fits, and no others. No reply or notice in the catalog file is left out.
 - **Recovery.** No reply is kept past an echo. Once a line's last open question is settled, it's ready for another batch, whatever the host did before.
-- **One change for a reference.** In one run, the ledger gives out one change for a reference at most, besides those that failed, and a free reference has had only changes that failed. Each that's given out is asked once at most. It's given out only after the log has reported a sync. That the sync covers its reference, so that this holds across a restart, is only tested.
-- **A reference's reply.** A reply is recorded only from that change's own question, and a late one meets the same rule as any other. In one run, a reference that has an outcome stays taken for the same request, a reply never changes, and only a reply replaces an uncertain outcome. Each command is given to the ledger once, and its clerk is sent what the ledger answers.
-- **Calling off.** A question is called off just if no line has been given it. It has then failed, so none ever will be, and no other question is altered. The task that watches for a reference's cancels calls off only that change's question, and only when one is waiting. Cancels that are waiting when a change ends get `OK CANCELED` only if it failed as canceled. That a cancel is acted on promptly, and that nothing else gives it that answer, is only tested.
 
-Only tested:
-- Parsing shapes, comparing one word with a shape's, and filling in a reply's `{name}`. The proofs use the same code to say what fits.
+The ledger's rules are proved in part:
+- **A reference books once.** It's proved that the ledger lets one change go for a reference at most, besides those that it records as failed, and that a free reference has had no others. A change is let go only after the disk has confirmed a save.
+- **A reference's reply is its own, and stays.** It's proved that a recorded reply never changes, that only a reply replaces an uncertain outcome, and that either keeps the reference taken for the same request. A late reply has to be as certain as any other.
+- **A canceled change is never sent.** It's proved that calling a change off succeeds just if no line has been given it. None ever will be then, and no other question is altered.
+
+The steps that join those parts to a clerk's command aren't all proved. So it's only tested that the host gets a reference's change just once, that the ledger records how it really ended, that a cancel stops only the change that it names, and that each clerk gets the right answer, such as `OK CANCELED` or `FAILED not_sent`.
+
+Also only tested:
+- What fits a shape: parsing shapes, comparing words, filling in a reply's `{name}`, and trying a reply against its question's shapes. The proofs use the same code to say what fits.
 - Writing a marker's text and recognizing its echo, and that setting notices aside loses no matching. A line is compared with a model that lists every matching, notices and markers included.
 - That each line's output and input use its own connection, and that none of its input is dropped.
 - When a line is silent or overdue, and that a ready line is given all that it may take. Random runs are compared with a model that works both out from the text on each line. The order of the queue is tested by examples.
 - Which first lines close a connection, and that a last line with no ending is answered.
 - That answers do arrive, and in time: waking clerks and lines, the timers, moving overdue questions, leaving time for a reply however long the queue, and that nothing ends a question early. Random runs of clerks, lines, skips and delays check that every question ends, and that the lines recover.
 - Shutdown, a crash, clerks who leave, the limits on sizes, clerks and lines, and what's logged. Many clerks ask at once of an unreliable host, both in simulation and on real sockets.
-- Parsing commands, which answer each gets, the doubt list, and that a late reply does get recorded.
-- That a cancel reaches everyone who's waiting, and leaves the queue in order. Cancels race with lines on real sockets, and with kills, power cuts and a failing disk in simulation.
-- That an answer waits for the disk, and survives a restart. A simulation kills the relay, cuts the power and fails the disk while clerks repeat their references. Examples cover a full or slow disk, damage, a second relay, and a start with 100,000 references.
+- Parsing commands, including that the request in `RELAY ONCE` is kept unchanged and counts as a change. The doubt list, and that a late reply does get recorded.
+- That a cancel is prompt, reaches everyone who's waiting, and leaves the queue in order. Cancels race with lines on real sockets, and with kills, power cuts and a failing disk in simulation.
+- That a reference is on the disk before its change is sent, and that an answer waits for the disk and survives a restart. A simulation kills the relay, cuts the power and fails the disk while clerks repeat their references. Examples cover a full or slow disk, damage, a second relay, and a start with 100,000 references.
 
 Checked at run time: an id that's read from the queue is really in it, only a question that has been sent takes a reply, and a batch is never empty and only goes to a line that's ready. So is the order of each reference's events, both as they happen and as they're read back.
 
