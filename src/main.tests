@@ -1517,3 +1517,60 @@ test "whatever fails, a change that a clerk was told is canceled never reaches t
     }
   })
 }
+
+// Ann's clerk types her booking twice while no line is dialed in, and another clerk cancels it.
+fn cancel_booking_typed_twice() {
+  for _ in 0..2 {
+    expect order("ann", "ONCE A1 BOOK BA117 ANN") == ""
+    wait(500ms)
+  }
+
+  expect order("bob", "CANCEL A1") == "OK CANCELED\n"
+  expect receive("ann") == "FAILED canceled\n".repeat(2)
+  expect answer_on_new_line("line").is_empty()
+  for words in ["OUTCOME A1", "CANCEL A1"] { expect order("bob", words) == "FAILED not_sent\n" }
+  expect order("bob", "DOUBT 1") == "OK 0\n"
+}
+
+test "a canceled booking stays canceled, though it was typed twice" with scenarios {
+  with_ledger(cancel_booking_typed_twice)
+}
+
+test "after a restart, a cancel still stops just the same words under the same reference"
+    with scenarios {
+  with_ledger(() => {
+    cancel_booking_typed_twice()
+    restart_each_way()
+    line = ready_line("new line")
+    expect send("cat", "relay once a1 book ba117 ann\n") == "FAILED canceled\n"
+    _ = order("cat", "ONCE A1 BOOK BA117 ANNE")
+    expect line.respond(is_mute: false) == ["BOOK BA117 ANNE"]
+    expect receive("cat") == "OK BOOKED ANNE\n"
+    expect order("cat", "ONCE A1 BOOK BA117 ANN") == "FAILED reference_in_use\n"
+    _ = order("cat", "ONCE A2 BOOK BA117 ANN")
+    expect line.respond(is_mute: false) == ["BOOK BA117 ANN"]
+    expect receive("cat") == "OK BOOKED ANN\n"
+  })
+}
+
+test "all the words that were canceled under a reference stay so, and those that failed don't"
+    with scenarios {
+  with_ledger(timeout: 2s, () => {
+    for name in ["ANN", "ANNE"] {
+      _ = order("ann", "ONCE A1 BOOK BA117 {name}")
+      wait(200ms)
+      expect order("bob", "CANCEL A1") == "OK CANCELED\n"
+      expect receive("ann") == "FAILED canceled\n"
+    }
+
+    expect order_and_wait("ann", "ONCE A1 BOOK BA117 BOB") == "FAILED no_line\n"
+    line = ready_line("line")
+    for name in ["ANN", "ANNE"] {
+      expect order("ann", "ONCE A1 BOOK BA117 {name}") == "FAILED canceled\n"
+    }
+
+    _ = order("ann", "ONCE A1 BOOK BA117 BOB")
+    expect line.respond(is_mute: false) == ["BOOK BA117 BOB"]
+    expect receive("ann") == "OK BOOKED BOB\n"
+  })
+}
