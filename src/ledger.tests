@@ -183,3 +183,113 @@ test "a change that's canceled while its reference fails to be saved is undone o
   expect ledger.save() == undo + [Event.taken("A1", "BOOK BA1 ANNE")]
   expect ledger.take_answer(cancel) == ok_canceled and not ledger.has_cancel("A1")
 }
+
+// Few values, so that a history's steps often meet.
+type Slot = a1 | a2
+type Passenger = ann | bob
+type Few = Int where 0 <= it <= 2
+type Disk = works | fails_to_sync | refuses_after(Few)
+
+type Step =
+  | book(Slot, Passenger)
+  | cancel(Slot)
+  | save(Disk)
+  | carry_out(Bool)  // The changes that are cleared and not canceled get a reply, or fail.
+  | crash(Few)       // This many of the events that weren't synced survive.
+
+fn passenger_in(request: [u8]) -> Passenger {
+  if request.upper_ascii().contains("ANN") { :ann } else { :bob }
+}
+
+// A ledger, with a plain keeper and disk, and what its clerks have been told.
+type World {
+  ledger: Ledger = Ledger(Book()),
+  disk: List<Event> = [],
+  synced: Size = 0,
+  cancels: Map<Int, (Reference, Passenger)> = Map(),  // the change that each ticket would call off
+  canceled: List<(Reference, Passenger)> = [],        // those that got OK CANCELED
+}
+
+fn World.take_step(edit self, step: Step) {
+  match step {
+    :book(slot, passenger) => _ = @ledger.give("ONCE {slot.name} BOOK BA1 {passenger.name}")
+    :cancel(slot) => {
+      reference: Reference = slot.name.upper_ascii()
+      ticket = @ledger.give("CANCEL {reference}")
+      entry = @ledger.book.entries.get(reference) else return
+      @cancels[ticket] = (reference, passenger_in(entry.request))
+    }
+    :save(disk) => @save(disk)
+    :carry_out(has_line) => @carry_out(has_line)
+    :crash(kept) => {
+      @disk.truncate(@synced + kept)
+      @synced = @disk.size
+      var book = Book()
+      for event in @disk { expect book.apply(event) }
+      @ledger = Ledger(book)
+      @cancels.clear()
+    }
+  }
+}
+
+fn World.save(edit self, disk: Disk) {
+  events = @ledger.begin_save()
+  accepted = events.first_items(if disk is :refuses_after(count) { count } else { events.size })
+  @disk.extend(accepted)
+  is_synced = disk is not :fails_to_sync and not accepted.is_empty()
+  if is_synced { @synced = @disk.size }
+  @ledger.end_save(accepted.size, is_synced)
+  for ticket, change in @cancels {
+    if @ledger.take_answer(ticket) == ok_canceled { @canceled.push(change) }
+  }
+}
+
+fn World.carry_out(edit self, has_line: Bool) {
+  while @ledger.take_cleared() is some(change) {
+    expect not @canceled.has((change.reference, passenger_in(change.request.text)))
+    @ledger.end(change.reference, match (@ledger.has_cancel(change.reference), has_line) {
+      (true, _) => :failed(:canceled)
+      (false, true) => :reply("FULL")
+      (false, false) => :failed(:no_line)
+    })
+  }
+}
+
+// Takes the steps, and then repeats each change that a clerk was told is canceled.
+fn check_history(steps: [Step]) {
+  var world = World {}
+  for step in steps { world.take_step(step) }
+  for (reference, passenger) in copy world.canceled {
+    _ = world.ledger.give("ONCE {reference} book  ba1\t{passenger.name.upper_ascii()} ")
+    world.save(:works)
+    world.carry_out(has_line: true)
+  }
+}
+
+test "whatever happens, no repeat is let go once a clerk has been told OK CANCELED" (
+  before: List<Step>,
+  disks: (Disk, Disk, Disk),
+  after: List<Step>,
+) {
+  cancel: List<Step> = [
+    :book(:a1, :ann),
+    :cancel(:a1),
+    :save(disks.0),
+    :carry_out(false),
+    :save(disks.1),
+  ]
+  check_history(before + cancel + [Step.save(disks.2)] + after)
+}
+
+test "however the disk fails around a cancel, a crash doesn't undo OK CANCELED" {
+  disks: List<Disk> = [:works, :fails_to_sync, :refuses_after(0), :refuses_after(1)]
+  check_history([
+    :book(:a1, :ann),
+    :cancel(:a1),
+    :save(each(disks)),
+    :carry_out(false),
+    :save(each(disks)),
+    :save(each(disks)),
+    :crash(each(0, 1, 2)),
+  ])
+}
