@@ -2,7 +2,7 @@
 
 ## Open questions about the spec
 
-- **What does a repeat of `RELAY ONCE` do after a cancel?** The reference is free again, so we take it as a new change, and send it. A clerk who lost the connection, and asks again without knowing of the cancel, thus makes the booking after all.
+- **What is a cancel told if the disk has saved neither it nor its change's reference?** A crash could then forget both, and a repeat would be sent, so `OK CANCELED` would break rule 13. We answer `FAILED ledger`. The change is still stopped, and so are its repeats unless the relay crashes before the disk works again.
 
 ## Rules that must always hold
 
@@ -18,7 +18,7 @@
 10. If I'm told `FAILED not_sent`, nothing under my reference has reached the host.
 11. A reply that's recorded under my reference is mine, and never changes.
 12. What a command has told me survives a shutdown, a kill or a power cut. But an outcome that couldn't be saved may become uncertain.
-13. Once I'm told `OK CANCELED`, the relay doesn't send that change later.
+13. Once I'm told `OK CANCELED`, neither that change nor any repeat of that reference and those words reaches the host.
 14. A cancel touches no question but the change under its reference.
 
 ## Other rules that a user would notice
@@ -55,7 +55,7 @@ With `--ledger`:
 - A change can be canceled until it's given to a line, even while its reference is being saved. After that it's too late, though the line may never have passed it on. It's too late for any uncertain change, even one that a restart caught before it was sent.
 - A cancel takes effect at some moment before its answer. Until then the change is under way, so a repeat of it gets `FAILED canceled`, and other words get `FAILED reference_in_use`.
 - Of several cancels of one change, the first gets `OK CANCELED`, and the rest `FAILED not_sent`. That's also the answer if the change has just failed for another reason.
-- If a change is canceled while its reference is being saved, and that save fails, its clerks get `FAILED canceled`, and not `FAILED ledger`.
+- If a change is canceled while its reference is being saved, and that save fails, its clerks get `FAILED canceled`, and not `FAILED ledger`. The cancel gets `OK CANCELED` if the next save works.
 - A command's answer waits until all that happened before it has been saved, or has failed to be. That doesn't count against `--timeout`, and a write that the disk hasn't confirmed in 30 s counts as not saved. In a shutdown, the wait ends after 3 s. A question that isn't a command never waits for the disk.
 - An outcome that couldn't be saved, such as a cancel, is tried again every second. A reference or a check that got `FAILED ledger` may have reached the disk all the same, so it's undone there too. After a crash before that, the reference is `UNCERTAIN restarted`, or the check stands.
 - The log says once that `the ledger can't be saved`, and once that `the ledger is being saved again`.

@@ -52,9 +52,9 @@ A clerk sends one question on each line of text, and gets one line back for each
 | `not_sent` | The reference is free, so nothing under it has reached the host. |
 | `reference_in_use` | The reference was taken for other words. |
 | `not_uncertain` | The reference has no uncertain change to check. |
-| `ledger` | The new reference or the check couldn't be saved. |
+| `ledger` | The new reference, the check or the cancel couldn't be saved. |
 | `restarted` | It was under way when the relay stopped. |
-| `canceled` | A clerk called the change off before it was sent. |
+| `canceled` | A clerk called the change off before it was sent, or has called off the same words under this reference. |
 | `too_late` | The change can't be canceled, as it has or may have reached the host. |
 
 If the connection breaks before the answer to a change arrives, take that as uncertain. If the change had a reference, just ask again.
@@ -94,10 +94,11 @@ Any clerk can cancel a change that's still waiting for a line. Commands are answ
     second    RELAY CANCEL C3                  OK CANCELED
     first                                      FAILED canceled
     second    RELAY CANCEL C3                  FAILED not_sent
+    first     RELAY ONCE C3 BOOK BA117 ANN     FAILED canceled
     first     RELAY ONCE C3 BOOK BA117 ANNE    OK BOOKED ANNE
     second    RELAY CANCEL C3                  FAILED too_late
 
-Everyone who's waiting for the change gets `FAILED canceled`, and the reference is free again. So a later `RELAY ONCE` is a new change, even with the same words. A cancel doesn't stop a `RELAY ONCE` that the relay hasn't read yet, such as one behind another question: it gets `FAILED not_sent`, and the change goes ahead. A cancel survives a restart. One that can't be saved still stops the change, though a restart may then make it uncertain.
+Everyone who's waiting for the change gets `FAILED canceled`, and the reference is free again for other words. While it's free, any words that were ever canceled under it get `FAILED canceled`, so to make that booking after all, use a new reference. A cancel doesn't stop a first `RELAY ONCE` that the relay hasn't read yet, such as one behind another question: it gets `FAILED not_sent`, and the change goes ahead. A cancel survives a restart. One that can't be saved still stops the change, though a restart may then make it uncertain. If its change's reference couldn't be saved either, it gets `FAILED ledger`, since a crash could then let a repeat through.
 
 **The ledger holds passengers' names.** It keeps each request and reply for good, unencrypted, even if the change failed. Only the relay's user can read its files, but anyone who can reach the clerks' port can read the uncertain requests, and read the reply or cancel the change under any reference that they know.
 

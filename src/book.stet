@@ -23,11 +23,16 @@ pub fn Entry.is_uncertain(self) -> Bool { @outcome is some(:uncertain(_)) }
 
 pub fn Entry.is_in_doubt(self) -> Bool { @is_uncertain() and not @is_checked }
 
-pub fn Entry.has_words_of(self, request: [u8]) -> Bool {
-  @request.upper_ascii().words().list() == request.upper_ascii().words().list()
-}
+pub fn Entry.has_words_of(self, request: [u8]) -> Bool { words_of(@request) == words_of(request) }
 
-pub type Book { pub readonly entries: Map<Reference, Entry> = Map(), last_number: Int = 0 }
+// The form in which requests are compared, where case and spacing don't count.
+fn words_of(request: [u8]) -> List<u8> { request.upper_ascii().words().list().join(" ") }
+
+pub type Book {
+  pub readonly entries: Map<Reference, Entry> = Map(),
+  canceled: Set<(Reference, List<u8>)> = Set(),  // all the words ever canceled under each reference
+  last_number: Int = 0,
+}
   claim every method { @continues(old self) }
 
 // Whether each reference that had an outcome is still taken for the same change, and has that
@@ -45,6 +50,10 @@ pub spec fn Book.continues(self, before: Book) -> Bool {
 }
 
 pub fn Book.new() -> Book { Book {} }
+
+pub fn Book.has_canceled(self, reference: Reference, request: [u8]) -> Bool {
+  @canceled.has((reference, words_of(request)))
+}
 
 // Returns false, and changes nothing, if the event can't follow those before it.
 pub fn Book.apply(edit self, event: Event) -> Bool {
@@ -77,7 +86,8 @@ pub fn Book.apply(edit self, event: Event) -> Bool {
     :ended(reference, outcome) => {
       edit entry = @entries.get(reference) else return false
       if not may_follow(entry.outcome, outcome) { return false }
-      if outcome is :failed(_) {
+      if outcome is :failed(reason) {
+        if reason is :canceled { @canceled.add((reference, words_of(entry.request))) }
         _ = @entries.swap_remove(reference)
       } else {
         entry.outcome = outcome

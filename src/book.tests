@@ -22,6 +22,14 @@ test "only a reply can replace an outcome, and only an uncertain one" {
   expect book.entries["A1"].outcome == if is_late_reply { second } else { first }
 }
 
+test "a cancel is remembered, even from an older ledger in which its words were then sent" {
+  var book = book_of([ann, :ended("A1", :failed(:canceled)), ann])
+  expect book.apply(:ended("A1", each(:reply("FULL"), :failed(:no_line))))
+  expect book.has_canceled("A1", " book  ba1 Ann")
+  expect not book.has_canceled("A1", "BOOK BA1 ANNE")
+    and not book.has_canceled("A2", "BOOK BA1 ANN")
+}
+
 test "a free reference takes no outcome" {
   var book = Book()
   expect not book.apply(:ended("A1", :reply("FULL"))) and book.entries.is_empty()

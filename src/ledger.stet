@@ -44,12 +44,14 @@ pub data Change { reference: Reference, request: Request }
 type Write =
   | take_reference(Change)  // The change waits for this, and fails if it isn't saved.
   | check(Reference, Int)   // So does the check with this ticket.
+  | cancel(Reference, Int)  // And this cancel, if its change's own reference wasn't saved.
   | record(Event)           // This has happened, whether or not it's saved.
 
 fn Write.event(self) -> Event {
   match self {
     :take_reference(change) => :taken(change.reference, change.request.text)
     :check(reference, _) => :checked(reference, true)
+    :cancel(reference, _) => :ended(reference, :failed(:canceled))
     :record(event) => event
   }
 }
@@ -126,6 +128,10 @@ fn Ledger.once(edit self, ticket: Int, change: Change, has_room: Bool) {
       return @hold(ticket, :failed(:reference_in_use))
     }
   } else {
+    if @book.has_canceled(change.reference, change.request.text) {
+      return @hold(ticket, :failed(:canceled))
+    }
+
     if not has_room { return @hold(ticket, :failed(:ledger)) }
     @apply(:taken(change.reference, change.request.text))
     @next.writes.push(:take_reference(change))
@@ -309,6 +315,10 @@ pub fn Ledger.end_save(edit self, accepted: Size, is_synced: Bool) {
     match write {
       :take_reference(change) => @finish_taking(change, fate)
       :check(reference, ticket) => @finish_check(reference, ticket, fate)
+      :cancel(_, ticket) => {
+        if fate is :refused { @owed.push(write.event()) }
+        @release(ticket, if fate is :saved { ok_canceled } else { :failed(:ledger) })
+      }
       :record(event) => if fate is :refused { @owed.push(event) }
     }
   }
@@ -325,12 +335,21 @@ fn Ledger.finish_taking(edit self, change: Change, fate: Fate) {
     return
   }
 
-  outcome: Outcome = :failed(if @has_cancel(change.reference) { :canceled } else { :ledger })
+  cancels = @take_cancels(change.reference)
+  outcome: Outcome = :failed(if cancels.is_empty() { :ledger } else { :canceled })
   undo: Event = :ended(change.reference, outcome)
   @apply(undo)
-  if fate is :unconfirmed { @owed.push(undo) }
   for ticket in @take_waiters(change.reference) { @release(ticket, outcome) }
-  @answer_cancels(change.reference, outcome)
+  if cancels.is_empty() {
+    if fate is :unconfirmed { @owed.push(undo) }
+    return
+  }
+
+  // A restart might not know of this change, and would then send a repeat. So the disk needs the
+  // canceled words, and the cancel can't be told OK unless they're saved.
+  if fate is :refused { @owed.push(:taken(change.reference, change.request.text)) }
+  @next.writes.push(:cancel(change.reference, cancels[0]))
+  for ticket in cancels[1..] { @hold(ticket, :failed(:not_sent)) }
 }
 
 fn Ledger.finish_check(edit self, reference: Reference, ticket: Int, fate: Fate) {

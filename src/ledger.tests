@@ -179,9 +179,26 @@ test "a change that's canceled while its reference fails to be saved is undone o
   expect ledger.take_answer(booking) == :failed(:canceled) and ledger.take_cleared() is none
 
   _ = ledger.give("ONCE A1 BOOK BA1 ANNE")
-  undo: List<Event> = if was_accepted { [:ended("A1", :failed(:canceled))] } else { [] }
-  expect ledger.save() == undo + [Event.taken("A1", "BOOK BA1 ANNE")]
+  again: List<Event> = if was_accepted { [] } else { [:taken("A1", "BOOK BA1 ANN")] }
+  expect ledger.save()
+    == again + [Event.ended("A1", :failed(:canceled)), :taken("A1", "BOOK BA1 ANNE")]
   expect ledger.take_answer(cancel) == ok_canceled and not ledger.has_cancel("A1")
+}
+
+test "a cancel that a crash could undo isn't told OK, but stops repeats and is saved later" {
+  var ledger = Ledger(Book())
+  _ = ledger.give("ONCE A1 BOOK BA1 ANN")
+  (first, second) = (ledger.give("CANCEL A1"), ledger.give("CANCEL A1"))
+  for _ in 0..2 {
+    _ = ledger.begin_save()
+    ledger.end_save(accepted: 0, is_synced: false)
+  }
+
+  expect ledger.take_answer(first) == :failed(:ledger)
+  expect ledger.take_answer(second) == :failed(:not_sent)
+  repeat = ledger.give("ONCE A1 BOOK BA1 ANN")
+  expect ledger.save() == [:taken("A1", "BOOK BA1 ANN"), :ended("A1", :failed(:canceled))]
+  expect ledger.take_answer(repeat) == :failed(:canceled)
 }
 
 // Few values, so that a history's steps often meet.

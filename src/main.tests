@@ -1444,11 +1444,12 @@ test "a shutdown answers a cancel, however slow the disk" with scenarios {
     since = checkpoint()
     send_sigterm()
     expect since.exit_codes() == [0] and line.receive() == ""
-    expect receive("ann") == "FAILED canceled\n" and receive("bob") == "OK CANCELED\n"
+    expect receive("ann") == "FAILED canceled\n" and receive("bob") == "FAILED ledger\n"
 
     set_disk_fault(:ok)
     start([])
     expect order("cat", "OUTCOME A1") == "FAILED not_sent\n"
+    expect order("cat", "ONCE A1 BOOK BA117 ANN") == "FAILED canceled\n"
   })
 }
 
@@ -1514,6 +1515,8 @@ test "whatever fails, a change that a clerk was told is canceled never reaches t
       expect race.booking.answer is "FAILED canceled\n" | ""
       now = order_and_wait("auditor", "OUTCOME {race.booking.clerk}")
       expect now == "FAILED not_sent\n" or (has_disk_failed and now == "UNCERTAIN restarted\n")
+      expect order_and_wait("auditor", race.booking.question)
+        == if now == "FAILED not_sent\n" { "FAILED canceled\n" } else { now }
     }
   })
 }
