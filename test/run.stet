@@ -1,15 +1,12 @@
 // Runs the built relay on real sockets, with many clerks and questions of the largest size. The
 // host is first sound, and then unreliable. It also has clerks leave in ways that a scene can't,
 // fills the relay, and kills one that has a large ledger.
-import exec
-import io
 import net
-import settings
 import tasks
 import server/listener
 import ../demo/fake_host { FakeHost, Host, true_reply }
+import ./harness { check_answers, with_relay }
 
-const catalog_json: [u8] = embed "../demo/catalog.json"
 const largest_question = 1024
 
 data Exchange { question: Text, answer: Text }
@@ -49,39 +46,6 @@ fn check(exchange: Exchange) -> Bool {
 
   if not is_right { panic("{exchange.question} got {exchange.answer}") }
   is_reply
-}
-
-// Runs the relay, and calls `play` with its ports for clerks and for lines. `limit` is a shell
-// command to run first.
-fn with_relay<E>(
-  timeout: Duration,
-  limit: Str = "true",
-  options: Str = "",
-  is_killed: Bool = false,
-  play: fn(net.Port, net.Port) fails E,
-) {
-  program = Env.get("PROGRAM") else panic("PROGRAM isn't set")
-  port = settings.port("PORT") else panic("PORT isn't set")
-  line_port = net.Port.of(port.number() + 1) else panic("PORT is too high")
-  command = exec.any_program("sh", [
-    "-c",
-    "{limit} && exec \"$0\" \"$@\" {options}",
-    copy Str(program),
-    "--catalog=catalog.json",
-    "--clerks=127.0.0.1:{port}",
-    "--lines=127.0.0.1:{line_port}",
-    "--timeout={timeout}",
-  ])
-  :started(relay) = exec.start(command, exec.Start { output: :pipe, error: :inherit })
-    else panic("the relay didn't start")
-  var said = List<u8>()
-  while said.count(byte => byte == '\n') < 2 {
-    said.extend(Exec.stream(relay, :output)?.next() else panic("the relay didn't start"))
-  }
-
-  play(port, line_port)
-  ending = exec.stop(relay, if is_killed { :kill } else { :term }, 10s)
-  if not is_killed and ending is not :exited(0) { panic("the relay didn't stop cleanly") }
 }
 
 // Returns the number of questions that got a reply.
@@ -157,17 +121,6 @@ fn check_clerks_who_leave() {
   }
 }
 
-// Sends the text, closes the sending side, and returns all that the relay says before it closes.
-fn send_and_close(port: net.Port, text: Str) -> Text {
-  socket = net.connect("127.0.0.1", port)
-  socket.add(text)
-  Net.shutdown(socket)
-  var connection = listener.wrap_outgoing(socket.id(), 60s), said = ""
-  loop {
-    said.add((connection.read_some(2048) catch :closed { return said }).utf8_lossy())
-  }
-}
-
 // Wherever a clerk's input stops, each whole line gets its answer, and any rest is cut short.
 fn check_every_cut(port: net.Port) {
   lines = ["SEATS BA42\r\n", " \n", "BOOK BA117 SMITH\n"]
@@ -200,11 +153,6 @@ fn check_last_lines() {
       }
     })
   }
-}
-
-fn check_answers(port: net.Port, text: Str, expected: Str) {
-  said = send_and_close(port, text)
-  if said != expected { panic("{text} got {said}") }
 }
 
 // More clerks book than the relay has room for, and only then does a line dial in.
@@ -393,7 +341,6 @@ fn check_ledger_without_room() {
 }
 
 fn main() {
-  io.save("catalog.json", catalog_json)
   check_clerks_who_leave()
   check_last_lines()
   check_full_relay()
