@@ -7,20 +7,18 @@ import server/listener
 
 const catalog_json: [u8] = embed "../demo/catalog.json"
 
-// Runs the relay, and calls `play` with its ports for clerks and for lines. `limit` is a shell
-// command to run first.
-pub fn with_relay<E>(
-  timeout: Duration,
-  limit: Str = "true",
-  options: Str = "",
-  is_killed: Bool = false,
-  play: fn(net.Port, net.Port) fails E,
-) {
+// The relay's ports for clerks and for lines.
+fn ports() -> (net.Port, net.Port) {
+  port = settings.port("PORT") else panic("PORT isn't set")
+  (port, net.Port.of(port.number() + 1) else panic("PORT is too high"))
+}
+
+// `limit` is a shell command to run first.
+pub fn relay_command(timeout: Duration, limit: Str, options: Str) -> exec.Command {
   io.save("catalog.json", catalog_json)
   program = Env.get("PROGRAM") else panic("PROGRAM isn't set")
-  port = settings.port("PORT") else panic("PORT isn't set")
-  line_port = net.Port.of(port.number() + 1) else panic("PORT is too high")
-  command = exec.any_program("sh", [
+  (port, line_port) = ports()
+  exec.any_program("sh", [
     "-c",
     "{limit} && exec \"$0\" \"$@\" {options}",
     copy Str(program),
@@ -29,6 +27,17 @@ pub fn with_relay<E>(
     "--lines=127.0.0.1:{line_port}",
     "--timeout={timeout}",
   ])
+}
+
+// Runs the relay, and calls `play` with its ports for clerks and for lines.
+pub fn with_relay<E>(
+  timeout: Duration,
+  limit: Str = "true",
+  options: Str = "",
+  is_killed: Bool = false,
+  play: fn(net.Port, net.Port) fails E,
+) {
+  command = relay_command(timeout, limit, options)
   :started(relay) = exec.start(command, exec.Start { output: :pipe, error: :inherit })
     else panic("the relay didn't start")
   var said = List<u8>()
@@ -36,6 +45,7 @@ pub fn with_relay<E>(
     said.extend(Exec.stream(relay, :output)?.next() else panic("the relay didn't start"))
   }
 
+  (port, line_port) = ports()
   play(port, line_port)
   ending = exec.stop(relay, if is_killed { :kill } else { :term }, 10s)
   if not is_killed and ending is not :exited(0) { panic("the relay didn't stop cleanly") }
