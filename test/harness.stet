@@ -37,18 +37,30 @@ pub fn with_relay<E>(
   is_killed: Bool = false,
   play: fn(net.Port, net.Port) fails E,
 ) {
+  if not try_relay(timeout, limit, options, is_killed, play) { panic("the relay didn't start") }
+}
+
+// The same, but returns false if the relay ends before it's listening.
+pub fn try_relay<E>(
+  timeout: Duration,
+  limit: Str,
+  options: Str,
+  is_killed: Bool = false,
+  play: fn(net.Port, net.Port) fails E,
+) -> Bool {
   command = relay_command(timeout, limit, options)
   :started(relay) = exec.start(command, exec.Start { output: :pipe, error: :inherit })
     else panic("the relay didn't start")
   var said = List<u8>()
   while said.count(byte => byte == '\n') < 2 {
-    said.extend(Exec.stream(relay, :output)?.next() else panic("the relay didn't start"))
+    said.extend(Exec.stream(relay, :output)?.next() else return false)
   }
 
   (port, line_port) = ports()
   play(port, line_port)
   ending = exec.stop(relay, if is_killed { :kill } else { :term }, 10s)
   if not is_killed and ending is not :exited(0) { panic("the relay didn't stop cleanly") }
+  true
 }
 
 // Sends the text, closes the sending side, and returns all that the relay says before it closes.
