@@ -20,6 +20,7 @@
 12. What a command has told me survives a shutdown, a kill or a power cut. But an outcome that couldn't be saved may become uncertain.
 13. Once I'm told `OK CANCELED`, neither that change nor any repeat of that reference and those words reaches the host.
 14. A cancel touches no question but the change under its reference.
+15. However full the ledger gets, my other questions are still answered.
 
 ## Other rules that a user would notice
 
@@ -63,4 +64,6 @@ With `--ledger`:
 - The number in `RELAY DOUBT` is a word of digits, of any length, that isn't zero. A command with a control character other than a tab is malformed, and a malformed command counts as an unknown line.
 - A reference that's freed and taken again has its place in the doubt list from when it was last taken.
 - A late reply is logged as `reference A1 got a late reply`. It has to come on the line that had the change, before that line is hung up.
-- The whole ledger is kept in memory too. Once it fills 70% of what the process may use, a new reference gets `FAILED ledger`, so that other questions go on.
+- The whole ledger is kept in memory too. Once it fills a quarter of what the process may use, a new reference gets `FAILED ledger`, since its next step of growth could double it. Room is also kept for the longest reply to each change under way, so near that point a refused reference may be taken a moment later.
+- The relay takes about 14 clerks for each MiB of its memory limit, and the next gets `FAILED busy`. Without a ledger it takes about 23.
+- The relay exits with 1 if the ledger fills more than 74% of the memory, less 1 MiB.

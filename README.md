@@ -52,7 +52,7 @@ A clerk sends one question on each line of text, and gets one line back for each
 | `not_sent` | The reference is free, so nothing under it has reached the host. |
 | `reference_in_use` | The reference was taken for other words. |
 | `not_uncertain` | The reference has no uncertain change to check. |
-| `ledger` | The new reference, the check or the cancel couldn't be saved. |
+| `ledger` | The new reference, the check or the cancel couldn't be saved, or there's no room for the reference. |
 | `restarted` | It was under way when the relay stopped. |
 | `canceled` | A clerk called the change off before it was sent, or has called off the same words under this reference. |
 | `too_late` | The change can't be canceled, as it has or may have reached the host. |
@@ -102,7 +102,9 @@ Everyone who's waiting for the change gets `FAILED canceled`, and the reference 
 
 **The ledger holds passengers' names.** It keeps each request and reply for good, unencrypted, even if the change failed. Only the relay's user can read its files, but anyone who can reach the clerks' port can read the uncertain requests, and read the reply or cancel the change under any reference that they know.
 
-The relay makes the folder if it's missing. It refuses to start if the ledger is damaged or another relay has it open. After a crash, it can't tell a file that has lost its end from a last write that was cut short. Such a ledger, like an old backup, has forgotten its latest references, and would send their changes again.
+The relay makes the folder if it's missing. It refuses to start if the ledger is damaged, another relay has it open, or it leaves too little memory to answer questions. After a crash, it can't tell a file that has lost its end from a last write that was cut short. Such a ledger, like an old backup, has forgotten its latest references, and would send their changes again.
+
+The ledger is kept in memory too. Once it fills a quarter of the relay's limit, which `STET_MEMORY` sets, new references get `FAILED ledger`, and everything else goes on. Allow about 1 KB of that limit for each short booking.
 
 ## The catalog
 
@@ -165,6 +167,7 @@ Also only tested:
 - Parsing commands, including that the request in `RELAY ONCE` is kept unchanged and counts as a change. The doubt list, and that a late reply does get recorded.
 - That a cancel is prompt, reaches everyone who's waiting, and leaves the queue in order. Cancels race with lines on real sockets, and with kills, power cuts and a failing disk in simulation.
 - That a reference is on the disk before its change is sent, and that an answer waits for the disk and survives a restart. A simulation kills the relay, cuts the power and fails the disk while clerks repeat their references. Examples cover a full or slow disk, damage, a second relay, and a start with 100,000 references.
+- That a full ledger stops nothing else. The built relay's is filled in five ways under several limits. It's then restarted, also under lower ones, and asked by all the clerks that it has room for.
 
 Checked at run time: an id that's read from the queue is really in it, only a question that has been sent takes a reply, and a batch is never empty and only goes to a line that's ready. So is the order of each reference's events, both as they happen and as they're read back.
 
@@ -182,5 +185,6 @@ Not tested: running short of memory, other than through a ledger that grows.
 | relay | the shared queue, questions and lines, and which line may take what |
 | asking | how long a question is waited for |
 | command, book, doubts | the ledger's commands, what's recorded under each reference, and the doubt list |
+| room | how much memory the ledger may take |
 | ledger, keeper | each command's answer, and the tasks that save events, and send or call off changes |
 | clerks, host_lines, main | the two listeners |

@@ -3,7 +3,6 @@
 import net
 import shared_state
 import tasks
-import server/config
 import server/listener
 import ./asking
 import ./catalog { Catalog, Request }
@@ -11,6 +10,7 @@ import ./command { Command }
 import ./ledger { Books }
 import ./question { Outcome }
 import ./relay { Shared }
+import ./room
 import ./shape
 
 const max_question_size = 1024
@@ -22,6 +22,13 @@ pub const options: listener.Options = listener.Options {
   shutdown_timeout: 4s,
   files_per_connection: 0,
   limits: tasks.Limits { cpu: :per_slice(10s), memory: 4 << 20 },
+}
+
+// A clerk who asks the longest question takes more than the listener assumes. That only matters if
+// a ledger may be using the rest of the memory.
+pub const options_beside_ledger: listener.Options = listener.Options {
+  ..options,
+  memory_per_connection: 32 << 10,
 }
 
 pub fn serve(
@@ -132,7 +139,7 @@ fn obey(edit connection: listener.Connection, given: Command) {
       and line == answer_line(answered)
   }
 
-  ticket = Books.submit(given, has_room: config.has_memory_for_growth())
+  ticket = Books.submit(given, has_room: room.is_left_for_reference(Books.under_way()))
   _ = ledger.answer_to(ticket).wait_until(forever, () => Books.has_answer(ticket))
   outcome = Books.take_answer(ticket) else fail listener.EndReason.aborted
   tell(edit connection, answer_line(outcome))

@@ -7,7 +7,7 @@ import ./catalog { Catalog }
 import ./line
 import ./relay { Shared }
 
-const max_reply_size = 16 << 10
+pub const max_reply_size = 16 << 10
 
 pub const options: listener.Options = listener.Options {
   max_connections: 256,

@@ -1,6 +1,7 @@
 // Does the ledger's work: saves its events, and takes its changes to the host. None of that belongs
 // to a connection, so a clerk who leaves doesn't stop it.
 import bytes
+import error
 import shared_state
 import tasks
 import server/config
@@ -11,17 +12,27 @@ import ./command { Reference }
 import ./ledger { Books, Change }
 import ./question { Outcome }
 import ./relay { Shared }
+import ./room
 
 const retry_interval = 1s
 
 // Opens and locks the ledger in this folder, or makes one, and applies its events to the book.
 pub fn open(folder: Path, edit book: Book) -> wal.Writer {
-  var log = wal.open(folder, "ledger", record => replay(edit book, record)) catch e {
+  var has_room = true
+  var log = wal.open(folder, "ledger", record => {
+    has_room = room.is_left_for_questions()
+    has_room and replay(edit book, record)
+  }) catch e {
+    if not has_room { fail no_room() }
     fail config.exit_error(1, "the ledger can't be opened: {e.detail()}")
   }
 
   log.disable_checkpoints()
   log
+}
+
+fn no_room() -> error.Error {
+  config.exit_error(1, "the ledger leaves no room to answer questions, so raise STET_MEMORY")
 }
 
 fn replay(edit book: Book, record: [u8]) -> Bool {
@@ -32,6 +43,7 @@ fn replay(edit book: Book, record: [u8]) -> Bool {
 pub fn run(timeout: Duration, serve: fn()) {
   tasks.cancel_when(
     () => {
+      if not room.is_left_for_questions() { fail no_room() }
       tasks.cancel_when(() => tasks.cancel_when(serve, () => carry_out_all(timeout)), keep_saving)
       _ = write_all(Books.begin_save())  // The writer syncs these as it closes.
     },

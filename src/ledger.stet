@@ -25,6 +25,7 @@ pub fn cancel_of(reference: Reference) -> tasks.Notify { cancel_asked.derive_fro
 // This is edited in place, as it's too large to draft. So a panic in it ends the process.
 pub shared port Books = Ledger {
   submit,
+  under_way,
   has_answer,
   take_answer,
   end,
@@ -121,6 +122,9 @@ pub fn Ledger.submit(edit self, command: Command, has_room: Bool) -> Int {
   work_to_save.wake_all()
   ticket
 }
+
+// The number of changes that have no outcome yet. Each has at least its own clerk's ticket waiting.
+pub fn Ledger.under_way(self) -> Size { @waiters.size }
 
 fn Ledger.once(edit self, ticket: Int, change: Change, has_room: Bool) {
   if @book.entries.get(change.reference) is some(entry) {

@@ -40,7 +40,7 @@ fn serve_clerks(options: Options, declared: Catalog) {
   has_listened = listener.serve(
     options.clerks.host,
     options.clerks.port,
-    clerks.options,
+    if options.ledger is none { clerks.options } else { clerks.options_beside_ledger },
     port => Console.line("clerks connect to {options.clerks.line_with_port(port)}"),
     connection => clerks.serve(
       edit connection,

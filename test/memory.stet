@@ -13,7 +13,7 @@ const largest_reply = 16 << 10
 table Filling | flight: Str | name_size: Size | clerks: Size {
   short       | "BA117"     | 5               | 50
   long_words  | "BA117"     | 990             | 50
-  long_reply  | "LONG"      | 5               | 300
+  long_reply  | "LONG"      | 5               | 200
   uncertain   | "SKIP"      | 5               | 50
   canceled    | "BA117"     | 5               | 100
 }
@@ -106,6 +106,30 @@ fn check_other_questions(port: net.Port, line_port: net.Port, filling: Filling, 
   )
 }
 
+// More clerks connect than the relay has room for, and then all ask the longest question at once.
+fn check_crowd(port: net.Port, line_port: net.Port, megabytes: Int) {
+  question = "STATUS ".pad_end(1024, 'X')
+  answers = tasks.cancel_when(
+    () => tasks.map_index(min(25 * megabytes, 900), _ => {
+      socket = net.connect("127.0.0.1", port)
+      var connection = listener.wrap_outgoing(socket.id(), 60s)
+      _ = tasks.sleep(100ms)
+      if Net.peek(socket.id()) is :quiet { connection.send("{question}\n") }
+      connection.read_line(2048).utf8_lossy()
+    }),
+    () => {
+      _ = tasks.sleep(300ms)  // By then all the questions are queued.
+      play_line(line_port)
+    },
+  )
+
+  replies = answers.count(answer => answer == "OK {true_reply(question)}")
+  refusals = answers.count(answer => answer == "FAILED busy")
+  if replies < 12 * megabytes or replies + refusals != answers.size {
+    panic("a crowd of {answers.size} got {replies} replies and {refusals} refusals")
+  }
+}
+
 fn limit_of(megabytes: Int) -> Text { "export STET_MEMORY={megabytes}M" }
 
 fn ledger_of(filling: Filling, megabytes: Int) -> Text { "--ledger={filling.name}-{megabytes}" }
@@ -122,12 +146,13 @@ fn check_full_ledger(filling: Filling, megabytes: Int) -> List<Int> {
       (port, line_port) => {
         if run == 0 { taken = fill(port, line_port, filling) }
         check_other_questions(port, line_port, filling, taken)
+        if run == 1 { check_crowd(port, line_port, megabytes) }
       },
     )
   }
 
   Log.line("{megabytes}M held {taken.sum()} references ({filling.name})")
-  if taken.sum() < 100 { panic("references were refused while there was room") }
+  if taken.sum() < megabytes { panic("references were refused while there was room") }
   taken
 }
 
@@ -159,7 +184,7 @@ fn main() {
     for megabytes in [16, 19, 23, 28] { _ = check_full_ledger(filling, megabytes) }
   }
 
-  _ = check_full_ledger(:short, 40)
-  check_lowered_limits(:short, 48)
-  check_lowered_limits(:uncertain, 48)
+  for megabytes in [40, 48] { _ = check_full_ledger(:short, megabytes) }
+  check_lowered_limits(:short, 64)
+  check_lowered_limits(:uncertain, 64)
 }
