@@ -1577,3 +1577,27 @@ test "all the words that were canceled under a reference stay so, and those that
     expect receive("ann") == "OK BOOKED BOB\n"
   })
 }
+
+// Restarts the relay with a catalog in which this text is replaced.
+fn restart_with_catalog(before: Str, after: Str) {
+  scenarios.write_file("catalog.json", airline_json.replace(before, after))
+  send_sigterm()
+  start([])
+}
+
+test "a repeat gets its booking's answer, though the catalog no longer allows it" with scenarios {
+  with_ledger(() => {
+    _ = order("ann", "ONCE A1 BOOK BA117 ANN")
+    expect answer_on_new_line("line") == ["BOOK BA117 ANN"]
+    expect receive("ann") == "OK BOOKED ANN\n"
+    restart_with_catalog(`BOOK {flight} {name}`, `BOOK {flight} {name} *`)
+
+    line = ready_line("new line")
+    expect order("bob", "ONCE A1 BOOK BA117 ANN") == "OK BOOKED ANN\n"
+    for words in ["ONCE A1 BOOK BA117 BOB", "ONCE A2 BOOK BA117 ANN"] {
+      expect order("bob", words) == "FAILED unknown_question\n"
+    }
+
+    expect line.receive() == ""
+  })
+}
