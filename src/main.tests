@@ -1601,3 +1601,46 @@ test "a repeat gets its booking's answer, though the catalog no longer allows it
     expect line.receive() == ""
   })
 }
+
+test "whatever the catalog and the outcome, just a repeat is answered like RELAY OUTCOME"
+    with scenarios {
+  set_time_limit(120s)
+  (before, after) = each(
+    (`BOOK {flight}`, `RESERVE {flight}`),
+    (`BOOK {flight} {name}`, `BOOK {flight} #`),
+    (`"changes"`, `"harmless"`),
+    (`"request": "ECHO {marker}"`, `"request": "BOOK BA117 {marker}"`),
+  )
+  with_ledger(() => {
+    _ = order("dan", "ONCE A4 BOOK BA117 DAN")
+    expect order("eve", "CANCEL A4") == "OK CANCELED\n"
+    line = ready_line("line")
+    check_one_of_two(line)
+    _ = order("cat", "ONCE A3 BOOK BA117 CAT")
+    _ = line.respond(is_mute: false)
+    restart_with_catalog(before, after)
+
+    for (reference, name, answer) in [
+      ("A1", "ANN", "UNCERTAIN unmatched\n"),
+      ("A2", "BOB", "UNCERTAIN unmatched\n"),
+      ("A3", "CAT", "OK BOOKED CAT\n"),
+    ] {
+      expect order("fay", "OUTCOME {reference}") == answer
+      expect order("fay", "ONCE {reference} BOOK BA117 {name}") == answer
+      expect order("fay", "once {reference}\tbook  BA117 {name} ".lower_ascii()) == answer
+      for other in [
+        "",
+        "BOOK BA117",
+        "BOOK BA117 EVE",
+        "BOOK BA117 {name} X",
+        "BOOK\rBA117 {name}",
+      ] {
+        expect order("fay", "ONCE {reference} {other}") == "FAILED unknown_question\n"
+      }
+    }
+
+    for free in ["A4 BOOK BA117 DAN", "A5 BOOK BA117 CAT"] {
+      expect order("fay", "ONCE {free}") == "FAILED unknown_question\n"
+    }
+  })
+}
