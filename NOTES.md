@@ -3,6 +3,7 @@
 ## Open questions about the spec
 
 - **What is a cancel told if the disk has saved neither it nor its change's reference?** A crash could then forget both, and a repeat would be sent, so `OK CANCELED` would break rule 13. We answer `FAILED ledger`. The change is still stopped, and so are its repeats unless the relay crashes before the disk works again.
+- **What do canceled words get once the catalog no longer allows them?** They could be called canceled or unknown, and nothing is sent either way. We answer `FAILED unknown_question`, since only a repeat under a taken reference is let past the catalog.
 
 ## Rules that must always hold
 
@@ -21,6 +22,7 @@
 13. Once I'm told `OK CANCELED`, neither that change nor any repeat of that reference and those words reaches the host.
 14. A cancel touches no question but the change under its reference.
 15. However full the ledger gets, my other questions are still answered.
+16. While my reference is taken, a repeat with the same words gets that change's own answer.
 
 ## Other rules that a user would notice
 

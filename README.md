@@ -76,7 +76,7 @@ A reference is 1 to 32 ASCII letters, digits or hyphens. All clerks share them, 
 
 | Command | What it does |
 |-|-|
-| `RELAY ONCE ref request` | Takes the reference and sends the change, even if the clerk then leaves. If it fails, the reference is free again. A repeat with the same words is answered like `RELAY OUTCOME`. |
+| `RELAY ONCE ref request` | Takes the reference and sends the change, even if the clerk then leaves. If it fails, the reference is free again. A repeat with the same words is answered like `RELAY OUTCOME`, whatever the catalog now says. |
 | `RELAY OUTCOME ref` | Gives the recorded answer, or waits for it if the change is under way. It sends nothing. |
 | `RELAY DOUBT n` | Gives `OK total ref request` for the nth uncertain change that nobody has checked, oldest first, or `OK total` if there are fewer. |
 | `RELAY CHECKED ref` | Takes an uncertain change off that list for good. Its outcome stays, and its reference stays taken. |

@@ -53,7 +53,7 @@ pub fn serve(
   claim before obey(given: obeyed) {
     has_ledger
       and last listener.Connection.read_line returned line
-      and identical(command.parse(catalog, line), some(obeyed))
+      and last read_command(catalog, line) returned some(obeyed)
   }
 
   // No well-formed command is refused, and no other line that the catalog allows.
@@ -61,7 +61,7 @@ pub fn serve(
   claim before refuse(_) {
     last listener.Connection.read_line returned line
       and if has_ledger and command.is_command(line) {
-        command.parse(catalog, line) is none
+        last read_command(catalog, line) returned none
       } else {
         catalog.request(line) is none
       }
@@ -79,7 +79,7 @@ pub fn serve(
     }
 
     is_command = has_ledger and command.is_command(line)
-    if is_command and command.parse(catalog, line) is some(given) {
+    if is_command and read_command(catalog, line) is some(given) {
       obey(edit connection, given)
     } else if not is_command and catalog.request(line) is some(request) {
       answer(edit connection, request, timeout)
@@ -90,6 +90,25 @@ pub fn serve(
 
     is_first = false
   }
+}
+
+// A repeat needs no leave from the catalog, which may have changed since its reference was taken.
+fn read_command(catalog: Catalog, line: [u8]) -> Command? {
+  claim if command.parse(catalog, line) is some(given) { identical(result, some(given)) }
+
+  // Any other line is taken just if it's a repeat, and then it only asks for the outcome.
+  claim if command.parse(catalog, line) is none {
+    if command.parse_once(line) is some((reference, words))
+        and Books.is_taken_for(reference, words) returned true {
+      result is some(:outcome(asked)) and asked == reference
+    } else {
+      result is none
+    }
+  }
+
+  if command.parse(catalog, line) is some(given) { return given }
+  (reference, words) = try command.parse_once(line)
+  if Books.is_taken_for(reference, words) { :outcome(reference) } else { none }
 }
 
 // A web page can make a browser call this port, with a booking behind its first line. The listener

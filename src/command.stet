@@ -22,19 +22,29 @@ pub fn is_command(line: [u8]) -> Bool {
 
 // Returns none unless the line is a well-formed command.
 pub fn parse(catalog: Catalog, line: [u8]) -> Command? {
-  if shape.has_control_byte(line) { return none }
-  match (try line.upper_ascii().into_text()).words().list() {
-    ["RELAY", "ONCE", word, ..] => {
-      request = try catalog.request(after_words(line, 3))
-      if request.effect is not :changes { return none }
-      :once(try Reference.of(word), request)
-    }
+  if parse_once(line) is some((reference, words)) {
+    request = try catalog.request(words)
+    return if request.effect is :changes { :once(reference, request) } else { none }
+  }
+
+  match (try in_capitals(line)).words().list() {
     ["RELAY", "OUTCOME", word] => :outcome(try Reference.of(word))
     ["RELAY", "DOUBT", word] => :doubt(try parse_position(word))
     ["RELAY", "CHECKED", word] => :checked(try Reference.of(word))
     ["RELAY", "CANCEL", word] => :cancel(try Reference.of(word))
     else => none
   }
+}
+
+// Returns the reference and the words of a `RELAY ONCE`, whether or not the catalog allows them.
+pub fn parse_once(line: [u8]) -> (Reference, List<u8>)? {
+  text = try in_capitals(line)
+  ["RELAY", "ONCE", word, ..] = text.words().list() else return none
+  (try Reference.of(word), copy after_words(line, 3))
+}
+
+fn in_capitals(line: [u8]) -> Text? {
+  if shape.has_control_byte(line) { none } else { line.upper_ascii().into_text() }
 }
 
 fn parse_position(word: Str) -> Int? {

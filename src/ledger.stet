@@ -26,6 +26,7 @@ pub fn cancel_of(reference: Reference) -> tasks.Notify { cancel_asked.derive_fro
 pub shared port Books = Ledger {
   submit,
   under_way,
+  is_taken_for,
   has_answer,
   take_answer,
   end,
@@ -125,6 +126,10 @@ pub fn Ledger.submit(edit self, command: Command, has_room: Bool) -> Int {
 
 // The number of changes that have no outcome yet. Each has at least its own clerk's ticket waiting.
 pub fn Ledger.under_way(self) -> Size { @waiters.size }
+
+pub fn Ledger.is_taken_for(self, reference: Reference, request: [u8]) -> Bool {
+  @book.entries.get(reference) is some(entry) and entry.has_words_of(request)
+}
 
 fn Ledger.once(edit self, ticket: Int, change: Change, has_room: Bool) {
   if @book.entries.get(change.reference) is some(entry) {
