@@ -1644,3 +1644,38 @@ test "whatever the catalog and the outcome, just a repeat is answered like RELAY
     }
   })
 }
+
+// Lets time pass, while the line echoes its markers. It mustn't be given a question.
+fn HostLine.idle(self, time: Duration) {
+  until = checkpoint().at + time.ms()
+  while checkpoint().at < until {
+    wait(min(2s, Duration.from_ms(until - checkpoint().at)))
+    expect @respond(is_mute: false).is_empty()
+  }
+}
+
+fn check_plain_questions(line: HostLine) {
+  for question in ["STATUS BA117", "BOOK BA117 BOB"] {
+    _ = send("bob", "{question}\n")
+    expect line.respond(is_mute: false) == [question]
+    expect receive("bob") == "OK {true_reply(question)}\n"
+  }
+}
+
+test "a sync that takes a minute fails its change at 30 s, and holds up no other question"
+    with scenarios {
+  with_ledger(() => {
+    line = ready_line("line")
+    set_disk_fault(:slow(60s))
+    _ = order("ann", "ONCE A1 BOOK BA117 ANN")
+    line.idle(29s)
+    expect receive("ann") == ""
+    line.idle(2s)
+    expect receive("ann") == "FAILED ledger\n"
+    line.idle(4s)
+    check_plain_questions(line)
+    set_disk_fault(:ok)
+    line.idle(30s)
+    expect order("ann", "OUTCOME A1") == "FAILED not_sent\n"
+  })
+}

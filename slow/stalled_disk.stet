@@ -1,0 +1,42 @@
+// Has strace hold up one of the built relay's calls on its ledger for a minute. That blocks a
+// thread, which a scene can't show. README.md says how to run it.
+import tasks
+import ../demo/fake_host { FakeHost, Host }
+import ../test/harness { check_answers, with_relay }
+
+fn check_stall(call: Str) {
+  options = "--ledger={call}"
+  with_relay(10s, options: options, (_, _) => {})  // Making a ledger takes those calls too.
+
+  // With -D, the relay keeps its process id. It's killed, as strace holds up each thread's first
+  // call.
+  strace = "exec strace -D -f -o /dev/null -e inject={call}:delay_enter=60s:when=1"
+  with_relay(10s, "{strace} \"$0\" \"$@\" {options}", is_killed: true, (port, line_port) => {
+    started = Clock.monotonic()
+    tasks.cancel_when(
+      () => {
+        check_answers(port, "RELAY ONCE A1 BOOK BA117 ANN\n", "FAILED ledger\n")
+        if Clock.monotonic() - started > 32s { panic("the clerk was told too late") }
+
+        _ = tasks.sleep(started + 35s - Clock.monotonic())
+        check_answers(port, "STATUS BA117\n", "OK FLT BA117 ON TIME\n")
+        check_answers(port, "BOOK BA117 BOB\n", "OK BOOKED BOB\n")
+        if Clock.monotonic() - started > 36s { panic("a plain question waited for the disk") }
+
+        _ = tasks.sleep(started + 65s - Clock.monotonic())
+        check_answers(port, "RELAY OUTCOME A1\n", "FAILED not_sent\n")
+      },
+      () => fake_host.keep_line("127.0.0.1", line_port, 0s),
+    )
+  })
+
+  with_relay(10s, options: options, (port, _) => {
+    check_answers(port, "RELAY OUTCOME A1\n", "FAILED not_sent\n")
+  })
+
+  if Host.times_booked("ANN") != 0 { panic("a change that had failed was sent") }
+}
+
+fn main() {
+  with Host = FakeHost(1, 0) { check_stall("fdatasync") }
+}
