@@ -38,5 +38,7 @@ fn check_stall(call: Str) {
 }
 
 fn main() {
-  with Host = FakeHost(1, 0) { check_stall("fdatasync") }
+  with Host = FakeHost(1, 0) {
+    for call in ["fdatasync", "pwrite64"] { check_stall(call) }
+  }
 }

@@ -41,6 +41,9 @@ fn replay(edit book: Book, record: [u8]) -> Bool {
 
 // Keeps the ledger while `serve` runs. Each task is canceled after those that give it work.
 pub fn run(timeout: Duration, serve: fn()) {
+  // A stalled disk blocks the thread that uses it, and this is the one that serves the clerks.
+  claim never uses files
+
   tasks.cancel_when(
     () => {
       if not room.is_left_for_questions() { fail no_room() }

@@ -1679,3 +1679,39 @@ test "a sync that takes a minute fails its change at 30 s, and holds up no other
     expect order("ann", "OUTCOME A1") == "FAILED not_sent\n"
   })
 }
+
+test "whichever save the disk stalls on, it ends up agreeing with what the clerks were told"
+    with scenarios {
+  set_time_limit(120s)
+  is_sent_first = each(false, true)
+  with_ledger(() => {
+    line = ready_line("line")
+    if not is_sent_first { set_disk_fault(:slow(100s)) }
+    _ = order("ann", "ONCE A1 BOOK BA117 ANN")
+    if is_sent_first {
+      set_disk_fault(:slow(100s))
+      expect line.respond(is_mute: false) == ["BOOK BA117 ANN"]
+    }
+
+    _ = order("cat", "ONCE A2 BOOK BA117 CAT")
+    for turn in 0..10 {
+      line.idle(5s)
+      check_plain_questions(line)
+      if turn == 5 {
+        expect receive("ann") == if is_sent_first { "OK BOOKED ANN\n" } else { "FAILED ledger\n" }
+        expect receive("cat") == "FAILED ledger\n"
+      }
+    }
+
+    set_disk_fault(:ok)
+    line.idle(90s)
+    _ = order("dan", "ONCE A3 BOOK BA117 DAN")
+    expect line.respond(is_mute: false) == ["BOOK BA117 DAN"]
+    expect receive("dan") == "OK BOOKED DAN\n"
+    restart_each_way()
+    expect order("eve", "OUTCOME A1")
+      == if is_sent_first { "OK BOOKED ANN\n" } else { "FAILED not_sent\n" }
+    expect order("eve", "OUTCOME A2") == "FAILED not_sent\n"
+    expect order("eve", "OUTCOME A3") == "OK BOOKED DAN\n"
+  })
+}
