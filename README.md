@@ -104,6 +104,8 @@ Everyone who's waiting for the change gets `FAILED canceled`, and the reference 
 
 The relay makes the folder if it's missing. It refuses to start if the ledger is damaged, another relay has it open, or it leaves too little memory to answer questions. After a crash, it can't tell a file that has lost its end from a last write that was cut short. Such a ledger, like an old backup, has forgotten its latest references, and would send their changes again.
 
+If the disk stalls, commands wait for it for up to 30 s, and a new reference then gets `FAILED ledger`. Other questions don't wait for it.
+
 The ledger is kept in memory too. Once it fills a quarter of the relay's limit, which `STET_MEMORY` sets, new references get `FAILED ledger`, and everything else goes on. Allow about 1 KB of that limit for each short booking.
 
 ## The catalog
@@ -187,4 +189,10 @@ Not tested: running short of memory, other than through a ledger that grows.
 | command, book, doubts | the ledger's commands, what's recorded under each reference, and the doubt list |
 | room | how much memory the ledger may take |
 | ledger, keeper | each command's answer, and the tasks that save events, and send or call off changes |
+| scribe, tray | the thread that uses the disk, and how events are handed to it |
 | clerks, host_lines, main | the two listeners |
+
+`stet test --scripts` runs the tests, and the scripts in test/. One more takes over two minutes, and needs strace:
+
+    stet build -o tmp/relay && stet build slow/stalled_disk.stet -o tmp/stalled_disk
+    (cd "$(mktemp -d)" && PROGRAM=$OLDPWD/tmp/relay PORT=7000 $OLDPWD/tmp/stalled_disk)

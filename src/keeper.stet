@@ -1,63 +1,33 @@
 // Does the ledger's work: saves its events, and takes its changes to the host. None of that belongs
 // to a connection, so a clerk who leaves doesn't stop it.
-import bytes
-import error
 import shared_state
 import tasks
-import server/config
-import server/wal
 import ./asking
-import ./book { Book, Event }
 import ./command { Reference }
 import ./ledger { Books, Change }
 import ./question { Outcome }
 import ./relay { Shared }
 import ./room
+import ./scribe
+import ./tray { Receipt, Tray }
 
-const retry_interval = 1s
-
-// Opens and locks the ledger in this folder, or makes one, and applies its events to the book.
-pub fn open(folder: Path, edit book: Book) -> wal.Writer {
-  var has_room = true
-  var log = wal.open(folder, "ledger", record => {
-    has_room = room.is_left_for_questions()
-    has_room and replay(edit book, record)
-  }) catch e {
-    if not has_room { fail no_room() }
-    fail config.exit_error(1, "the ledger can't be opened: {e.detail()}")
-  }
-
-  log.disable_checkpoints()
-  log
-}
-
-fn no_room() -> error.Error {
-  config.exit_error(1, "the ledger leaves no room to answer questions, so raise STET_MEMORY")
-}
-
-fn replay(edit book: Book, record: [u8]) -> Bool {
-  bytes.try_decode<Event>(record) is some(event) and book.apply(event)
-}
+// This is just under the 30 s after which the log blocks the scribe's thread.
+const max_wait_for_disk = 29900ms
 
 // Keeps the ledger while `serve` runs. Each task is canceled after those that give it work.
 pub fn run(timeout: Duration, serve: fn()) {
   // A stalled disk blocks the thread that uses it, and this is the one that serves the clerks.
   claim never uses files
 
-  tasks.cancel_when(
-    () => {
-      if not room.is_left_for_questions() { fail no_room() }
-      tasks.cancel_when(() => tasks.cancel_when(serve, () => carry_out_all(timeout)), keep_saving)
-      _ = write_all(Books.begin_save())  // The writer syncs these as it closes.
-    },
-    () => wal.run_writer(dump: _ => false, can_replay: _ => true),  // It makes no checkpoints.
-  )
+  if not room.is_left_for_questions() { fail room.none_left() }
+  tasks.cancel_when(() => tasks.cancel_when(serve, () => carry_out_all(timeout)), keep_saving)
+  Tray.close(Books.begin_save())
 }
 
 fn keep_saving() {
   var was_failing = false
   loop {
-    pause = if Books.owes_disk() { retry_interval } else { forever }
+    pause = if Books.owes_disk() { scribe.retry_interval } else { forever }
     _ = ledger.work_to_save.wait_until(pause, () => Books.has_work())
     if tasks.is_canceled() { return }
     is_failing = not (save_batch() else continue)
@@ -69,31 +39,29 @@ fn keep_saving() {
 
 // Returns whether all of its events were saved, or none if it only had answers.
 fn save_batch() -> Bool? {
-  claim before Books.end_save(_, is_safe) {
-    if is_safe { last wal.wait_synced returned true }
+  claim before Books.end_save(count, is_safe) {
+    if is_safe {
+      last Tray.collect returned receipt and receipt.is_synced and count == receipt.accepted
+    }
   }
 
   events = Books.begin_save()
-  accepted = write_all(events)
-  is_synced = accepted > 0 and wait_for_sync()
-  Books.end_save(accepted, is_synced)
-  if events.is_empty() { none } else { is_synced and accepted == events.size }
-}
-
-fn wait_for_sync() -> Bool {
-  tasks.cancel_when(
-    () => wal.wait_synced(wal.last_seq()),
-    () => _ = ledger.hurried.wait_until(forever, () => Books.is_hurried()),
-  )
-}
-
-// Stops at the first event that's refused, so that none is overtaken. Returns how many weren't.
-fn write_all(events: [Event]) -> Size {
-  for at, event in events {
-    _ = wal.write(bytes.encode(event)) catch _ { return at }
+  receipt = if not events.is_empty() and Tray.offer(events) {
+    wait_for_receipt()
+    Tray.collect()
+  } else {
+    Receipt { accepted: 0, is_synced: false }
   }
 
-  events.size
+  Books.end_save(receipt.accepted, receipt.is_synced)
+  if events.is_empty() { none } else { receipt.is_synced and receipt.accepted == events.size }
+}
+
+fn wait_for_receipt() {
+  tasks.cancel_when(
+    () => _ = tray.work_finished.wait_until(max_wait_for_disk, () => Tray.has_receipt()),
+    () => _ = ledger.hurried.wait_until(forever, () => Books.is_hurried()),
+  )
 }
 
 fn carry_out_all(timeout: Duration) {

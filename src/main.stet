@@ -9,7 +9,6 @@ import shared_state
 import tasks
 import server/config
 import server/listener
-import server/wal
 import ./book { Book }
 import ./catalog { Catalog, CatalogFile }
 import ./clerks
@@ -17,6 +16,8 @@ import ./host_lines
 import ./keeper
 import ./ledger { Books, Ledger }
 import ./relay { Shared }
+import ./scribe
+import ./tray { Handover, Tray }
 
 // These have to add up to well inside the listeners' `shutdown_timeout`, so that clerks get their
 // answers. The first is for the host, and the second for the ledger's disk.
@@ -97,10 +98,11 @@ fn main() {
   declared = load_catalog(options.catalog)
   with Shared = relay.new() {
     if options.ledger is some(folder) {
-      var book = Book()
-      var log = keeper.open(folder.path(), edit book)
-      with Books = Ledger(book), wal.Wal = edit log {
-        keeper.run(options.timeout, () => serve(options, declared))
+      with Tray = Handover() {
+        scribe.run(folder.path(), book => {
+          // allow(per-core-state): Only the main thread runs this.
+          with Books = Ledger(book) { keeper.run(options.timeout, () => serve(options, declared)) }
+        })
       }
     } else {
       with Books = Ledger(Book()) { serve(options, declared) }  // No command will reach it.

@@ -1,6 +1,8 @@
 // How much of the process's memory the ledger may take. Once three quarters of it is kept for good,
 // the shared state takes no more questions or lines.
+import error
 import runtime
+import server/config
 import ./host_lines { max_reply_size }
 
 const spare_for_questions = 1 << 20
@@ -19,4 +21,8 @@ pub fn is_left_for_reference(under_way: Size) -> Bool {
 pub fn is_left_for_questions() -> Bool {
   limit = runtime.read(:memory_limit) else return true
   kept() + spare_for_questions <= limit / 100 * 74
+}
+
+pub fn none_left() -> error.Error {
+  config.exit_error(1, "the ledger leaves no room to answer questions, so raise STET_MEMORY")
 }
