@@ -8,7 +8,7 @@ import server/listener
 const catalog_json: [u8] = embed "../demo/catalog.json"
 
 // The relay's ports for clerks and for lines.
-fn ports() -> (net.Port, net.Port) {
+pub fn ports() -> (net.Port, net.Port) {
   port = settings.port("PORT") else panic("PORT isn't set")
   (port, net.Port.of(port.number() + 1) else panic("PORT is too high"))
 }
