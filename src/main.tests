@@ -1715,3 +1715,30 @@ test "whichever save the disk stalls on, it ends up agreeing with what the clerk
     expect order("eve", "OUTCOME A3") == "OK BOOKED DAN\n"
   })
 }
+
+// Leaves this many changes uncertain, under the references D0, D1 and so on.
+fn make_doubts(count: Int) {
+  _ = tasks.map_index(count, at => order("doubter-{at}", "ONCE D{at} BOOK BA117 ANN"))
+  kill()
+  start([])
+}
+
+test "a shutdown doesn't blame a healthy disk, whatever commands keep it busy" with scenarios {
+  set_time_limit(120s)
+  (words, answers) = each(
+    ("ONCE N# BOOK BA117 ANN", "FAILED stopping"),
+    ("ONCE D# BOOK BA117 ANN", "UNCERTAIN restarted"),
+    ("CHECKED D#", "OK CHECKED"),
+  )
+  sync_time = each(45ms, 70ms, 95ms)
+  with_ledger(() => {
+    make_doubts(100)
+    set_disk_fault(:slow(sync_time), optional: true)
+    since = checkpoint()
+    _ = send("ann", List.filled_by(100, at => "RELAY {words.replace("#", "{at}")}\n").join(""))
+    send_sigterm()
+    told = receive("ann").lines()
+    expect told.size >= 30 and told.all(answer => answer == answers)
+    expect since.exit_codes() == [0] and not since.was_logged("the ledger can't be saved")
+  })
+}
