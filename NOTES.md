@@ -59,10 +59,11 @@ With `--ledger`:
 - A cancel takes effect at some moment before its answer. Until then the change is under way, so a repeat of it gets `FAILED canceled`, and other words get `FAILED reference_in_use`.
 - Of several cancels of one change, the first gets `OK CANCELED`, and the rest `FAILED not_sent`. That's also the answer if the change has just failed for another reason.
 - If a change is canceled while its reference is being saved, and that save fails, its clerks get `FAILED canceled`, and not `FAILED ledger`. The cancel gets `OK CANCELED` if the next save works.
-- A command's answer waits until all that happened before it has been saved, or has failed to be. That doesn't count against `--timeout`, and a write that the disk hasn't confirmed in 30 s counts as not saved. In a shutdown, the wait ends after 3 s. A question that isn't a command never waits for the disk.
+- A command's answer waits until all that happened before it has been saved, or has failed to be. That doesn't count against `--timeout`, and a write that the disk hasn't confirmed in 30 s counts as not saved. From 3 s into a shutdown, a write only gets 0.15 s, and a new check gets `FAILED stopping`. A question that isn't a command never waits for the disk.
 - Until the disk confirms a write that's overdue, nothing more counts as saved, and commands don't wait for it. So a new reference gets `FAILED ledger` at once.
 - An outcome that couldn't be saved, such as a cancel, is tried again every second. A reference or a check that got `FAILED ledger` may have reached the disk all the same, so it's undone there too. After a crash before that, the reference is `UNCERTAIN restarted`, or the check stands.
-- The log says once that `the ledger can't be saved`, and once that `the ledger is being saved again`.
+- From the start of a shutdown, a new reference gets `FAILED stopping`, and isn't recorded. One that was taken earlier gets `FAILED ledger` if the disk is too slow to save it in the time that's left.
+- When the disk fails or is too slow, the log says once that `the ledger can't be saved`, and once that `the ledger is being saved again`.
 - The request in `RELAY ONCE` is the rest of the line from its first word, unchanged. Spacing doesn't count when words are compared. The limit of 1,024 bytes is for the whole line.
 - The number in `RELAY DOUBT` is a word of digits, of any length, that isn't zero. A command with a control character other than a tab is malformed, and a malformed command counts as an unknown line.
 - A reference that's freed and taken again has its place in the doubt list from when it was last taken.

@@ -8,7 +8,7 @@ import ./asking
 import ./catalog { Catalog, Request }
 import ./command { Command }
 import ./ledger { Books }
-import ./question { Outcome }
+import ./question { Outcome, Reason }
 import ./relay { Shared }
 import ./room
 import ./shape
@@ -158,10 +158,16 @@ fn obey(edit connection: listener.Connection, given: Command) {
       and line == answer_line(answered)
   }
 
-  ticket = Books.submit(given, has_room: room.is_left_for_reference(Books.under_way()))
+  ticket = Books.submit(given, refusal())
   _ = ledger.answer_to(ticket).wait_until(forever, () => Books.has_answer(ticket))
   outcome = Books.take_answer(ticket) else fail listener.EndReason.aborted
   tell(edit connection, answer_line(outcome))
+}
+
+// Why a new reference can't be taken now, if it can't.
+fn refusal() -> Reason? {
+  if listener.is_draining() { return :stopping }
+  if room.is_left_for_reference(Books.under_way()) { none } else { :ledger }
 }
 
 // Sends at once, so that an answer isn't held up by the next question, or overtaken by a goodbye.

@@ -14,6 +14,10 @@ import ./tray { Receipt, Tray }
 // This is just under the 30 s after which the log blocks the scribe's thread.
 const max_wait_for_disk = 29900ms
 
+// Even at the end of a shutdown, a batch gets this long before the disk counts as slow. Two may be
+// left then, and both have to end before the listeners close the clerks' connections.
+const min_wait_for_disk = 150ms
+
 // Keeps the ledger while `serve` runs. Each task is canceled after those that give it work.
 pub fn run(timeout: Duration, serve: fn()) {
   // A stalled disk blocks the thread that uses it, and this is the one that serves the clerks.
@@ -31,6 +35,9 @@ fn keep_saving() {
     _ = ledger.work_to_save.wait_until(pause, () => Books.has_work())
     if tasks.is_canceled() { return }
     is_failing = not (save_batch() else continue)
+
+    // The relay stopped waiting, which is no fault of the disk's.
+    if tasks.is_canceled() { return }
     if is_failing and not was_failing { Log.line("the ledger can't be saved") }
     if was_failing and not is_failing { Log.line("the ledger is being saved again") }
     was_failing = is_failing
@@ -58,9 +65,12 @@ fn save_batch() -> Bool? {
 }
 
 fn wait_for_receipt() {
+  slow_at = Clock.monotonic() + min_wait_for_disk
   tasks.cancel_when(
     () => _ = tray.work_finished.wait_until(max_wait_for_disk, () => Tray.has_receipt()),
-    () => _ = ledger.hurried.wait_until(forever, () => Books.is_hurried()),
+    () => if ledger.hurried.wait_until(forever, () => Books.is_hurried()) {
+      _ = tasks.sleep(slow_at - Clock.monotonic())
+    },
   )
 }
 

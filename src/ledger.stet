@@ -7,7 +7,7 @@ import ./book { Book, Event }
 import ./catalog { Request }
 import ./command { Command, Reference }
 import ./doubts { Doubts }
-import ./question { Outcome }
+import ./question { Outcome, Reason }
 
 const ok_checked: Outcome = :reply("CHECKED")
 const ok_canceled: Outcome = :reply("CANCELED")
@@ -108,12 +108,12 @@ pub fn Ledger.new(take book: Book) -> Ledger {
   Ledger { doubts: Doubts(book), book }
 }
 
-// Takes a command, and returns its ticket. `has_room` says if there's memory for a new reference.
-pub fn Ledger.submit(edit self, command: Command, has_room: Bool) -> Int {
+// Takes a command, and returns its ticket. With a `refusal`, no new reference is taken.
+pub fn Ledger.submit(edit self, command: Command, refusal: Reason?) -> Int {
   @last_ticket += 1
   ticket = @last_ticket
   match command {
-    :once(reference, request) => @once(ticket, Change { reference, request }, has_room)
+    :once(reference, request) => @once(ticket, Change { reference, request }, refusal)
     :outcome(reference) => @give_outcome(ticket, reference)
     :doubt(position) => @hold(ticket, :reply(@describe_doubt(position)))
     :checked(reference) => @check(ticket, reference)
@@ -131,7 +131,7 @@ pub fn Ledger.is_taken_for(self, reference: Reference, request: [u8]) -> Bool {
   @book.entries.get(reference) is some(entry) and entry.has_words_of(request)
 }
 
-fn Ledger.once(edit self, ticket: Int, change: Change, has_room: Bool) {
+fn Ledger.once(edit self, ticket: Int, change: Change, refusal: Reason?) {
   if @book.entries.get(change.reference) is some(entry) {
     if not entry.has_words_of(change.request.text) {
       return @hold(ticket, :failed(:reference_in_use))
@@ -141,7 +141,7 @@ fn Ledger.once(edit self, ticket: Int, change: Change, has_room: Bool) {
       return @hold(ticket, :failed(:canceled))
     }
 
-    if not has_room { return @hold(ticket, :failed(:ledger)) }
+    if refusal is some(reason) { return @hold(ticket, :failed(reason)) }
     @apply(:taken(change.reference, change.request.text))
     @next.writes.push(:take_reference(change))
   }
@@ -171,6 +171,7 @@ fn Ledger.describe_doubt(self, position: Int) -> List<u8> {
 
 fn Ledger.check(edit self, ticket: Int, reference: Reference) {
   match @book.entries.get(reference) {
+    some(entry) if entry.is_in_doubt() and @is_out_of_time => @hold(ticket, :failed(:stopping))
     some(entry) if entry.is_in_doubt() => @next.writes.push(:check(reference, ticket))
     some(entry) if entry.is_uncertain() => @hold(ticket, ok_checked)
     else => @hold(ticket, :failed(:not_uncertain))
@@ -283,7 +284,7 @@ pub fn Ledger.has_work(self) -> Bool { not (@next.writes.is_empty() and @next.an
 
 pub fn Ledger.owes_disk(self) -> Bool { not @owed.is_empty() }
 
-// Call this when a shutdown leaves no more time to wait for the disk.
+// Call this when a shutdown leaves no more time for new checks, or to wait for a slow disk.
 pub fn Ledger.hurry(edit self) {
   @is_out_of_time = true
   hurried.wake_all()

@@ -3,7 +3,7 @@ import ./helpers { airline }
 fn Ledger.give(edit self, words: Str) -> Int {
   @submit(
     command.parse(airline(), "RELAY {words}") else panic("a malformed command"),
-    has_room: true,
+    refusal: none,
   )
 }
 

@@ -20,7 +20,7 @@ import ./scribe
 import ./tray { Handover, Tray }
 
 // These have to add up to well inside the listeners' `shutdown_timeout`, so that clerks get their
-// answers. The first is for the host, and the second for the ledger's disk.
+// answers. The first is for the host, and the second for the ledger's disk, if it's slow.
 const shutdown_grace = 2s
 const saving_grace = 800ms
 

@@ -1735,10 +1735,22 @@ test "a shutdown doesn't blame a healthy disk, whatever commands keep it busy" w
     make_doubts(100)
     set_disk_fault(:slow(sync_time), optional: true)
     since = checkpoint()
-    _ = send("ann", List.filled_by(100, at => "RELAY {words.replace("#", "{at}")}\n").join(""))
+    at_once =
+      send("ann", List.filled_by(100, at => "RELAY {words.replace("#", "{at}")}\n").join(""))
     send_sigterm()
-    told = receive("ann").lines()
-    expect told.size >= 30 and told.all(answer => answer == answers)
+    took = checkpoint().at - since.at
+    said = at_once + receive("ann")
+    told = said.lines()
     expect since.exit_codes() == [0] and not since.was_logged("the ledger can't be saved")
+
+    // Checks are saved for 2.8 s at least. The rest are refused, and leave no trace.
+    in_time = told.count(answer => answer == answers)
+    expect told.size == 100
+    expect if words.starts_with("CHECKED") { in_time > 0 and took >= 2800 } else { in_time == 100 }
+    expect told[in_time..].all(answer => answer == "FAILED stopping")
+    set_disk_fault(:ok)
+    start([])
+    checked = told.count(answer => answer == "OK CHECKED")
+    expect order("boss", "DOUBT 101") == "OK {100 - checked}\n"
   })
 }
