@@ -6,12 +6,12 @@ import ../test/harness { check_answers, with_relay }
 
 fn check_stall(call: Str) {
   options = "--ledger={call}"
-  with_relay(10s, options: options, (_, _) => {})  // Making a ledger takes those calls too.
 
-  // With -D, the relay keeps its process id. It's killed, as strace holds up each thread's first
-  // call.
-  strace = "exec strace -D -f -o /dev/null -e inject={call}:delay_enter=60s:when=1"
-  with_relay(10s, "{strace} \"$0\" \"$@\" {options}", is_killed: true, (port, line_port) => {
+  // Opening a ledger takes those calls too, so strace only joins in after a second. The relay is
+  // killed at the end, as strace holds up each thread's first call.
+  strace = "strace -f -q -o /dev/null -p $$ -e inject={call}:delay_enter=60s:when=1"
+  with_relay(10s, "( (sleep 1; {strace}) & )", options, is_killed: true, (port, line_port) => {
+    _ = tasks.sleep(2s)
     started = Clock.monotonic()
     tasks.cancel_when(
       () => {
