@@ -70,4 +70,4 @@ With `--ledger`:
 - A late reply is logged as `reference A1 got a late reply`. It has to come on the line that had the change, before that line is hung up.
 - The whole ledger is kept in memory too. Once it fills a quarter of what the process may use, a new reference gets `FAILED ledger`, since its next step of growth could double it. Room is also kept for the longest reply to each change under way, so near that point a refused reference may be taken a moment later.
 - The relay takes about 14 clerks for each MiB of its memory limit, and the next gets `FAILED busy`. Without a ledger it takes about 23.
-- The relay exits with 1 if the ledger fills more than 74% of the memory, less 1 MiB.
+- The relay exits with 1 if the ledger fills more than 74% of the memory, less 1 MiB. One that's over half, as after the limit has been lowered, may leave too little for a crowd of clerks.

@@ -104,7 +104,7 @@ Everyone who's waiting for the change gets `FAILED canceled`, and the reference 
 
 The relay makes the folder if it's missing. It refuses to start if the ledger is damaged, another relay has it open, or it leaves too little memory to answer questions. After a crash, it can't tell a file that has lost its end from a last write that was cut short. Such a ledger, like an old backup, has forgotten its latest references, and would send their changes again.
 
-If the disk stalls, commands wait for it for up to 30 s, and a new reference then gets `FAILED ledger`. Other questions don't wait for it.
+If the disk stalls, commands wait until a write has taken 30 s, and a new reference then gets `FAILED ledger`. Other questions don't wait for it.
 
 The ledger is kept in memory too. Once it fills a quarter of the relay's limit, which `STET_MEMORY` sets, new references get `FAILED ledger`, and everything else goes on. Allow about 1 KB of that limit for each short booking.
 
@@ -152,9 +152,12 @@ Proved of questions:
 - **Recovery.** No reply is kept past an echo. Once a line's last open question is settled, it's ready for another batch, whatever the host did before.
 
 The ledger's rules are proved in part:
-- **A reference books once.** It's proved that the ledger lets one change go for a reference at most, besides those that it records as failed, and that a free reference has had no others. A change is let go only after the disk has confirmed a save.
+- **A reference books once.** It's proved that the ledger lets one change go for a reference at most, besides those that it records as failed, and that a free reference has had no others. A change is let go only after the disk has confirmed a save. That the confirmation is for its own batch is only tested.
 - **A reference's reply is its own, and stays.** It's proved that a recorded reply never changes, that only a reply replaces an uncertain outcome, and that either keeps the reference taken for the same request. A late reply has to be as certain as any other.
 - **A canceled change is never sent.** It's proved that calling a change off succeeds just if no line has been given it. None ever will be then, and no other question is altered.
+- **Nor is its repeat.** It's proved that the words of a change that ends as canceled are remembered, and no others, and that its reference is never taken for them again. Comparing words is only tested.
+- **A repeat isn't refused by the catalog.** It's proved that a `RELAY ONCE` which the catalog doesn't allow is taken as `RELAY OUTCOME` just if the ledger says that its reference is taken for those words.
+- **Questions don't wait for the disk.** It's proved that the thread that serves clerks and lines makes no call on a file while it serves. That it stops waiting for the other thread in time is only tested.
 
 The steps that join those parts to a clerk's command aren't all proved. So it's only tested that the host gets a reference's change just once, that the ledger records how it really ended, that a cancel stops only the change that it names, and that each clerk gets the right answer, such as `OK CANCELED` or `FAILED not_sent`.
 
@@ -165,10 +168,10 @@ Also only tested:
 - When a line is silent or overdue, and that a ready line is given all that it may take. Random runs are compared with a model that works both out from the text on each line. The order of the queue is tested by examples.
 - Which first lines close a connection, and that a last line with no ending is answered.
 - That answers do arrive, and in time: waking clerks and lines, the timers, moving overdue questions, leaving time for a reply however long the queue, and that nothing ends a question early. Random runs of clerks, lines, skips and delays check that every question ends, and that the lines recover.
-- Shutdown, a crash, clerks who leave, the limits on sizes, clerks and lines, and what's logged. Many clerks ask at once of an unreliable host, both in simulation and on real sockets.
+- Shutdown, including that it doesn't blame a healthy disk, a crash, clerks who leave, the limits on sizes, clerks and lines, and what's logged. Many clerks ask at once of an unreliable host, both in simulation and on real sockets.
 - Parsing commands, including that the request in `RELAY ONCE` is kept unchanged and counts as a change. The doubt list, and that a late reply does get recorded.
 - That a cancel is prompt, reaches everyone who's waiting, and leaves the queue in order. Cancels race with lines on real sockets, and with kills, power cuts and a failing disk in simulation.
-- That a reference is on the disk before its change is sent, and that an answer waits for the disk and survives a restart. A simulation kills the relay, cuts the power and fails the disk while clerks repeat their references. Examples cover a full or slow disk, damage, a second relay, and a start with 100,000 references.
+- That a reference is on the disk before its change is sent, and that an answer waits for the disk and survives a restart. A simulation kills the relay, cuts the power and fails the disk while clerks repeat their references. Drawn histories do the same to cancels and their repeats. Examples cover a full, slow or stalled disk, damage, a second relay, and a start with 100,000 references.
 - That a full ledger stops nothing else. The built relay's is filled in five ways under several limits. It's then restarted, also under lower ones, and asked by all the clerks that it has room for.
 
 Checked at run time: an id that's read from the queue is really in it, only a question that has been sent takes a reply, and a batch is never empty and only goes to a line that's ready. So is the order of each reference's events, both as they happen and as they're read back.

@@ -33,7 +33,7 @@ pub type Book {
   canceled: Set<(Reference, List<u8>)> = Set(),  // all the words ever canceled under each reference
   last_number: Int = 0,
 }
-  claim every method { @continues(old self) }
+  claim every method { @continues(old self) and @keeps_cancels_of(old self) }
 
 // Whether each reference that had an outcome is still taken for the same change, and has that
 // outcome or a late reply in place of an uncertain one. So a reply never changes.
@@ -46,6 +46,12 @@ pub spec fn Book.continues(self, before: Book) -> Bool {
         and (now.outcome == outcome
           or (outcome is :uncertain(_) and now.outcome is some(:reply(_))))
     }
+  }
+}
+
+pub spec fn Book.keeps_cancels_of(self, before: Book) -> Bool {
+  every words: (Reference, List<u8>) {
+    if before.canceled.has(words) { @canceled.has(words) }
   }
 }
 
@@ -75,6 +81,13 @@ pub fn Book.apply(edit self, event: Event) -> Bool {
       event == :ended(reference, outcome)
         or ((old @entries).get(reference) is some(was) and was.outcome == outcome)
     }
+  }
+
+  // A change's words are remembered just if it was canceled.
+  claim if result and event is :ended(reference, :failed(:canceled)) {
+    (old @entries).get(reference) is some(was) and @has_canceled(reference, was.request)
+  } else {
+    identical(@canceled, old @canceled)
   }
 
   match event {

@@ -97,6 +97,11 @@ fn read_command(catalog: Catalog, line: [u8]) -> Command? {
   claim if command.parse(catalog, line) is some(given) { identical(result, some(given)) }
 
   // Any other line is taken just if it's a repeat, and then it only asks for the outcome.
+  claim if command.parse(catalog, line) is none
+      and command.parse_once(line) is some((reference, words)) {
+    Books.is_taken_for(reference, words) called
+  }
+
   claim if command.parse(catalog, line) is none {
     if command.parse_once(line) is some((reference, words))
         and Books.is_taken_for(reference, words) returned true {

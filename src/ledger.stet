@@ -85,6 +85,17 @@ pub type Ledger {
 
   claim every method { @book.continues((old self).book) }
 
+  // A cancel is never forgotten, and a free reference is never taken for words canceled under it.
+  claim every method { @book.keeps_cancels_of((old self).book) }
+  claim every pub method {
+    every reference: Reference {
+      if @book.entries.get(reference) is some(entry)
+          and not (old self).book.entries.has(reference) {
+        not (old self).book.has_canceled(reference, entry.request)
+      }
+    }
+  }
+
   // Only a save clears a change.
   claim every pub method except [end_save, take_cleared] { identical(@cleared, old @cleared) }
 
@@ -325,10 +336,7 @@ pub fn Ledger.end_save(edit self, accepted: Size, is_synced: Bool) {
     match write {
       :take_reference(change) => @finish_taking(change, fate)
       :check(reference, ticket) => @finish_check(reference, ticket, fate)
-      :cancel(_, ticket) => {
-        if fate is :refused { @owed.push(write.event()) }
-        @release(ticket, if fate is :saved { ok_canceled } else { :failed(:ledger) })
-      }
+      :cancel(_, ticket) => @finish_cancel(write.event(), ticket, fate)
       :record(event) => if fate is :refused { @owed.push(event) }
     }
   }
@@ -360,6 +368,13 @@ fn Ledger.finish_taking(edit self, change: Change, fate: Fate) {
   if fate is :refused { @owed.push(:taken(change.reference, change.request.text)) }
   @next.writes.push(:cancel(change.reference, cancels[0]))
   for ticket in cancels[1..] { @hold(ticket, :failed(:not_sent)) }
+}
+
+fn Ledger.finish_cancel(edit self, event: Event, ticket: Int, fate: Fate) {
+  claim before Ledger.release(_, _, answer) { answer is :failed(_) or fate is :saved }
+
+  if fate is :refused { @owed.push(event) }
+  @release(ticket, if fate is :saved { ok_canceled } else { :failed(:ledger) })
 }
 
 fn Ledger.finish_check(edit self, reference: Reference, ticket: Int, fate: Fate) {

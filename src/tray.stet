@@ -28,6 +28,8 @@ type Stage =
   | left  // The keeper has stopped waiting, and counts on the scribe to write the whole batch.
 
 pub type Handover { stage: Stage = :empty, events: List<Event> = [], is_over: Bool = false }
+  // A receipt only ever comes from the scribe.
+  claim every method except [finish] { @stage is not :finished(_) or @stage == old @stage }
 
 pub fn Handover.new() -> Handover { Handover {} }
 
@@ -45,6 +47,8 @@ pub fn Handover.has_receipt(self) -> Bool { @stage is :finished(_) }
 // If the scribe hasn't finished, any of the events may reach the disk. So then they all must, or
 // those that follow them wouldn't make sense there.
 pub fn Handover.collect(edit self) -> Receipt {
+  claim if result.is_synced { old @stage == :finished(result) }
+
   if @stage is :finished(receipt) {
     @stage = :empty
     return receipt
@@ -70,6 +74,10 @@ pub fn Handover.unwritten(self) -> List<Event> { @events }
 // Takes the scribe's receipt for what `unwritten` last gave it. Returns false if the scribe has to
 // try again.
 pub fn Handover.finish(edit self, receipt: Receipt) -> Bool {
+  claim if @stage is :finished(kept) and @stage != old @stage {
+    old @stage is :offered and kept == receipt
+  }
+
   if @stage is :offered {
     @stage = :finished(receipt)
     @events.clear()
