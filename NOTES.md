@@ -1,10 +1,5 @@
 # Notes
 
-## Open questions about the spec
-
-- **What is a cancel told if the disk has saved neither it nor its change's reference?** A crash could then forget both, and a repeat would be sent, so `OK CANCELED` would break rule 13. We answer `FAILED ledger`. The change is still stopped, and so are its repeats unless the relay crashes before the disk works again.
-- **What do canceled words get once the catalog no longer allows them?** They could be called canceled or unknown, and nothing is sent either way. We answer `FAILED unknown_question`, since only a repeat under a taken reference is let past the catalog.
-
 ## Rules that must always hold
 
 1. I never get somebody else's reply. A reply is delivered only when every matching that fits the markers and shapes gives it to the same question, and at least one does fit.
@@ -59,6 +54,8 @@ With `--ledger`:
 - A cancel takes effect at some moment before its answer. Until then the change is under way, so a repeat of it gets `FAILED canceled`, and other words get `FAILED reference_in_use`.
 - Of several cancels of one change, the first gets `OK CANCELED`, and the rest `FAILED not_sent`. That's also the answer if the change has just failed for another reason.
 - If a change is canceled while its reference is being saved, and that save fails, its clerks get `FAILED canceled`, and not `FAILED ledger`. The cancel gets `OK CANCELED` if the next save works.
+- A cancel gets `FAILED ledger` if the disk has saved neither it nor its change's reference, since a crash could then forget both. The change is still stopped, and so are its repeats unless the relay crashes before the disk works again.
+- Canceled words that the catalog no longer allows get `FAILED unknown_question`.
 - A command's answer waits until all that happened before it has been saved, or has failed to be. That doesn't count against `--timeout`, and a write that the disk hasn't confirmed in 30 s counts as not saved. From 3 s into a shutdown, a write only gets 0.15 s, and a new check gets `FAILED stopping`. A question that isn't a command never waits for the disk.
 - Until the disk confirms a write that's overdue, nothing more counts as saved, and commands don't wait for it. So a new reference gets `FAILED ledger` at once.
 - An outcome that couldn't be saved, such as a cancel, is tried again every second. A reference or a check that got `FAILED ledger` may have reached the disk all the same, so it's undone there too. After a crash before that, the reference is `UNCERTAIN restarted`, or the check stands.
