@@ -7,8 +7,10 @@ import server/scenarios {
 import ../demo/fake_host { FakeHost, Host, true_reply }
 import ./helpers { airline_json }
 
+const usual_arguments = "--catalog catalog.json --clerks 127.0.0.1:8090 --lines 127.0.0.1:9000"
+
 fn with_relay(options: Str = "", catalog_json: [u8] = airline_json, scenario: fn()) {
-  arguments = "--catalog catalog.json --clerks 127.0.0.1:8090 --lines 127.0.0.1:9000 {options}"
+  arguments = "{usual_arguments} {options}"
   scenarios.run(
     main,
     settings: arguments.words().list(),
@@ -1752,5 +1754,121 @@ test "a shutdown doesn't blame a healthy disk, whatever commands keep it busy" w
     start([])
     checked = told.count(answer => answer == "OK CHECKED")
     expect order("boss", "DOUBT 101") == "OK {100 - checked}\n"
+  })
+}
+
+// An earlier build wrote these files, so never make them again. A1 was canceled, A2 was answered,
+// A3 and A4 were skipped, A3 was checked, and that relay was killed. The zeros that followed the
+// records are left out here.
+const earlier_records: [u8] = embed "golden/ledger.0"
+const earlier_spare: [u8] = embed "golden/ledger.1"
+
+test "a ledger that an earlier build wrote means what it did" with scenarios {
+  with_ledger(() => {
+    kill()
+    zeros = List.filled((68 << 10) - earlier_records.size, u8(0))
+    scenarios.write_file("desk/ledger/ledger.0", concat([earlier_records, zeros]))
+    scenarios.write_file("desk/ledger/ledger.1", earlier_spare)
+    start([])
+    expect order("ann", "ONCE A1 BOOK BA117 ANN") == "FAILED canceled\n"
+    expect order("ann", "OUTCOME A2") == "OK BOOKED BOB\n"
+    expect order("ann", "OUTCOME A3") == "UNCERTAIN unmatched\n"
+    expect order("ann", "DOUBT 1") == "OK 1 A4 BOOK BA117 DAN\n"
+  })
+}
+
+// Another clerk cancels Ann's booking under A1, while no line is dialed in.
+fn cancel_booking() {
+  expect order("ann", "ONCE A1 BOOK BA117 ANN") == ""
+  expect order("bob", "CANCEL A1") == "OK CANCELED\n"
+  expect receive("ann") == "FAILED canceled\n"
+}
+
+test "canceled words are unknown while the catalog doesn't allow them, and then canceled again"
+    with scenarios {
+  with_ledger(() => {
+    cancel_booking()
+    restart_with_catalog(`BOOK {flight} {name}`, `BOOK {flight} {name} *`)
+    expect order("cat", "ONCE A1 BOOK BA117 ANN") == "FAILED unknown_question\n"
+    scenarios.write_file("catalog.json", airline_json)
+    restart_each_way()
+    expect order("dan", "ONCE A1 BOOK BA117 ANN") == "FAILED canceled\n"
+  })
+}
+
+test "a repeated cancel stops the corrected booking that's waiting" with scenarios {
+  with_ledger(() => {
+    cancel_booking()
+    expect order("ann", "ONCE A1 BOOK BA117 ANNE") == ""
+    wait(200ms)
+    expect order("bob", "CANCEL A1") == "OK CANCELED\n"
+    expect receive("ann") == "FAILED canceled\n"
+    line = ready_line("line")
+    expect order("ann", "ONCE A1 BOOK BA117 ANNE") == "FAILED canceled\n"
+    expect line.receive() == ""
+  })
+}
+
+test "a change can be checked off before its late reply, which is still recorded" with scenarios {
+  with_ledger(timeout: 2s, () => {
+    line = ready_line("line")
+    _ = order("ann", "ONCE A1 BOOK BA117 ANN")
+    expect line.receive() == "BOOK BA117 ANN|ECHO 2|"
+    wait(2s)
+    expect receive("ann") == "UNCERTAIN timeout\n"
+    expect order("boss", "CHECKED A1") == "OK CHECKED\n"
+    wait(1500ms)
+    expect line.respond(is_mute: false, first_says: "BOOKED ANN|ECHO 2|").is_empty()
+    wait(1s)
+    expect order("boss", "OUTCOME A1") == "OK BOOKED ANN\n"
+    expect order("boss", "CHECKED A1") == "FAILED not_uncertain\n"
+    expect order("boss", "DOUBT 1") == "OK 0\n"
+  })
+}
+
+test "a status whose reply may be a notice fails, unlogged, and its line isn't silent"
+    with scenarios {
+  with_ledger(() => {
+    since = checkpoint()
+    line = ready_line("line")
+    _ = send("ann", "STATUS BA117\n")
+    expect line.receive() == "STATUS BA117|ECHO 2|"
+    expect line.say("FLT BA117 DIVERTED TO LGW|ECHO 2|") == "STATUS BA117|ECHO 3|"
+    expect line.say("FLT BA117 DIVERTED TO LGW|ECHO 3|") == "STATUS BA117|ECHO 4|"
+    expect line.say("FLT BA117 DIVERTED TO LGW|ECHO 4|") == ""
+    expect receive("ann") == "FAILED unmatched\n"
+    expect not since.was_logged("DIVERTED") and not since.was_logged("is silent")
+  })
+}
+
+test "a port that's in use stops the relay from starting, and leaves its ledger sound"
+    with scenarios {
+  (clerk_port, line_port) = each((8090, 9001), (8091, 9000))
+  with_relay(() => {
+    ports = "--clerks 127.0.0.1:{clerk_port} --lines 127.0.0.1:{line_port}"
+    expect run_command("--catalog catalog.json {ports} --ledger ledger").exit_code == 1
+    start("{usual_arguments} --ledger ledger".words().map(word => copy word))
+    expect order("boss", "DOUBT 1") == "OK 0\n"
+  })
+}
+
+test "a plain file in the ledger's place stops the relay from starting, and is left alone"
+    with scenarios {
+  with_relay(() => {
+    scenarios.write_file("desk/ledger", "hello")
+    result = run_command(second_relay)
+    expect result.exit_code == 1 and result.stderr.contains("the ledger can't be opened")
+    expect scenarios.read_file("desk/ledger") == "hello"
+  })
+}
+
+test "a RELAY ONCE that's unknown is refused like any other line, without waiting for the disk"
+    with scenarios {
+  with_ledger(() => {
+    set_disk_fault(:slow(2s))
+    _ = order("ann", "ONCE A1 BOOK BA117 ANN")
+    expect order("bob", "ONCE {each("A1", "A2")} STATUS BA117") == "FAILED unknown_question\n"
+    reply = write_bytes("cat", "RELAY ONCE A1 GET / HTTP/1.1\nBOOK BA117 CAT\n", 10ms)
+    expect reply.is_closed()
   })
 }
