@@ -46,10 +46,8 @@ fn keep_saving() {
 
 // Returns whether all of its events were saved, or none if it only had answers.
 fn save_batch() -> Bool? {
-  claim before Books.end_save(count, is_safe) {
-    if is_safe {
-      last Tray.collect returned receipt and receipt.is_synced and count == receipt.accepted
-    }
+  claim before Books.end_save(given) {
+    if given.is_synced { last Tray.collect returned given }
   }
 
   events = Books.begin_save()
@@ -60,7 +58,7 @@ fn save_batch() -> Bool? {
     Receipt { accepted: 0, is_synced: false }
   }
 
-  Books.end_save(receipt.accepted, receipt.is_synced)
+  Books.end_save(receipt)
   if events.is_empty() { none } else { receipt.is_synced and receipt.accepted == events.size }
 }
 

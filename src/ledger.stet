@@ -7,10 +7,11 @@ import ./book { Book, Event }
 import ./catalog { Request }
 import ./command { Command, Reference }
 import ./doubts { Doubts }
+import ./ending { Ending }
 import ./question { Outcome, Reason }
+import ./tray { Fate, Receipt }
 
 const ok_checked: Outcome = :reply("CHECKED")
-const ok_canceled: Outcome = :reply("CANCELED")
 
 pub const work_to_save = tasks.Notify.new()
 pub const change_cleared = tasks.Notify.new()
@@ -46,14 +47,14 @@ pub data Change { reference: Reference, request: Request }
 type Write =
   | take_reference(Change)  // The change waits for this, and fails if it isn't saved.
   | check(Reference, Int)   // So does the check with this ticket.
-  | cancel(Reference, Int)  // And this cancel, if its change's own reference wasn't saved.
-  | record(Event)           // This has happened, whether or not it's saved.
+  | end(Ending)             // This has happened, whether or not it's saved.
+  | record(Event)           // So has this, and nobody waits for it.
 
 fn Write.event(self) -> Event {
   match self {
     :take_reference(change) => :taken(change.reference, change.request.text)
     :check(reference, _) => :checked(reference, true)
-    :cancel(reference, _) => :ended(reference, :failed(:canceled))
+    :end(ending) => :ended(ending.reference, ending.outcome)
     :record(event) => event
   }
 }
@@ -217,26 +218,6 @@ pub fn Ledger.refuse_cancels(edit self, reference: Reference) {
   work_to_save.wake_all()
 }
 
-// Call this when the change has ended. Only the first cancel can have called it off.
-fn Ledger.answer_cancels(edit self, reference: Reference, outcome: Outcome) {
-  proved require if outcome is :failed(_) { not @book.entries.has(reference) }
-
-  // Only a cancel of this reference is told OK, and only if its change has failed as canceled.
-  claim before Ledger.hold(_, ticket, answer) {
-    (old @cancels).get(reference) is some(tickets)
-      and tickets.has(ticket)
-      and (answer is :failed(_) or outcome is :failed(:canceled))
-  }
-
-  for at, ticket in @take_cancels(reference) {
-    @hold(ticket, match outcome {
-      :failed(:canceled) if at == 0 => ok_canceled
-      :failed(_) => :failed(:not_sent)
-      else => :failed(:too_late)
-    })
-  }
-}
-
 fn Ledger.take_cancels(edit self, reference: Reference) -> List<Int> {
   @cancels.swap_remove(reference) else []
 }
@@ -276,15 +257,32 @@ pub fn Ledger.take_cleared(edit self) -> Change? {
 // Records how a change that was cleared has ended, or its late reply.
 pub fn Ledger.end(edit self, reference: Reference, outcome: Outcome) {
   claim before Book.apply(_, event) { event == :ended(reference, outcome) }
-  claim before Ledger.answer_cancels(_, ended, how) { ended == reference and how == outcome }
+  claim before Ledger.write_ending(_, ended, how, _) { ended == reference and how == outcome }
   claim @failed == if outcome is :failed(_) { old @failed + [reference] } else { old @failed }
 
   if outcome is :failed(_) { @failed = proof_only(@failed + [reference]) }
   @apply(:ended(reference, outcome))
-  @next.writes.push(:record(:ended(reference, outcome)))
   for ticket in @take_waiters(reference) { @hold(ticket, outcome) }
-  @answer_cancels(reference, outcome)
+  @write_ending(reference, outcome, is_reference_saved: true)
   work_to_save.wake_all()
+}
+
+fn Ledger.write_ending(
+  edit self,
+  reference: Reference,
+  outcome: Outcome,
+  is_reference_saved: Bool,
+) {
+  proved require if outcome is :failed(_) { not @book.entries.has(reference) }
+
+  // It takes this reference's cancels with it, and no others.
+  spec waiting = (old @cancels).get(reference) else []
+  claim @next.writes
+    == old @next.writes
+      + [Write.end(Ending { reference, outcome, cancels: waiting, is_reference_saved })]
+
+  cancels = @take_cancels(reference)
+  @next.writes.push(:end(Ending { reference, outcome, cancels, is_reference_saved }))
 }
 
 fn Ledger.take_waiters(edit self, reference: Reference) -> List<Int> {
@@ -311,32 +309,35 @@ pub fn Ledger.begin_save(edit self) -> List<Event> {
   @saving.writes.map(write => write.event())
 }
 
-// What became of one write. The disk goes on trying one that's unconfirmed, so a restart may or may
-// not find it.
-type Fate = saved | unconfirmed | refused
-
-// Takes the news that the disk accepted this many of the batch's first events, and whether it has
-// made those safe.
-pub fn Ledger.end_save(edit self, accepted: Size, is_synced: Bool) {
+// Takes the disk's answer to the events that `begin_save` returned.
+pub fn Ledger.end_save(edit self, receipt: Receipt) {
   // A change is cleared only if the event that took its reference is safe.
   claim every change in @cleared {
     (old @cleared).any(each => each == change)
-      or (is_synced and any at in 0..(old @saving.writes).size {
-        at < accepted and (old @saving.writes)[at] == :take_reference(change)
+      or (receipt.is_synced and any at in 0..(old @saving.writes).size {
+        at < receipt.accepted and (old @saving.writes)[at] == :take_reference(change)
       })
   }
 
-  batch = replace(edit @saving, Batch {})
+  var batch = replace(edit @saving, Batch {})
   for at, write in batch.writes {
     invariant every reference: Reference {
       @spare_sends(reference) >= takes(batch.writes[at..], reference)
     }
 
-    fate: Fate = if at >= accepted { :refused } else if is_synced { :saved } else { :unconfirmed }
+    invariant @book.continues((old self).book) and @book.keeps_cancels_of((old self).book)
+    invariant every reference: Reference {
+      if @book.entries.has(reference) { (old self).book.entries.has(reference) }
+    }
+
+    fate = receipt.fate_of(at)
     match write {
       :take_reference(change) => @finish_taking(change, fate)
       :check(reference, ticket) => @finish_check(reference, ticket, fate)
-      :cancel(_, ticket) => @finish_cancel(write.event(), ticket, fate)
+      :end(ending) => {
+        if fate is :refused { @owed.push(write.event()) }
+        batch.answers.append(ending.answers(fate))
+      }
       :record(event) => if fate is :refused { @owed.push(event) }
     }
   }
@@ -346,35 +347,51 @@ pub fn Ledger.end_save(edit self, accepted: Size, is_synced: Bool) {
 
 fn Ledger.finish_taking(edit self, change: Change, fate: Fate) {
   proved require @spare_sends(change.reference) >= 1
+  claim every reference: Reference {
+    @spare_sends(reference)
+      == (old self).spare_sends(reference) - if reference == change.reference { 1 } else { 0 }
+  }
+
+  claim every reference: Reference {
+    if @book.entries.has(reference) { (old self).book.entries.has(reference) }
+  }
 
   if fate is :saved {
     @cleared.push_back(change)
     change_cleared.wake_all()
-    return
+  } else if @has_cancel(change.reference) {
+    @cancel_unsaved(change, fate)
+  } else {
+    @fail_unsaved(change.reference, fate)
   }
-
-  cancels = @take_cancels(change.reference)
-  outcome: Outcome = :failed(if cancels.is_empty() { :ledger } else { :canceled })
-  undo: Event = :ended(change.reference, outcome)
-  @apply(undo)
-  for ticket in @take_waiters(change.reference) { @release(ticket, outcome) }
-  if cancels.is_empty() {
-    if fate is :unconfirmed { @owed.push(undo) }
-    return
-  }
-
-  // A restart might not know of this change, and would then send a repeat. So the disk needs the
-  // canceled words, and the cancel can't be told OK unless they're saved.
-  if fate is :refused { @owed.push(:taken(change.reference, change.request.text)) }
-  @next.writes.push(:cancel(change.reference, cancels[0]))
-  for ticket in cancels[1..] { @hold(ticket, :failed(:not_sent)) }
 }
 
-fn Ledger.finish_cancel(edit self, event: Event, ticket: Int, fate: Fate) {
-  claim before Ledger.release(_, _, answer) { answer is :failed(_) or fate is :saved }
+// The disk only needs to hear of this failure if the reference may have reached it.
+fn Ledger.fail_unsaved(edit self, reference: Reference, fate: Fate) {
+  proved require @spare_sends(reference) >= 1
 
-  if fate is :refused { @owed.push(event) }
-  @release(ticket, if fate is :saved { ok_canceled } else { :failed(:ledger) })
+  @free(reference, :ledger)
+  if fate is :unconfirmed { @owed.push(:ended(reference, :failed(:ledger))) }
+}
+
+// The disk always needs to hear of a cancel, and of its words, or a restart would send a repeat.
+fn Ledger.cancel_unsaved(edit self, change: Change, fate: Fate) {
+  proved require @spare_sends(change.reference) >= 1
+
+  @free(change.reference, :canceled)
+  if fate is :refused { @owed.push(:taken(change.reference, change.request.text)) }
+  @write_ending(change.reference, :failed(:canceled), is_reference_saved: false)
+}
+
+// Fails a change that was never cleared, and tells those who wait for it.
+fn Ledger.free(edit self, reference: Reference, reason: Reason) {
+  proved require @spare_sends(reference) >= 1
+  claim every other: Reference {
+    @book.entries.has(other) == (other != reference and (old self).book.entries.has(other))
+  }
+
+  @apply(:ended(reference, :failed(reason)))
+  for ticket in @take_waiters(reference) { @release(ticket, :failed(reason)) }
 }
 
 fn Ledger.finish_check(edit self, reference: Reference, ticket: Int, fate: Fate) {

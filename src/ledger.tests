@@ -1,3 +1,4 @@
+import ./ending { ok_canceled }
 import ./helpers { airline }
 
 fn Ledger.give(edit self, words: Str) -> Int {
@@ -9,7 +10,7 @@ fn Ledger.give(edit self, words: Str) -> Int {
 
 fn Ledger.save(edit self) -> List<Event> {
   events = @begin_save()
-  @end_save(accepted: events.size, is_synced: true)
+  @end_save(Receipt { accepted: events.size, is_synced: true })
   events
 }
 
@@ -26,7 +27,7 @@ test "a change is cleared once, and only after its reference is saved" {
   expect ledger.begin_save() == [:taken("A1", "BOOK BA1 ANN")]
   _ = ledger.give("ONCE A2 BOOK BA1 BOB")
   expect ledger.take_cleared() is none
-  ledger.end_save(accepted: 1, is_synced: true)
+  ledger.end_save(Receipt { accepted: 1, is_synced: true })
   expect ledger.take_cleared()?.reference == "A1" and ledger.take_cleared() is none
 }
 
@@ -39,7 +40,7 @@ test "nobody is told an outcome until it's saved" {
   second = ledger.give("OUTCOME A1")
   expect not ledger.has_answer(first) and not ledger.has_answer(second)
 
-  ledger.end_save(accepted: 1, is_synced: true)
+  ledger.end_save(Receipt { accepted: 1, is_synced: true })
   expect ledger.take_answer(first) == :reply("FULL") and ledger.has_work()
   expect ledger.save().is_empty() and ledger.take_answer(second) == :reply("FULL")
   expect not ledger.has_work() and ledger.answers.is_empty() and ledger.waiters.is_empty()
@@ -63,7 +64,11 @@ test "a reference that can't be saved is free again, and on the disk too if it g
   tickets = [ledger.give("ONCE A1 BOOK BA1 ANN"), ledger.give("OUTCOME A1")]
   _ = ledger.begin_save()
   was_accepted = each(false, true)
-  ledger.end_save(accepted: if was_accepted { 1 } else { 0 }, is_synced: not was_accepted)
+  ledger.end_save(Receipt {
+    accepted: if was_accepted { 1 } else { 0 },
+    is_synced: not was_accepted,
+  })
+
   for ticket in tickets { expect ledger.take_answer(ticket) == :failed(:ledger) }
   expect ledger.take_cleared() is none
 
@@ -78,7 +83,7 @@ test "an outcome that the disk refuses is still given, and is saved ahead of wha
   _ = ledger.save()
   ledger.end("A1", :failed(:no_line))
   _ = ledger.begin_save()
-  ledger.end_save(accepted: 0, is_synced: false)
+  ledger.end_save(Receipt { accepted: 0, is_synced: false })
   expect ledger.take_answer(ticket) == :failed(:no_line) and ledger.owes_disk()
 
   _ = ledger.give("ONCE A1 BOOK BA1 BOB")
@@ -116,8 +121,8 @@ test "a check that isn't saved is undone, unless another has been" {
   _ = ledger.begin_save()
   second = ledger.give("CHECKED A1")
   is_first_saved = each(false, true)
-  ledger.end_save(accepted: 1, is_synced: is_first_saved)
-  ledger.end_save(accepted: ledger.begin_save().size, is_synced: false)
+  ledger.end_save(Receipt { accepted: 1, is_synced: is_first_saved })
+  ledger.end_save(Receipt { accepted: ledger.begin_save().size, is_synced: false })
 
   for ticket in [first, second] {
     expect ledger.take_answer(ticket) == if is_first_saved { ok_checked } else { :failed(:ledger) }
@@ -175,7 +180,7 @@ test "a change that's canceled while its reference fails to be saved is undone o
   _ = ledger.begin_save()
   cancel = ledger.give("CANCEL A1")
   was_accepted = each(false, true)
-  ledger.end_save(accepted: if was_accepted { 1 } else { 0 }, is_synced: false)
+  ledger.end_save(Receipt { accepted: if was_accepted { 1 } else { 0 }, is_synced: false })
   expect ledger.take_answer(booking) == :failed(:canceled) and ledger.take_cleared() is none
 
   _ = ledger.give("ONCE A1 BOOK BA1 ANNE")
@@ -191,7 +196,7 @@ test "a cancel that a crash could undo isn't told OK, but stops repeats and is s
   (first, second) = (ledger.give("CANCEL A1"), ledger.give("CANCEL A1"))
   for _ in 0..2 {
     _ = ledger.begin_save()
-    ledger.end_save(accepted: 0, is_synced: false)
+    ledger.end_save(Receipt { accepted: 0, is_synced: false })
   }
 
   expect ledger.take_answer(first) == :failed(:ledger)
@@ -255,7 +260,7 @@ fn World.save(edit self, disk: Disk) {
   @disk.extend(accepted)
   is_synced = disk is not :fails_to_sync and not accepted.is_empty()
   if is_synced { @synced = @disk.size }
-  @ledger.end_save(accepted.size, is_synced)
+  @ledger.end_save(Receipt { accepted: accepted.size, is_synced })
   for ticket, change in @cancels {
     if @ledger.take_answer(ticket) == ok_canceled { @canceled.push(change) }
   }

@@ -21,6 +21,14 @@ pub locked port Tray = Handover {
 // The disk accepted this many of the batch's first events, and may have made those safe.
 pub data Receipt { accepted: Size, is_synced: Bool }
 
+// What became of one event. The disk goes on trying one that's unconfirmed, so a restart may or may
+// not find it.
+pub type Fate = saved | unconfirmed | refused
+
+pub fn Receipt.fate_of(self, at: Int) -> Fate {
+  if at >= @accepted { :refused } else if @is_synced { :saved } else { :unconfirmed }
+}
+
 type Stage =
   | empty
   | offered
