@@ -2,53 +2,18 @@
 import tasks
 import server/scenarios {
   checkpoint, close, connect_to, kill, power_loss, run_command, send_sigterm, set_disk_fault, start,
-  wait, write_bytes, write_bytes_until,
+  wait, write_bytes,
 }
-import ../demo/fake_host { FakeHost, Host, true_reply }
+import ../demo/fake_host { FakeHost, Host }
 import ./helpers { airline_json }
-
-const usual_arguments = "--catalog catalog.json --clerks 127.0.0.1:8090 --lines 127.0.0.1:9000"
-
-fn with_relay(options: Str = "", catalog_json: [u8] = airline_json, scenario: fn()) {
-  arguments = "{usual_arguments} {options}"
-  scenarios.run(
-    main,
-    settings: arguments.words().list(),
-    files: [("catalog.json", catalog_json)],
-    scenario,
-  )
+import ./scenes/stage {
+  Exchange, Play, Progress, answer_on_new_line, ask_of_two, book_and_cancel, book_in_pairs,
+  cancel_booking, cancel_booking_typed_twice, check_exchange, check_first_line, check_one_of_two,
+  check_plain_questions, check_reference, dial, make_doubts, order, order_and_wait, play_all,
+  play_clerk, play_line, play_mute_line, play_slow_line, ready_line, receive, restart_each_way,
+  restart_with_catalog, second_relay, send, silent_line, time_out_booking, usual_arguments,
+  with_host, with_ledger, with_relay,
 }
-
-// Sends text on the named connection, which stays open, and returns what arrives at once.
-fn send(connection: Str, text: Str) -> Text {
-  write_bytes(connection, text, 10ms).bytes().utf8_lossy()
-}
-
-fn receive(connection: Str) -> Text { send(connection, "") }
-
-// One of the host's lines, played by the test. It writes the marker numbered 2 as `ECHO 2`, and `|`
-// for the end of a line of text.
-data HostLine { name: Text, marker_prefix: Text }
-
-// Dials in, but leaves the first marker for the test to echo.
-fn dial(name: Str) -> HostLine {
-  connect_to(name, 9000)
-  HostLine { name, marker_prefix: receive(name).strip_suffix("1\n") else panic("no marker came") }
-}
-
-fn ready_line(name: Str) -> HostLine {
-  line = dial(name)
-  expect line.say("ECHO 1|") == ""
-  line
-}
-
-// Returns what the relay sends next.
-fn HostLine.say(self, text: Str) -> Text {
-  sent = send(@name, text.replace("ECHO ", @marker_prefix).replace("|", "\r\n"))
-  sent.replace(@marker_prefix, "ECHO ").replace("\n", "|")
-}
-
-fn HostLine.receive(self) -> Text { @say("") }
 
 test "clerks share a line, and each gets the reply to their own question" with scenarios {
   with_relay(() => {
@@ -135,18 +100,6 @@ test "a harmless question that's skipped three times fails, and the next is answ
   })
 }
 
-// Dials in the only line, which skips all three tries of a question. Its last marker was 4.
-fn silent_line(name: Str) -> HostLine {
-  line = ready_line(name)
-  _ = send("first", "SEATS BA42\n")
-  expect line.receive() == "SEATS BA42|ECHO 2|"
-  expect line.say("ECHO 2|") == "SEATS BA42|ECHO 3|"
-  expect line.say("ECHO 3|") == "SEATS BA42|ECHO 4|"
-  expect line.say("ECHO 4|") == ""
-  expect receive("first") == "FAILED unmatched\n"
-  line
-}
-
 test "the log says once that a line is silent, and once that it's answering again" with scenarios {
   with_relay(() => {
     since = checkpoint()
@@ -157,33 +110,6 @@ test "the log says once that a line is silent, and once that it's answering agai
     expect since.log_lines().filter(text => text.contains("line 1 is"))
       == ["line 1 is silent", "line 1 is answering again"]
   })
-}
-
-// Echoes the markers that have come, and answers the questions unless it's mute. Returns those.
-fn HostLine.respond(self, is_mute: Bool, first_says: Str = "") -> List<Text> {
-  var questions = List<Text>(), sent = @say(first_says)
-  while not sent.is_empty() {
-    var to_say = ""
-    for request in sent.trim_suffix("|").split('|') {
-      is_marker = request.starts_with("ECHO")
-      if not is_marker { questions.push(request) }
-      if is_marker or not is_mute { to_say.add("{true_reply(request)}|") }
-    }
-
-    sent = @say(to_say)
-  }
-
-  questions
-}
-
-// Where a question went, and what its clerk was told.
-data Route { on_mute: List<Text>, on_sound: List<Text>, answer: Text }
-
-fn ask_of_two(mute: HostLine, sound: HostLine, question: Str) -> Route {
-  _ = send("ann", "{question}\n")
-  on_mute = mute.respond(is_mute: true)
-  on_sound = sound.respond(is_mute: false)
-  Route { on_mute, on_sound, answer: receive("ann") }
 }
 
 test "beside a line that answers nothing, every status is answered" with scenarios {
@@ -513,23 +439,6 @@ test "a typo in a first line leaves the connection open, and an HTTP request clo
   })
 }
 
-// Sends an unknown first line with a booking behind it, which has to be made unless the line is
-// another protocol's. Then the connection has to close, and the host has to see nothing.
-fn check_first_line(text: [u8], is_foreign: Bool) {
-  with_relay(() => {
-    line = ready_line("line")
-    reply = write_bytes("ann", concat([text, "\r\nBOOK BA1 ANN\n"]), 10ms)
-    expect reply.is_closed() == is_foreign
-    if is_foreign {
-      expect line.receive() == ""
-    } else {
-      expect reply.bytes() == "FAILED unknown_question\n"
-      expect line.say("BOOKED ANN|ECHO 2|") == "BOOK BA1 ANN|ECHO 2|"
-      expect receive("ann") == "OK BOOKED ANN\n"
-    }
-  })
-}
-
 test "of all the bytes in a first line, only a control character closes the connection"
     with scenarios {
   set_time_limit(120s)
@@ -649,82 +558,6 @@ test "a bad catalog stops the relay from starting" with scenarios {
   })
 }
 
-// A scene's waits can't be canceled, so this tells the lines when to stop.
-shared port Play = Progress { finish, is_finished }
-
-type Progress { is_over: Bool = false }
-
-fn Progress.finish(edit self) { @is_over = true }
-
-fn Progress.is_finished(self) -> Bool { @is_over }
-
-// Plays one of the host's lines until the play is over, and dials again whenever the line closes.
-fn play_line(name: Str) {
-  connect_to(name, 9000)
-  var heard = "", to_say = ""
-  while not Play.is_finished() {
-    arrived = write_bytes(name, replace(edit to_say, ""), 500ms)
-    heard.add(arrived.bytes().utf8_lossy())
-    var is_over = arrived.is_closed()
-    while not is_over and heard.cut('\n') is (request, some(rest)) {
-      response = Host.respond(request)
-      if response.is_late {
-        _ = tasks.sleep(if request.size % 2 == 0 { 4s } else { 12s })
-      }
-
-      to_say.add(response.text)
-      is_over = response.hangs_up
-      heard = copy rest
-    }
-
-    if is_over {
-      _ = send(name, replace(edit to_say, ""))
-      close(name)
-      heard.clear()
-    }
-  }
-}
-
-data Exchange { clerk: Text, question: Text, answer: Text }
-
-fn play_clerk(number: Int) -> List<Exchange> {
-  clerk = "PAX{number}"
-  questions: List<Text> = ["SEATS BA{number}", "STATUS BA{number}", "BOOK BA1 {clerk}"]
-  List.filled_by(3, turn => {
-    question = questions[(number + turn) % 3]
-    reply = write_bytes_until(clerk, "{question}\n", 11s, reply => reply.bytes().has('\n'))
-    Exchange { clerk, question, answer: reply.bytes().utf8_lossy() }
-  })
-}
-
-// Runs the clerks at the same time over two lines, and then gives the host time to catch up.
-fn play_all(clerk_count: Int, catch_up: Duration) -> List<Exchange> {
-  tasks.all(
-    () => {
-      exchanges = tasks.map_index(clerk_count, number => play_clerk(number))
-      _ = tasks.sleep(catch_up)
-      Play.finish()
-      exchanges.flat_map(each => copy each)
-    },
-    () => tasks.each_index(2, line => play_line("line-{line}")),
-  ).0
-}
-
-fn check_exchange(exchange: Exchange) {
-  is_booking = exchange.question.starts_with("BOOK")
-  times_booked = Host.times_booked(exchange.clerk)
-  match exchange.answer.words().list() {
-    ["FAILED", _] => expect not is_booking or times_booked == 0
-    ["UNCERTAIN", _] => expect is_booking and times_booked <= 1
-    else => {
-      expect exchange.answer == "OK {true_reply(exchange.question)}\n"
-      expect not is_booking or times_booked == 1
-    }
-  }
-
-  expect receive(exchange.clerk) == ""
-}
-
 test "clerks who ask at once get only their own replies from an unreliable host"
     with scenarios, Host = FakeHost(each(0..40), 25), Play = Progress {} {
   set_time_limit(120s)
@@ -744,17 +577,6 @@ test "whatever order the tasks run in, a sound host's replies all arrive"
       expect exchange.answer.starts_with("OK")
     }
   })
-}
-
-// Plays a line of a host that skips nothing, but takes this long over each batch.
-fn play_slow_line(name: Str, delay: Duration) {
-  connect_to(name, 9000)
-  var to_say = ""
-  while not Play.is_finished() {
-    requests = write_bytes(name, replace(edit to_say, ""), 500ms).bytes().utf8_lossy().lines()
-    if requests.any(request => not request.starts_with("ECHO")) { _ = tasks.sleep(delay) }
-    for request in requests { to_say.add(Host.respond(request).text) }
-  }
 }
 
 test "however long the queue, a sound host's reply reaches each question that was sent"
@@ -794,18 +616,6 @@ test "however long the queue, a sound host's reply reaches each question that wa
       expect replies >= 5 * 8
     }
   })
-}
-
-// Plays a line that echoes its markers at once, and answers nothing.
-fn play_mute_line(name: Str) {
-  connect_to(name, 9000)
-  var to_say = ""
-  while not Play.is_finished() {
-    requests = write_bytes(name, replace(edit to_say, ""), 500ms).bytes().utf8_lossy().lines()
-    for request in requests {
-      if request.starts_with("ECHO") { to_say.add("{request}\n") }
-    }
-  }
 }
 
 test "under overload, retries from a silent line don't each reach a sound one too late"
@@ -856,30 +666,6 @@ test "a restart among many clerks never sends a change twice, and only a crash l
 
     expect exchanges.any(exchange => not exchange.answer.starts_with("OK"))
   })
-}
-
-// The rest of these tests are of a relay that keeps a ledger.
-fn with_ledger(timeout: Duration = 10s, scenario: fn()) {
-  with_relay("--ledger desk/ledger --timeout {timeout}", scenario)
-}
-
-// Sends `RELAY` and these words, and returns what arrives at once.
-fn order(clerk: Str, words: Str) -> Text { send(clerk, "RELAY {words}\n") }
-
-// Dials in, and answers all that's waiting. Returns those questions.
-fn answer_on_new_line(name: Str) -> List<Text> {
-  dial(name).respond(is_mute: false, first_says: "ECHO 1|")
-}
-
-// Stops the relay in each of the three ways, and starts it again.
-fn restart_each_way() {
-  match each(0..3) {
-    0 => send_sigterm()
-    1 => kill()
-    else => power_loss()
-  }
-
-  start([])
 }
 
 test "a reference books once, whoever repeats it" with scenarios {
@@ -957,16 +743,6 @@ test "RELAY begins a command just if there's a ledger, whatever the catalog says
   })
 }
 
-// Has the only line take Ann's booking under A1, and say nothing until her time has run out.
-fn time_out_booking() -> HostLine {
-  _ = order("ann", "ONCE A1 BOOK BA117 ANN")
-  line = dial("line")
-  expect line.say("ECHO 1|") == "ECHO 2|BOOK BA117 ANN|ECHO 3|"
-  wait(1500ms)
-  expect receive("ann") == "UNCERTAIN timeout\n"
-  line
-}
-
 test "a late reply is recorded and logged, and no clerk is sent an extra line" with scenarios {
   with_ledger(timeout: 1s, () => {
     since = checkpoint()
@@ -1011,22 +787,6 @@ test "a late reply that may be either of two changes' is recorded for neither" w
       expect order("cat", "OUTCOME {reference}") == "UNCERTAIN timeout\n"
     }
   })
-}
-
-// The host skips two bookings, and a supervisor checks the first.
-fn check_one_of_two(line: HostLine) {
-  for booking in ["A1 BOOK BA117 ANN", "A2 BOOK BA117 BOB"] {
-    _ = order("ann", "ONCE {booking}")
-    expect line.respond(is_mute: true).size == 1
-    expect receive("ann") == "UNCERTAIN unmatched\n"
-  }
-
-  expect order("boss", "DOUBT 2") == "OK 2 A2 BOOK BA117 BOB\n"
-  expect order("boss", "DOUBT 3") == "OK 2\n"
-  for _ in 0..2 { expect order("boss", "CHECKED a1") == "OK CHECKED\n" }
-  expect order("boss", "DOUBT 1") == "OK 1 A2 BOOK BA117 BOB\n"
-  expect order("ann", "ONCE A1 BOOK BA117 ANN") == "UNCERTAIN unmatched\n"
-  expect line.receive() == ""
 }
 
 test "a supervisor goes through the uncertain changes, and checks them off" with scenarios {
@@ -1155,9 +915,6 @@ test "a shutdown answers every command, however slow the disk" with scenarios {
   })
 }
 
-const second_relay =
-  "--catalog catalog.json --clerks 127.0.0.1:8091 --lines 127.0.0.1:9001 --ledger desk/ledger"
-
 test "a second relay on the same ledger refuses to start" with scenarios {
   with_ledger(() => {
     result = run_command(second_relay)
@@ -1191,39 +948,6 @@ test "a last write that a crash cut short isn't damage" with scenarios {
   })
 }
 
-// Returns a command's answer, or "" if the connection breaks.
-fn order_and_wait(clerk: Str, words: Str) -> Text {
-  write_bytes_until(clerk, "RELAY {words}\n", 70s, reply => reply.bytes().has('\n'))
-    .bytes()
-    .utf8_lossy()
-}
-
-// Two clerks book each passenger at once, under the passenger's name.
-fn book_in_pairs(names: [Text], round: Int) -> List<Exchange> {
-  tasks.map_index(names.size * 2, at => {
-    name = names[at / 2]
-    question = "ONCE {name} BOOK BA1 {name}"
-    Exchange { clerk: name, question, answer: order_and_wait("clerk-{round}-{at}", question) }
-  })
-}
-
-// Checks an answer against what the host has seen, and what the ledger says now. A reply may only
-// have been lost if the disk has failed.
-fn check_reference(told: Exchange, has_disk_failed: Bool) {
-  name = told.clerk
-  now = order_and_wait("auditor", "OUTCOME {name}")
-  reply = "OK BOOKED {name}\n"
-  match now.words().list() {
-    ["FAILED", "not_sent"] => expect Host.times_booked(name) == 0
-    ["UNCERTAIN", _] => expect Host.times_booked(name) <= 1
-    else => expect now == reply and Host.times_booked(name) == 1
-  }
-
-  if told.answer == "" or told.answer.starts_with("FAILED") { return }
-  expect told.answer == reply or told.answer.starts_with("UNCERTAIN")
-  expect now == told.answer or now == reply or (has_disk_failed and now == "UNCERTAIN restarted\n")
-}
-
 test "clerks who repeat their references across restarts book once with an unreliable host"
     with scenarios, Host = FakeHost(each(0..6), 25), Play = Progress {} {
   set_time_limit(120s)
@@ -1252,24 +976,6 @@ test "clerks who repeat their references across restarts book once with an unrel
     for told in exchanges { check_reference(told, has_disk_failed: false) }
     expect exchanges.any(told => told.answer.starts_with("OK"))
   })
-}
-
-// Runs `f` while a host answers on one line.
-fn with_host<R: Owned>(f: fn() -> R) -> R {
-  with Play = Progress {} {
-    tasks.all(
-      () => {
-        result = f()
-        Play.finish()
-        result
-      },
-      () => {
-        play_line("line")
-        _ = receive("line")  // Only a connection that's open can be closed.
-        close("line")
-      },
-    ).0
-  }
 }
 
 test "whatever fails, a reference books once at most, and what a clerk was told survives"
@@ -1455,29 +1161,6 @@ test "a shutdown answers a cancel, however slow the disk" with scenarios {
   })
 }
 
-// What was told to the clerk who booked a passenger, and to two who canceled that.
-data Race { booking: Exchange, cancels: List<Text> }
-
-// Books each passenger at once. The first is canceled at once too, and each of the rest a bit
-// later.
-fn book_and_cancel(names: [Text], gap: Duration) -> List<Race> {
-  tasks.map_index(names.size, at => {
-    name = names[at]
-    question = "ONCE {name} BOOK BA1 {name}"
-    (answer, cancels) = tasks.all(
-      () => order_and_wait(name, question),
-      () => tasks.map_index(2, clerk => {
-        _ = tasks.sleep(gap * at)
-        order_and_wait("{name}-{clerk}", "CANCEL {name}")
-      }),
-    )
-
-    Race { booking: Exchange { clerk: name, question, answer }, cancels }
-  })
-}
-
-fn Race.is_canceled(self) -> Bool { @cancels.has("OK CANCELED\n") }
-
 test "whichever wins of a cancel and a line, the clerks are told what the host saw"
     with scenarios, Host = FakeHost(0, 0) {
   set_time_limit(120s)
@@ -1523,20 +1206,6 @@ test "whatever fails, a change that a clerk was told is canceled never reaches t
   })
 }
 
-// Ann's clerk types her booking twice while no line is dialed in, and another clerk cancels it.
-fn cancel_booking_typed_twice() {
-  for _ in 0..2 {
-    expect order("ann", "ONCE A1 BOOK BA117 ANN") == ""
-    wait(500ms)
-  }
-
-  expect order("bob", "CANCEL A1") == "OK CANCELED\n"
-  expect receive("ann") == "FAILED canceled\n".repeat(2)
-  expect answer_on_new_line("line").is_empty()
-  for words in ["OUTCOME A1", "CANCEL A1"] { expect order("bob", words) == "FAILED not_sent\n" }
-  expect order("bob", "DOUBT 1") == "OK 0\n"
-}
-
 test "a canceled booking stays canceled, though it was typed twice" with scenarios {
   with_ledger(cancel_booking_typed_twice)
 }
@@ -1578,13 +1247,6 @@ test "all the words that were canceled under a reference stay so, and those that
     expect line.respond(is_mute: false) == ["BOOK BA117 BOB"]
     expect receive("ann") == "OK BOOKED BOB\n"
   })
-}
-
-// Restarts the relay with a catalog in which this text is replaced.
-fn restart_with_catalog(before: Str, after: Str) {
-  scenarios.write_file("catalog.json", airline_json.replace(before, after))
-  send_sigterm()
-  start([])
 }
 
 test "a repeat gets its booking's answer, though the catalog no longer allows it" with scenarios {
@@ -1647,23 +1309,6 @@ test "whatever the catalog and the outcome, just a repeat is answered like RELAY
   })
 }
 
-// Lets time pass, while the line echoes its markers. It mustn't be given a question.
-fn HostLine.idle(self, time: Duration) {
-  until = checkpoint().at + time.ms()
-  while checkpoint().at < until {
-    wait(min(2s, Duration.from_ms(until - checkpoint().at)))
-    expect @respond(is_mute: false).is_empty()
-  }
-}
-
-fn check_plain_questions(line: HostLine) {
-  for question in ["STATUS BA117", "BOOK BA117 BOB"] {
-    _ = send("bob", "{question}\n")
-    expect line.respond(is_mute: false) == [question]
-    expect receive("bob") == "OK {true_reply(question)}\n"
-  }
-}
-
 test "a sync that takes a minute fails its change at 30 s, and holds up no other question"
     with scenarios {
   with_ledger(() => {
@@ -1718,13 +1363,6 @@ test "whichever save the disk stalls on, it ends up agreeing with what the clerk
   })
 }
 
-// Leaves this many changes uncertain, under the references D0, D1 and so on.
-fn make_doubts(count: Int) {
-  _ = tasks.map_index(count, at => order("doubter-{at}", "ONCE D{at} BOOK BA117 ANN"))
-  kill()
-  start([])
-}
-
 test "a shutdown doesn't blame a healthy disk, whatever commands keep it busy" with scenarios {
   set_time_limit(120s)
   (words, answers) = each(
@@ -1775,13 +1413,6 @@ test "a ledger that an earlier build wrote means what it did" with scenarios {
     expect order("ann", "OUTCOME A3") == "UNCERTAIN unmatched\n"
     expect order("ann", "DOUBT 1") == "OK 1 A4 BOOK BA117 DAN\n"
   })
-}
-
-// Another clerk cancels Ann's booking under A1, while no line is dialed in.
-fn cancel_booking() {
-  expect order("ann", "ONCE A1 BOOK BA117 ANN") == ""
-  expect order("bob", "CANCEL A1") == "OK CANCELED\n"
-  expect receive("ann") == "FAILED canceled\n"
 }
 
 test "canceled words are unknown while the catalog doesn't allow them, and then canceled again"
