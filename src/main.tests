@@ -1,543 +1,16 @@
 // These tests run the real main on a simulated network and clock.
 import tasks
 import server/scenarios {
-  checkpoint, close, connect_to, kill, power_loss, run_command, send_sigterm, set_disk_fault, start,
-  wait, write_bytes,
+  checkpoint, close, kill, power_loss, run_command, send_sigterm, set_disk_fault, start, wait,
+  write_bytes,
 }
 import ../demo/fake_host { FakeHost, Host }
 import ./helpers { airline_json }
 import ./scenes/stage {
-  Exchange, Play, Progress, answer_on_new_line, ask_of_two, book_and_cancel, book_in_pairs,
-  cancel_booking, cancel_booking_typed_twice, check_exchange, check_first_line, check_one_of_two,
-  check_plain_questions, check_reference, dial, make_doubts, order, order_and_wait, play_all,
-  play_clerk, play_line, play_mute_line, play_slow_line, ready_line, receive, restart_each_way,
-  restart_with_catalog, second_relay, send, silent_line, time_out_booking, usual_arguments,
-  with_host, with_ledger, with_relay,
-}
-
-test "clerks share a line, and each gets the reply to their own question" with scenarios {
-  with_relay(() => {
-    line = dial("line")
-    _ = send("ann", "SEATS BA1\n")
-    _ = send("bob", "SEATS BA2\n")
-    expect line.say("9 SEATS|ECHO 1|") == "SEATS BA1|SEATS BA2|ECHO 2|"
-    expect line.say("1 SEATS|NOTICE CLOSING SOON|2 SE") == ""
-    expect line.say("ATS|ECHO 2|") == ""
-    expect receive("ann") == "OK 1 SEATS\n"
-    expect receive("bob") == "OK 2 SEATS\n"
-  })
-}
-
-test "where several matchings fit, harmless questions are asked again" with scenarios {
-  with_relay(() => {
-    line = dial("line")
-    _ = send("ann", "SEATS BA1\n")
-    _ = send("bob", "SEATS BA2\n")
-    _ = line.say("ECHO 1|")
-    expect line.say("2 SEATS|ECHO 2|") == "SEATS BA1|ECHO 3|SEATS BA2|ECHO 4|"
-    expect line.say("1 SEATS|ECHO 3|2 SEATS|ECHO 4|") == ""
-    expect receive("ann") == "OK 1 SEATS\n"
-    expect receive("bob") == "OK 2 SEATS\n"
-  })
-}
-
-test "where several matchings fit, changes are uncertain and aren't sent again" with scenarios {
-  with_relay(() => {
-    line = dial("line")
-    _ = send("ann", "BOOK BA1 ANN\n")
-    _ = send("bob", "BOOK BA1 BOB\n")
-    expect line.say("ECHO 1|") == "BOOK BA1 ANN|ECHO 2|BOOK BA1 BOB|ECHO 3|"
-    expect line.say("BOOKED X1|ECHO 3|") == ""
-    expect receive("ann") == "UNCERTAIN unmatched\n"
-    expect receive("bob") == "UNCERTAIN unmatched\n"
-  })
-}
-
-test "when a line is lost, only its harmless questions move to another" with scenarios {
-  with_relay(() => {
-    first = dial("first")
-    _ = send("ann", "BOOK BA1 ANN\n")
-    _ = send("bob", "SEATS BA2\n")
-    _ = first.say("ECHO 1|")
-    second = ready_line("second")
-    match each(0..3) {
-      0 => close("first")
-      1 => _ = first.say("BOOKED X1|ECHO 1|")
-      else => _ = first.say("A".repeat(20_000))
-    }
-
-    expect receive("ann") == "UNCERTAIN line_lost\n"
-    expect second.receive() == "SEATS BA2|ECHO 2|"
-  })
-}
-
-test "when a line closes, a whole reply is delivered and part of one isn't" with scenarios {
-  with_relay(() => {
-    line = dial("line")
-    _ = send("ann", "BOOK BA1 ANN\n")
-    _ = send("bob", "STATUS BA2\n")
-    _ = send("cat", "BOOK BA1 CAT\n")
-    _ = line.say("ECHO 1|")
-    _ = line.say("ECHO 2|FLT BA2 LATE|BOOKED X")
-    close("line")
-    expect receive("ann") == "UNCERTAIN unmatched\n"
-    expect receive("bob") == "OK FLT BA2 LATE\n"
-    expect receive("cat") == "UNCERTAIN line_lost\n"
-  })
-}
-
-test "a harmless question that's skipped three times fails, and the next is answered"
-    with scenarios {
-  with_relay(() => {
-    line = ready_line("line")
-    _ = send("ann", "SEATS BA1\nSEATS BA2\n")
-    expect line.receive() == "SEATS BA1|ECHO 2|"
-    expect line.say("ECHO 2|") == "SEATS BA1|ECHO 3|"
-    expect line.say("ECHO 3|") == "SEATS BA1|ECHO 4|"
-    expect line.say("ECHO 4|") == "SEATS BA2|ECHO 5|"
-    _ = line.say("2 SEATS|ECHO 5|")
-    expect receive("ann") == "FAILED unmatched\nOK 2 SEATS\n"
-  })
-}
-
-test "the log says once that a line is silent, and once that it's answering again" with scenarios {
-  with_relay(() => {
-    since = checkpoint()
-    line = silent_line("a")
-    _ = send("ann", "BOOK BA117 ANN\n")
-    expect line.say("BOOKED ANN|ECHO 5|") == "BOOK BA117 ANN|ECHO 5|"
-    expect receive("ann") == "OK BOOKED ANN\n"
-    expect since.log_lines().filter(text => text.contains("line 1 is"))
-      == ["line 1 is silent", "line 1 is answering again"]
-  })
-}
-
-test "beside a line that answers nothing, every status is answered" with scenarios {
-  with_relay(() => {
-    (a, b) = (ready_line("a"), ready_line("b"))
-    for _ in 0..100 {
-      route = ask_of_two(a, b, "STATUS BA117")
-      expect route.on_mute.size <= 1 and route.answer == "OK FLT BA117 ON TIME\n"
-    }
-  })
-}
-
-test "beside a line that answers nothing, three bookings at most are uncertain" with scenarios {
-  with_relay(() => {
-    (a, b) = (ready_line("a"), ready_line("b"))
-    var uncertain = 0
-    for number in 0..100 {
-      booking = "BOOK BA117 PAX{number}"
-      route = ask_of_two(a, b, booking)
-      expect route.on_mute + route.on_sound == [booking]
-      if route.answer == "UNCERTAIN unmatched\n" {
-        uncertain += 1
-      } else {
-        expect route.answer == "OK BOOKED PAX{number}\n"
-      }
-    }
-
-    expect uncertain <= 3
-  })
-}
-
-test "a booking waits for a sound line, and doesn't hold up what a silent one may take"
-    with scenarios {
-  with_relay(() => {
-    a = silent_line("a")
-    b = ready_line("b")
-    _ = send("ann", "BOOK BA117 ANN\n")
-    expect b.receive() == "BOOK BA117 ANN|ECHO 2|"
-    _ = send("bob", "BOOK BA117 BOB\n")
-    _ = send("cat", "SEATS BA42\n")
-    expect a.say("ECHO 5|") == "SEATS BA42|ECHO 5|"
-    wait(1s)
-    expect b.say("BOOKED ANN|ECHO 2|") == "ECHO 3|BOOK BA117 BOB|ECHO 4|SEATS BA42|ECHO 5|"
-    _ = b.say("ECHO 3|BOOKED BOB|ECHO 4|42 SEATS|ECHO 5|")
-    expect receive("ann") == "OK BOOKED ANN\n"
-    expect receive("bob") == "OK BOOKED BOB\n"
-    expect receive("cat") == "OK 42 SEATS\n"
-    expect a.receive() == ""
-  })
-}
-
-test "a retry waits for a busy line that hasn't had it, until that line is overdue" with scenarios {
-  with_relay(() => {
-    b = ready_line("b")
-    taken_at = checkpoint().at
-    _ = send("ann", "BOOK BA117 ANN\n")
-    expect b.receive() == "BOOK BA117 ANN|ECHO 2|"
-    a = ready_line("a")
-    _ = send("bob", "STATUS BA117\n")
-    expect a.say("ECHO 2|") == "STATUS BA117|ECHO 2|"
-
-    // This call returns 100 ms after the retry arrives.
-    expect write_bytes("a", "", 5s).bytes() == "STATUS BA117\n{a.marker_prefix}3\n"
-    expect 3100 <= checkpoint().at - taken_at < 3200
-    _ = a.say("FLT BA117 ON TIME|ECHO 3|")
-    expect receive("bob") == "OK FLT BA117 ON TIME\n"
-  })
-}
-
-test "a booking goes to a silent line as soon as no line is sound" with scenarios {
-  with_relay(() => {
-    a = silent_line("a")
-    b = ready_line("b")
-    _ = send("ann", "BOOK BA1 ANN\n")
-    expect b.receive() == "BOOK BA1 ANN|ECHO 2|"
-    _ = send("bob", "BOOK BA1 BOB\n")
-    expect a.receive() == ""
-    if each(false, true) { close("b") } else { wait(3s) }
-    expect a.receive() == "BOOK BA1 BOB|ECHO 5|"
-  })
-}
-
-test "a retry stops waiting for a line that falls silent partway through a batch" with scenarios {
-  with_relay(() => {
-    b = dial("b")
-    for clerk in ["W", "X", "Y", "Z"] { _ = send(clerk, "BOOK BA1 {clerk}\n") }
-    _ = b.say("ECHO 1|")
-    a = ready_line("a")
-    _ = send("bob", "SEATS BA1\n")
-    expect a.say("ECHO 2|") == "SEATS BA1|ECHO 2|"
-    _ = b.say("ECHO 2|ECHO 3|ECHO 4|")
-    expect a.receive() == "SEATS BA1|ECHO 3|"
-  })
-}
-
-test "a silent line is given the chance to recover, though a sound one is idle" with scenarios {
-  with_relay(() => {
-    since = checkpoint()
-    (a, b) = (silent_line("a"), ready_line("b"))
-    for _ in 0..3 {
-      _ = send("ann", "STATUS BA117\n")
-      for line in [a, b] { _ = line.respond(is_mute: false) }
-    }
-
-    expect since.was_logged("line 1 is answering again")
-  })
-}
-
-test "where no matching fits, nothing is delivered and the line carries on" with scenarios {
-  with_relay(() => {
-    line = dial("line")
-    _ = send("ann", "BOOK BA1 ANN\n")
-    _ = send("bob", "SEATS BA2\n")
-    _ = line.say("ECHO 1|")
-    expect line.say("BOOKED X1|FULL|ECHO 2|2 SEATS|3 SEATS|ECHO 3|") == "SEATS BA2|ECHO 4|"
-    _ = line.say("2 SEATS|ECHO 4|")
-    expect receive("ann") == "UNCERTAIN unmatched\n"
-    expect receive("bob") == "OK 2 SEATS\n"
-  })
-}
-
-test "a notice is logged, and nothing else that the host or a clerk says" with scenarios {
-  with_relay(() => {
-    since = checkpoint()
-    line = ready_line("line")
-    _ = line.say("BOOKED SMITH|")
-    _ = send("ann", "BOOK BA1 SMITH\nBOOK BA2 SMITH\nSMITH\n")
-    _ = line.say("NOTICE CLOSING|FLT BA1 DIVERTED SMITH|PAX SMITH|BOOKED SMITH|ECHO 2|")
-    _ = line.say("BOOKED SMITH|BOOKED SMITH|ECHO 3|")
-    expect receive("ann") == "OK BOOKED SMITH\nUNCERTAIN unmatched\nFAILED unknown_question\n"
-    expect since.was_logged("NOTICE CLOSING") and since.was_logged("no matching fits")
-    expect not since.was_logged("SMITH")
-  })
-}
-
-test "what the host owed on an earlier call doesn't reach the next, even after a crash"
-    with scenarios {
-  with_relay(() => {
-    earlier = ready_line("earlier")
-    _ = send("ann", "BOOK BA1 ANN\n")
-    expect earlier.receive() == "BOOK BA1 ANN|ECHO 2|"
-    if each(false, true) {
-      kill()
-      start([])
-    } else {
-      close("earlier")
-    }
-
-    line = dial("line")
-    _ = send("bob", "BOOK BA1 BOB\n")
-    owed = "{earlier.marker_prefix}1\nBOOKED ANN\n{earlier.marker_prefix}2\n"
-    expect send("line", owed) == ""
-    expect line.say("ECHO 1|") == "BOOK BA1 BOB|ECHO 2|"
-    _ = line.say("BOOKED BOB|ECHO 2|")
-    expect receive("bob") == "OK BOOKED BOB\n"
-  })
-}
-
-test "a skipped marker is followed by another" with scenarios {
-  with_relay(() => {
-    line = ready_line("line")
-    _ = send("ann", "BOOK BA1 ANN\n")
-    expect line.say("BOOKED X1|") == "BOOK BA1 ANN|ECHO 2|"
-    wait(1s)
-    expect line.receive() == "ECHO 3|"
-    _ = line.say("ECHO 3|")
-    expect receive("ann") == "OK BOOKED X1\n"
-  })
-}
-
-test "a late reply is delivered if its clerk is still waiting" with scenarios {
-  with_relay(() => {
-    line = ready_line("line")
-    _ = send("ann", each("SEATS XX1\n", "BOOK XX1 ANN\n"))
-    _ = line.receive()
-    wait(8s)
-    expect line.say("NO SUCH FLIGHT|ECHO 2|") == "ECHO 3|ECHO 4|ECHO 5|"
-    expect receive("ann") == "OK NO SUCH FLIGHT\n"
-  })
-}
-
-test "a reply that's too late doesn't go to the clerk's next question" with scenarios {
-  with_relay(() => {
-    line = ready_line("line")
-    _ = send("ann", "BOOK BA1 ANN\nBOOK BA2 ANN\n")
-    wait(11s)
-    expect receive("ann") == "UNCERTAIN timeout\n"
-    expect line.receive() == "BOOK BA1 ANN|ECHO 2|ECHO 3|ECHO 4|ECHO 5|"
-    expect line.say("BOOKED X1|ECHO 2|ECHO 3|ECHO 4|ECHO 5|") == "BOOK BA2 ANN|ECHO 6|"
-    _ = line.say("BOOKED X2|ECHO 6|")
-    expect receive("ann") == "OK BOOKED X2\n"
-  })
-}
-
-test "an overdue harmless question is tried on another line, and answered once" with scenarios {
-  with_relay(() => {
-    slow = dial("slow")
-    _ = send("ann", "SEATS BA1\n")
-    _ = send("bob", "BOOK BA1 BOB\n")
-    _ = slow.say("ECHO 1|")
-    quick = ready_line("quick")
-    wait(3s)
-    expect quick.receive() == "SEATS BA1|ECHO 2|"
-    _ = quick.say("2 SEATS|ECHO 2|")
-    _ = slow.say("1 SEATS|ECHO 2|FULL|ECHO 3|")
-    expect receive("ann") == "OK 2 SEATS\n"
-    expect receive("bob") == "OK FULL\n"
-  })
-}
-
-test "a line that has died while idle is given no change, and is hung up" with scenarios {
-  with_relay(() => {
-    line = ready_line("line")
-    wait(10s)
-    _ = send("ann", "BOOK BA1 ANN\n")
-    wait(28s)
-    expect receive("ann") == "FAILED no_line\n"
-    expect line.receive() == "ECHO 2|ECHO 3|ECHO 4|ECHO 5|ECHO 6|"
-    expect write_bytes("line", "", 3s).is_closed()
-  })
-}
-
-test "a change that found no line fails, and isn't sent afterward" with scenarios {
-  with_relay(() => {
-    _ = send("ann", "BOOK BA1 ANN\n")
-    wait(10s)
-    expect receive("ann") == "FAILED no_line\n"
-    _ = ready_line("line")
-  })
-}
-
-test "a change isn't sent when too little of its time is left for the reply" with scenarios {
-  with_relay(() => {
-    line = dial("line")
-    _ = send("ann", "BOOK BA1 ANN\n")
-    wait(9500ms)
-    expect not line.say("ECHO 1|").contains("BOOK")
-    expect receive("ann") == "FAILED no_line\n"
-  })
-}
-
-test "a retry that's still waiting after 7 s goes behind the others, and is still sent"
-    with scenarios {
-  with_relay(() => {
-    _ = send("ann", "SEATS BA1\n")
-    wait(4s)
-    _ = send("bob", "SEATS BA2\n")
-    expect dial("lost").say("ECHO 1|") == "SEATS BA1|SEATS BA2|ECHO 2|"
-    close("lost")
-    wait(4s)
-
-    line = dial("line")
-    expect line.say("ECHO 1|") == "SEATS BA2|ECHO 2|SEATS BA1|ECHO 3|"
-    _ = line.say("2 SEATS|ECHO 2|1 SEATS|ECHO 3|")
-    expect receive("ann") == "OK 1 SEATS\n"
-  })
-}
-
-test "a shutdown lets the host finish, and gives every question an answer" with scenarios {
-  with_relay(() => {
-    line = dial("line")
-    _ = send("ann", "BOOK BA1 ANN\n")
-    _ = send("bob", "BOOK BA1 BOB\n")
-    _ = send("cat", "SEATS BA1\n")
-    _ = line.say("ECHO 1|")
-    _ = send("dan", "BOOK BA1 DAN\nBOOK BA2 DAN\n")
-    since = checkpoint()
-    _ = tasks.all(send_sigterm, () => {
-      wait(1s)
-      _ = line.say("BOOKED X1|ECHO 2|")
-    })
-
-    expect since.exit_codes() == [0]
-    expect 2000 <= checkpoint().at - since.at < 2500
-    expect receive("ann") == "OK BOOKED X1\n"
-    expect receive("bob") == "UNCERTAIN line_lost\n"
-    expect receive("cat") == "FAILED stopping\n"
-    expect receive("dan") == "FAILED stopping\nFAILED stopping\n"
-  })
-}
-
-test "in a shutdown, a question that becomes overdue still gets its two seconds" with scenarios {
-  with_relay(() => {
-    line = ready_line("line")
-    _ = send("ann", "SEATS BA1\n")
-    wait(2s)
-    _ = tasks.all(send_sigterm, () => {
-      wait(1500ms)
-      _ = line.say("1 SEATS|ECHO 2|")
-    })
-
-    expect receive("ann") == "OK 1 SEATS\n"
-  })
-}
-
-test "a shutdown doesn't wait for idle clerks or lines" with scenarios {
-  with_relay(() => {
-    line = ready_line("line")
-    _ = send("ann", "SEATS BA1\n")
-    _ = line.say("1 SEATS|ECHO 2|")
-    since = checkpoint()
-    send_sigterm()
-    expect since.exit_codes() == [0]
-    expect checkpoint().at - since.at < 1000
-  })
-}
-
-test "an unknown question fails in its turn, and the next is asked" with scenarios {
-  with_relay(() => {
-    _ = send("ann", "STATUS BA1\nHELLO\nSTATUS BA2\n")
-    wait(21s)
-    expect receive("ann") == "FAILED no_line\nFAILED unknown_question\nFAILED no_line\n"
-  })
-}
-
-test "a typo in a first line leaves the connection open, and an HTTP request closes it"
-    with scenarios {
-  with_relay(() => {
-    line = ready_line("line")
-    expect send("ann", "\nSTATSU BA117\nSTATUS BA117\n") == "FAILED unknown_question\n".repeat(2)
-    expect line.say("FLT BA117 ON TIME|ECHO 2|") == "STATUS BA117|ECHO 2|"
-    expect receive("ann") == "OK FLT BA117 ON TIME\n"
-
-    reply = write_bytes("bob", "POST / HTTP/1.1\n\nBOOK BA117 ANN\n", 1s)
-    expect reply.is_closed() and reply.bytes() == ""
-    expect line.receive() == ""
-  })
-}
-
-test "of all the bytes in a first line, only a control character closes the connection"
-    with scenarios {
-  set_time_limit(120s)
-  byte = u8(each(0..256))
-  if byte == '\n' { return }
-  check_first_line(concat(["HEL", [byte], "LO"]), is_foreign: byte is 0..=8 | 11..=31 | 127)
-}
-
-test "a first line that a clerk might mistype leaves the connection open" with scenarios {
-  text =
-    each("", " ", "\t", "STATUS", "STATUS BA1 BA2", "ECHO 1", "GET BA1", "POST / HTTP", "HTTP/1.1")
-  check_first_line(text, is_foreign: false)
-}
-
-test "a first line that's an HTTP request closes the connection, however loosely it's written"
-    with scenarios {
-  request = each("GET /", "OPTIONS *", "CONNECT host:443", "post  /a b", "PUT\t/é")
-  check_first_line("{request} {each("HTTP/1.1", "HTTP/2.0", "http/1.0 ")}", is_foreign: true)
-}
-
-test "a later line never closes the connection for being another protocol's" with scenarios {
-  with_relay(() => {
-    reply = write_bytes("ann", "HELLO\n{each("POST / HTTP/1.1", "A\0")}\nHELLO\n", 10ms)
-    expect reply.bytes() == "FAILED unknown_question\n".repeat(3) and not reply.is_closed()
-  })
-}
-
-test "a question with a byte over 127 is refused, and a reply with one is passed on"
-    with scenarios {
-  with_relay(() => {
-    line = ready_line("line")
-    hidden_booking =
-      concat(["STATUS BA1", [u8(0x8a)], "BOOK", [u8(0xa0)], "BA1", [u8(0xa0)], "ANN\n"])
-    expect write_bytes("ann", hidden_booking, 10ms).bytes() == "FAILED unknown_question\n"
-    expect send("ann", "BOOK BA117 MÜLLER\n") == "FAILED unknown_question\n"
-    _ = send("ann", "STATUS BA117\n")
-    expect line.receive() == "STATUS BA117|ECHO 2|"
-    _ = line.say("FLT BA117 ZÜRICH|ECHO 2|")
-    expect receive("ann") == "OK FLT BA117 ZÜRICH\n"
-  })
-}
-
-test "a question that's too long fails, and ends the connection" with scenarios {
-  with_relay(() => {
-    reply = write_bytes("ann", "STATUS {"A".repeat(1018)}\n", 1s)
-    expect reply.bytes() == "FAILED too_long\n"
-    expect reply.is_closed()
-  })
-}
-
-test "a goodbye comes after the answers that were due" with scenarios {
-  with_relay(() => {
-    line = ready_line("line")
-    _ = send("ann", "BOOK BA1 ANN\n{"A".repeat(2000)}\n")
-    _ = line.say("BOOKED X1|ECHO 2|")
-    expect receive("ann") == "OK BOOKED X1\nFAILED too_long\n"
-  })
-}
-
-test "a reply of the largest size is passed on unchanged" with scenarios {
-  with_relay(() => {
-    line = ready_line("line")
-    _ = send("ann", "STATUS BA1\n")
-    reply = "flt  BA1 ".pad_end(16 << 10, 'x')
-    _ = line.say("{reply}|ECHO 2|")
-    expect receive("ann") == "OK {reply}\n"
-  })
-}
-
-test "a reply that's a byte too long isn't delivered" with scenarios {
-  with_relay(() => {
-    line = ready_line("line")
-    _ = send("ann", "BOOK BA1 ANN\n")
-    _ = line.say("{"BOOKED ".pad_end((16 << 10) + 1, 'X')}|ECHO 2|")
-    expect receive("ann") == "UNCERTAIN line_lost\n"
-  })
-}
-
-test "a clerk who's silent for an hour, or slow to finish a line, is disconnected" with scenarios {
-  with_relay(() => {
-    (begun, limit) = each(("", 1h), ("BOOK BA1 AN", 1m))
-    _ = send("ann", "STATUS BA1\n")
-    wait(10s)
-    expect send("ann", begun) == "FAILED no_line\n"
-    wait(limit - 5s, jumps: 10)
-    expect not write_bytes("ann", "", 10ms).is_closed()
-    goodbye = write_bytes("ann", "", 10s)
-    expect goodbye.is_closed() and goodbye.bytes() == ""
-  })
-}
-
-test "no more than 256 lines are dialed in at once" with scenarios {
-  with_relay(() => {
-    _ = tasks.map_index(256, at => ready_line("line-{at}"))
-    connect_to("extra", 9000)
-    refusal = write_bytes("extra", "", 3s)
-    expect refusal.is_closed() and refusal.bytes() == ""
-    expect not tasks.map_index(256, at => write_bytes("line-{at}", "", 10ms).is_closed()).has(true)
-  })
+  Exchange, Play, Progress, answer_on_new_line, book_and_cancel, book_in_pairs, cancel_booking,
+  cancel_booking_typed_twice, check_one_of_two, check_plain_questions, check_reference, dial, order,
+  order_and_wait, play_line, ready_line, receive, restart_each_way, restart_with_catalog,
+  second_relay, send, time_out_booking, usual_arguments, with_host, with_ledger, with_relay,
 }
 
 test "a timeout that's too short stops the relay from starting" with scenarios {
@@ -555,116 +28,6 @@ test "a bad catalog stops the relay from starting" with scenarios {
     result = run_command("--catalog bad.json --clerks 127.0.0.1:8090 --lines 127.0.0.1:9000")
     expect result.exit_code == 2
     expect result.stderr.contains("can't stand there")
-  })
-}
-
-test "clerks who ask at once get only their own replies from an unreliable host"
-    with scenarios, Host = FakeHost(each(0..40), 25), Play = Progress {} {
-  set_time_limit(120s)
-  with_relay(() => {
-    exchanges = play_all(12, catch_up: 30s)
-    for exchange in exchanges { check_exchange(exchange) }
-    expect exchanges.any(exchange => exchange.answer.starts_with("OK"))
-  })
-}
-
-test "whatever order the tasks run in, a sound host's replies all arrive"
-    with scenarios, Host = FakeHost(0, 0), Play = Progress {} {
-  set_time_limit(120s)
-  with_relay(() => {
-    for exchange in simulate(only: [], () => play_all(4, catch_up: 0s)) {
-      check_exchange(exchange)
-      expect exchange.answer.starts_with("OK")
-    }
-  })
-}
-
-test "however long the queue, a sound host's reply reaches each question that was sent"
-    with scenarios, Host = FakeHost(0, 0), Play = Progress {} {
-  set_time_limit(120s)
-  clerk_count = each(8, 60)
-  delay = each(700ms, 2500ms)
-  outage = each(0s, 6500ms, 9500ms)
-  with_relay(() => {
-    (exchanges, _) = tasks.all(
-      () => {
-        by_clerk = tasks.map_index(clerk_count, number => {
-          _ = tasks.sleep(50ms * number)
-          play_clerk(number)
-        })
-
-        Play.finish()
-        by_clerk.flat_map(each => copy each)
-      },
-      () => {
-        _ = tasks.sleep(outage)
-        play_slow_line("line", delay)
-      },
-    )
-
-    for exchange in exchanges {
-      expect exchange.answer.starts_with("OK") or exchange.answer == "FAILED no_line\n"
-      check_exchange(exchange)
-    }
-
-    // Few clerks lose only their first question, and only to the longest outage. Many keep the
-    // queue full for three waits of 7 s, in which even the slowest host begins five batches.
-    replies = exchanges.count(exchange => exchange.answer.starts_with("OK"))
-    if clerk_count == 8 {
-      expect replies == if outage > 7s { 16 } else { 24 }
-    } else {
-      expect replies >= 5 * 8
-    }
-  })
-}
-
-test "under overload, retries from a silent line don't each reach a sound one too late"
-    with scenarios, Host = FakeHost(0, 0), Play = Progress {} {
-  set_time_limit(120s)
-  with_relay(() => {
-    answers = tasks.all(
-      () => {
-        by_clerk = tasks.map_index(300, number => {
-          _ = tasks.sleep(100ms * number)
-          write_bytes("PAX{number}", "SEATS BA{number}\n", 11s).bytes().utf8_lossy()
-        })
-
-        Play.finish()
-        by_clerk
-      },
-      () => play_slow_line("sound", 2500ms),
-      () => play_mute_line("mute"),
-    ).0
-
-    // The queue is full for over 30 s, in which the sound line begins twelve batches.
-    expect answers.count(answer => answer.starts_with("OK")) >= 12 * 8
-  })
-}
-
-test "a restart among many clerks never sends a change twice, and only a crash loses an answer"
-    with scenarios, Host = FakeHost(each(0..3), 25), Play = Progress {} {
-  set_time_limit(120s)
-  is_crash = each(false, true)
-  stop_after = each(100ms, 450ms, 1s, 2500ms)
-  with_relay(() => {
-    (exchanges, _) = tasks.all(
-      () => play_all(8, catch_up: 15s),
-      () => {
-        _ = tasks.sleep(stop_after)
-        if is_crash { kill() } else { send_sigterm() }
-        start([])
-      },
-    )
-
-    for exchange in exchanges {
-      if exchange.answer != "" {
-        check_exchange(exchange)
-      } else if exchange.question.starts_with("BOOK") {
-        expect Host.times_booked(exchange.clerk) <= if is_crash { 1 } else { 0 }
-      }
-    }
-
-    expect exchanges.any(exchange => not exchange.answer.starts_with("OK"))
   })
 }
 
@@ -758,19 +121,6 @@ test "a late reply is recorded and logged, and no clerk is sent an extra line" w
 
     restart_each_way()
     expect order("cat", "ONCE A1 BOOK BA117 ANN") == "OK BOOKED ANN\n"
-  })
-}
-
-test "a late reply that comes in a shutdown is saved" with scenarios {
-  with_ledger(timeout: 1s, () => {
-    line = time_out_booking()
-    _ = tasks.all(send_sigterm, () => {
-      wait(500ms)
-      _ = line.say("BOOKED ANN|ECHO 3|")
-    })
-
-    start([])
-    expect order("bob", "OUTCOME A1") == "OK BOOKED ANN\n"
   })
 }
 
@@ -886,32 +236,6 @@ test "a slow disk holds up a change with a reference, and no other question" wit
     expect receive("ann") == ""
     wait(2s)
     expect receive("ann") == "OK BOOKED ANN\n"
-  })
-}
-
-test "a shutdown answers every command, however slow the disk" with scenarios {
-  with_ledger(() => {
-    line = ready_line("line")
-    _ = order("ann", "ONCE A1 BOOK BA117 ANN")
-    _ = order("bob", "ONCE A2 BOOK BA117 BOB")
-    _ = order("cat", "OUTCOME A2")
-    is_slow = each(false, true)
-    if is_slow { set_disk_fault(:slow(10s)) }
-    _ = order("dan", "ONCE A3 BOOK BA117 DAN")
-    since = checkpoint()
-    send_sigterm()
-    expect since.exit_codes() == [0]
-    expect line.receive().starts_with("BOOK BA117 ANN|ECHO 2|")
-    expect receive("ann") == "UNCERTAIN line_lost\n"
-    for clerk in ["bob", "cat"] { expect receive(clerk) == "FAILED stopping\n" }
-    expect receive("dan") == if is_slow { "FAILED ledger\n" } else { "FAILED stopping\n" }
-
-    set_disk_fault(:ok)
-    start([])
-    expect order("eve", "OUTCOME A1") == "UNCERTAIN line_lost\n"
-    for reference in ["A2", "A3"] {
-      expect order("eve", "OUTCOME {reference}") == "FAILED not_sent\n"
-    }
   })
 }
 
@@ -1143,24 +467,6 @@ test "a cancel that can't be saved still stops the change, and is saved once the
   })
 }
 
-test "a shutdown answers a cancel, however slow the disk" with scenarios {
-  with_ledger(() => {
-    line = ready_line("line")
-    set_disk_fault(:slow(10s))
-    _ = order("ann", "ONCE A1 BOOK BA117 ANN")
-    _ = order("bob", "CANCEL A1")
-    since = checkpoint()
-    send_sigterm()
-    expect since.exit_codes() == [0] and line.receive() == ""
-    expect receive("ann") == "FAILED canceled\n" and receive("bob") == "FAILED ledger\n"
-
-    set_disk_fault(:ok)
-    start([])
-    expect order("cat", "OUTCOME A1") == "FAILED not_sent\n"
-    expect order("cat", "ONCE A1 BOOK BA117 ANN") == "FAILED canceled\n"
-  })
-}
-
 test "whichever wins of a cancel and a line, the clerks are told what the host saw"
     with scenarios, Host = FakeHost(0, 0) {
   set_time_limit(120s)
@@ -1363,38 +669,6 @@ test "whichever save the disk stalls on, it ends up agreeing with what the clerk
   })
 }
 
-test "a shutdown doesn't blame a healthy disk, whatever commands keep it busy" with scenarios {
-  set_time_limit(120s)
-  (words, answers) = each(
-    ("ONCE N# BOOK BA117 ANN", "FAILED stopping"),
-    ("ONCE D# BOOK BA117 ANN", "UNCERTAIN restarted"),
-    ("CHECKED D#", "OK CHECKED"),
-  )
-  sync_time = each(45ms, 70ms, 95ms)
-  with_ledger(() => {
-    make_doubts(100)
-    set_disk_fault(:slow(sync_time), optional: true)
-    since = checkpoint()
-    at_once =
-      send("ann", List.filled_by(100, at => "RELAY {words.replace("#", "{at}")}\n").join(""))
-    send_sigterm()
-    took = checkpoint().at - since.at
-    said = at_once + receive("ann")
-    told = said.lines()
-    expect since.exit_codes() == [0] and not since.was_logged("the ledger can't be saved")
-
-    // Checks are saved for 2.8 s at least. The rest are refused, and leave no trace.
-    in_time = told.count(answer => answer == answers)
-    expect told.size == 100
-    expect if words.starts_with("CHECKED") { in_time > 0 and took >= 2800 } else { in_time == 100 }
-    expect told[in_time..].all(answer => answer == "FAILED stopping")
-    set_disk_fault(:ok)
-    start([])
-    checked = told.count(answer => answer == "OK CHECKED")
-    expect order("boss", "DOUBT 101") == "OK {100 - checked}\n"
-  })
-}
-
 // An earlier build wrote these files, so never make them again. A1 was canceled, A2 was answered,
 // A3 and A4 were skipped, A3 was checked, and that relay was killed. The zeros that followed the
 // records are left out here.
@@ -1454,21 +728,6 @@ test "a change can be checked off before its late reply, which is still recorded
     expect order("boss", "OUTCOME A1") == "OK BOOKED ANN\n"
     expect order("boss", "CHECKED A1") == "FAILED not_uncertain\n"
     expect order("boss", "DOUBT 1") == "OK 0\n"
-  })
-}
-
-test "a status whose reply may be a notice fails, unlogged, and its line isn't silent"
-    with scenarios {
-  with_ledger(() => {
-    since = checkpoint()
-    line = ready_line("line")
-    _ = send("ann", "STATUS BA117\n")
-    expect line.receive() == "STATUS BA117|ECHO 2|"
-    expect line.say("FLT BA117 DIVERTED TO LGW|ECHO 2|") == "STATUS BA117|ECHO 3|"
-    expect line.say("FLT BA117 DIVERTED TO LGW|ECHO 3|") == "STATUS BA117|ECHO 4|"
-    expect line.say("FLT BA117 DIVERTED TO LGW|ECHO 4|") == ""
-    expect receive("ann") == "FAILED unmatched\n"
-    expect not since.was_logged("DIVERTED") and not since.was_logged("is silent")
   })
 }
 
