@@ -2,9 +2,7 @@
 import tasks
 import server/scenarios { kill, send_sigterm, start, write_bytes }
 import ../../demo/fake_host { FakeHost, Host }
-import ./stage {
-  Play, Progress, check_exchange, play_all, play_clerk, play_mute_line, play_slow_line, with_relay,
-}
+import ./stage { Play, Progress, check_exchange, play_all, play_clerk, play_line, with_relay }
 
 test "clerks who ask at once get only their own replies from an unreliable host"
     with scenarios, Host = FakeHost(each(0..40), 25), Play = Progress {} {
@@ -46,7 +44,7 @@ test "however long the queue, a sound host's reply reaches each question that wa
       },
       () => {
         _ = tasks.sleep(outage)
-        play_slow_line("line", delay)
+        play_line("line", :slow(delay))
       },
     )
 
@@ -80,8 +78,8 @@ test "under overload, retries from a silent line don't each reach a sound one to
         Play.finish()
         by_clerk
       },
-      () => play_slow_line("sound", 2500ms),
-      () => play_mute_line("mute"),
+      () => play_line("sound", :slow(2500ms)),
+      () => play_line("mute", :mute),
     ).0
 
     // The queue is full for over 30 s, in which the sound line begins twelve batches.

@@ -4,7 +4,7 @@ import server/scenarios {
   checkpoint, close, connect_to, kill, power_loss, send_sigterm, start, wait, write_bytes,
   write_bytes_until,
 }
-import ../../demo/fake_host { Host, true_reply }
+import ../../demo/fake_host { Host, Response, true_reply }
 import ../helpers { airline_json }
 import ../main
 
@@ -98,9 +98,8 @@ pub fn HostLine.respond(self, is_mute: Bool, first_says: Str = "") -> List<Text>
   while not sent.is_empty() {
     var to_say = ""
     for request in sent.trim_suffix("|").split('|') {
-      is_marker = request.starts_with("ECHO")
-      if not is_marker { questions.push(request) }
-      if is_marker or not is_mute { to_say.add("{true_reply(request)}|") }
+      if not is_marker(request) { questions.push(request) }
+      if is_marker(request) or not is_mute { to_say.add("{true_reply(request)}|") }
     }
 
     sent = @say(to_say)
@@ -146,16 +145,28 @@ fn Progress.finish(edit self) { @is_over = true }
 
 fn Progress.is_finished(self) -> Bool { @is_over }
 
+pub type Manner =
+  | as_host         // It does what the test's Host does, which may be to hang up.
+  | slow(Duration)  // It takes this long over each batch.
+  | mute            // It echoes its markers at once, and answers nothing.
+
+fn is_marker(request: Str) -> Bool { request.starts_with("ECHO") }
+
 // Plays one of the host's lines until the play is over, and dials again whenever the line closes.
-pub fn play_line(name: Str) {
+pub fn play_line(name: Str, manner: Manner = :as_host) {
   connect_to(name, 9000)
   var heard = "", to_say = ""
   while not Play.is_finished() {
     arrived = write_bytes(name, replace(edit to_say, ""), 500ms)
     heard.add(arrived.bytes().utf8_lossy())
+    if manner is :slow(delay) and not heard.lines().all(request => is_marker(request)) {
+      _ = tasks.sleep(delay)
+    }
+
     var is_over = arrived.is_closed()
     while not is_over and heard.cut('\n') is (request, some(rest)) {
-      response = Host.respond(request)
+      is_skipped = manner is :mute and not is_marker(request)
+      response = if is_skipped { Response {} } else { Host.respond(request) }
       if response.is_late {
         _ = tasks.sleep(if request.size % 2 == 0 { 4s } else { 12s })
       }
@@ -166,32 +177,10 @@ pub fn play_line(name: Str) {
     }
 
     if is_over {
+      expect manner is :as_host  // The relay has no cause to hang up on the others.
       _ = send(name, replace(edit to_say, ""))
       close(name)
       heard.clear()
-    }
-  }
-}
-
-// Plays a line of a host that skips nothing, but takes this long over each batch.
-pub fn play_slow_line(name: Str, delay: Duration) {
-  connect_to(name, 9000)
-  var to_say = ""
-  while not Play.is_finished() {
-    requests = write_bytes(name, replace(edit to_say, ""), 500ms).bytes().utf8_lossy().lines()
-    if requests.any(request => not request.starts_with("ECHO")) { _ = tasks.sleep(delay) }
-    for request in requests { to_say.add(Host.respond(request).text) }
-  }
-}
-
-// Plays a line that echoes its markers at once, and answers nothing.
-pub fn play_mute_line(name: Str) {
-  connect_to(name, 9000)
-  var to_say = ""
-  while not Play.is_finished() {
-    requests = write_bytes(name, replace(edit to_say, ""), 500ms).bytes().utf8_lossy().lines()
-    for request in requests {
-      if request.starts_with("ECHO") { to_say.add("{request}\n") }
     }
   }
 }
