@@ -3,9 +3,9 @@ import server/scenarios { checkpoint, kill, power_loss, start, wait }
 import ../../demo/fake_host { FakeHost, Host }
 import ../helpers { airline_json }
 import ./stage {
-  answer_on_new_line, book_and_cancel, cancel_booking, cancel_booking_typed_twice, check_reference,
-  order, order_and_wait, ready_line, receive, restart_each_way, restart_with_catalog, send,
-  with_host, with_ledger, with_relay,
+  answer_on_new_line, book, book_and_cancel, cancel_booking, cancel_booking_typed_twice,
+  check_reference, order, order_and_wait, ready_line, receive, restart_each_way,
+  restart_with_catalog, send, with_host, with_ledger, with_relay,
 }
 
 test "a cancel answers all who wait, and frees the reference for the corrected booking"
@@ -185,7 +185,7 @@ test "whichever wins of a cancel and a line, the clerks are told what the host s
     names = List.filled_by(4, at => "PAX{at}")
     races = simulate(only: [], () => with_host(() => book_and_cancel(names, gap: 100ms)))
     for race in races {
-      name = race.booking.clerk
+      name = race.booking.passenger
       expect Host.times_booked(name) == if race.is_canceled() { 0 } else { 1 }
       if race.is_canceled() {
         expect race.booking.answer == "FAILED canceled\n"
@@ -213,11 +213,11 @@ test "whatever fails, a change that a clerk was told is canceled never reaches t
     for race in races {
       check_reference(race.booking, has_disk_failed)
       if not race.is_canceled() { continue }
-      expect Host.times_booked(race.booking.clerk) == 0
+      expect Host.times_booked(race.booking.passenger) == 0
       expect race.booking.answer is "FAILED canceled\n" | ""
-      now = order_and_wait("auditor", "OUTCOME {race.booking.clerk}")
+      now = order_and_wait("auditor", "OUTCOME {race.booking.passenger}")
       expect now == "FAILED not_sent\n" or (has_disk_failed and now == "UNCERTAIN restarted\n")
-      expect order_and_wait("auditor", race.booking.question)
+      expect book("auditor", race.booking.passenger).answer
         == if now == "FAILED not_sent\n" { "FAILED canceled\n" } else { now }
     }
   })

@@ -4,7 +4,7 @@ import server/scenarios { checkpoint, close, power_loss, set_disk_fault, start, 
 import ../../demo/fake_host { FakeHost, Host }
 import ../helpers { airline_json }
 import ./stage {
-  Exchange, Play, Progress, answer_on_new_line, book_in_pairs, check_one_of_two, check_reference,
+  Booking, Play, Progress, answer_on_new_line, book_in_pairs, check_one_of_two, check_reference,
   dial, order, play_line, ready_line, receive, restart_each_way, restart_with_catalog, send,
   with_host, with_ledger, with_relay,
 }
@@ -161,9 +161,9 @@ test "clerks who repeat their references across restarts book once with an unrel
   stop_after = each(0ms, 150ms, 1s, 11s)
   with_ledger(() => {
     names = List.filled_by(6, at => "PAX{at}")
-    (exchanges, _, _) = tasks.all(
+    (bookings, _, _) = tasks.all(
       () => {
-        var told = List<Exchange>()
+        var told = List<Booking>()
         for round in 0..3 {
           told.append(book_in_pairs(names[..2 * round + 2], round))
           _ = tasks.sleep(500ms)
@@ -180,8 +180,8 @@ test "clerks who repeat their references across restarts book once with an unrel
       },
     )
 
-    for told in exchanges { check_reference(told, has_disk_failed: false) }
-    expect exchanges.any(told => told.answer.starts_with("OK"))
+    for told in bookings { check_reference(told, has_disk_failed: false) }
+    expect bookings.any(told => told.answer.starts_with("OK"))
   })
 }
 

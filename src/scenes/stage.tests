@@ -336,19 +336,22 @@ pub fn check_exchange(exchange: Exchange) {
   expect receive(exchange.clerk) == ""
 }
 
-// Two clerks book each passenger at once, under the passenger's name.
-pub fn book_in_pairs(names: [Text], round: Int) -> List<Exchange> {
-  tasks.map_index(names.size * 2, at => {
-    name = names[at / 2]
-    question = "ONCE {name} BOOK BA1 {name}"
-    Exchange { clerk: name, question, answer: order_and_wait("clerk-{round}-{at}", question) }
-  })
+// A passenger's name is also their booking's reference.
+pub data Booking { passenger: Text, answer: Text }
+
+pub fn book(clerk: Str, passenger: Str) -> Booking {
+  Booking { passenger, answer: order_and_wait(clerk, "ONCE {passenger} BOOK BA1 {passenger}") }
+}
+
+// Two clerks book each passenger at once.
+pub fn book_in_pairs(names: [Text], round: Int) -> List<Booking> {
+  tasks.map_index(names.size * 2, at => book("clerk-{round}-{at}", names[at / 2]))
 }
 
 // Checks an answer against what the host has seen, and what the ledger says now. A reply may only
 // have been lost if the disk has failed.
-pub fn check_reference(told: Exchange, has_disk_failed: Bool) {
-  name = told.clerk
+pub fn check_reference(told: Booking, has_disk_failed: Bool) {
+  name = told.passenger
   now = order_and_wait("auditor", "OUTCOME {name}")
   reply = "OK BOOKED {name}\n"
   match now.words().list() {
@@ -363,23 +366,22 @@ pub fn check_reference(told: Exchange, has_disk_failed: Bool) {
 }
 
 // What was told to the clerk who booked a passenger, and to two who canceled that.
-pub data Race { booking: Exchange, cancels: List<Text> }
+pub data Race { booking: Booking, cancels: List<Text> }
 
 // Books each passenger at once. The first is canceled at once too, and each of the rest a bit
 // later.
 pub fn book_and_cancel(names: [Text], gap: Duration) -> List<Race> {
   tasks.map_index(names.size, at => {
     name = names[at]
-    question = "ONCE {name} BOOK BA1 {name}"
-    (answer, cancels) = tasks.all(
-      () => order_and_wait(name, question),
+    (booking, cancels) = tasks.all(
+      () => book(clerk: name, passenger: name),
       () => tasks.map_index(2, clerk => {
         _ = tasks.sleep(gap * at)
         order_and_wait("{name}-{clerk}", "CANCEL {name}")
       }),
     )
 
-    Race { booking: Exchange { clerk: name, question, answer }, cancels }
+    Race { booking, cancels }
   })
 }
 
