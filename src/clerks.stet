@@ -12,6 +12,7 @@ import ./question { Outcome, Reason }
 import ./relay { Shared }
 import ./room
 import ./shape
+import ./shutdown
 
 const max_question_size = 1024
 const reset_check_interval = 100ms
@@ -19,7 +20,7 @@ const reset_check_interval = 100ms
 pub const options: listener.Options = listener.Options {
   idle_timeout: 1h,
   request_read_timeout: 1m,
-  shutdown_timeout: 4s,
+  shutdown_timeout: shutdown.time_limit,
   files_per_connection: 0,
   limits: tasks.Limits { cpu: :per_slice(10s), memory: 4 << 20 },
 }

@@ -6,13 +6,14 @@ import server/listener
 import ./catalog { Catalog }
 import ./line
 import ./relay { Shared }
+import ./shutdown
 
 pub const max_reply_size = 16 << 10
 
 pub const options: listener.Options = listener.Options {
   max_connections: 256,
   idle_timeout: forever,
-  shutdown_timeout: 4s,
+  shutdown_timeout: shutdown.time_limit,
   files_per_connection: 0,
   memory_per_connection: 256 << 10,
   limits: tasks.Limits { cpu: :per_slice(10s), memory: 16 << 20 },

@@ -9,14 +9,11 @@ import ./question { Outcome }
 import ./relay { Shared }
 import ./room
 import ./scribe
+import ./shutdown
 import ./tray { Receipt, Tray }
 
 // This is just under the 30 s after which the log blocks the scribe's thread.
 const max_wait_for_disk = 29900ms
-
-// Even at the end of a shutdown, a batch gets this long before the disk counts as slow. Two may be
-// left then, and both have to end before the listeners close the clerks' connections.
-const min_wait_for_disk = 150ms
 
 // Keeps the ledger while `serve` runs. Each task is canceled after those that give it work.
 pub fn run(timeout: Duration, serve: fn()) {
@@ -63,7 +60,7 @@ fn save_batch() -> Bool? {
 }
 
 fn wait_for_receipt() {
-  slow_at = Clock.monotonic() + min_wait_for_disk
+  slow_at = Clock.monotonic() + shutdown.time_for_last_batch
   tasks.cancel_when(
     () => _ = tray.work_finished.wait_until(max_wait_for_disk, () => Tray.has_receipt()),
     () => if ledger.hurried.wait_until(forever, () => Books.is_hurried()) {

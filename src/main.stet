@@ -5,7 +5,6 @@
 import cli
 import net
 import settings
-import shared_state
 import tasks
 import server/config
 import server/listener
@@ -17,12 +16,8 @@ import ./keeper
 import ./ledger { Books, Ledger }
 import ./relay { Shared }
 import ./scribe
+import ./shutdown
 import ./tray { Handover, Tray }
-
-// These have to add up to well inside the listeners' `shutdown_timeout`, so that clerks get their
-// answers. The first is for the host, and the second for the ledger's disk, if it's slow.
-const shutdown_grace = 2s
-const saving_grace = 800ms
 
 data Options is cli.Cli {
   catalog: cli.File,         // the JSON file that declares the host's questions and replies
@@ -67,24 +62,10 @@ fn serve_lines(options: Options, declared: Catalog) {
   if not has_listened { tasks.quit(1) }
 }
 
-// Runs until it's canceled, and takes the relay through a shutdown once the listeners begin one.
-fn watch_for_shutdown() {
-  while not listener.is_draining() {
-    if tasks.sleep(200ms) is not :woke { return }
-  }
-
-  shared_state.change(Shared, (relay, tx) => relay.enter(edit tx, :draining))
-  if tasks.sleep(shutdown_grace) is not :woke { return }
-  shared_state.change(Shared, (relay, tx) => relay.enter(edit tx, :closing))
-  if tasks.sleep(saving_grace) is not :woke { return }
-  Books.hurry()
-  _ = tasks.sleep(forever)
-}
-
 fn serve(options: Options, declared: Catalog) {
   _ = tasks.cancel_when(
     () => tasks.all(() => serve_lines(options, declared), () => serve_clerks(options, declared)),
-    watch_for_shutdown,
+    () => shutdown.watch(when_out_of_time: () => Books.hurry()),
   )
 }
 
