@@ -25,11 +25,9 @@ pub const options: listener.Options = listener.Options {
   limits: tasks.Limits { cpu: :per_slice(10s), memory: 4 << 20 },
 }
 
-// A clerk who asks the longest question takes more than the listener assumes. That only matters if
-// a ledger may be using the rest of the memory.
 pub const options_beside_ledger: listener.Options = listener.Options {
   ..options,
-  memory_per_connection: 32 << 10,
+  memory_per_connection: room.memory_per_clerk,
 }
 
 pub fn serve(

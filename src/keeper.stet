@@ -20,6 +20,7 @@ pub fn run(timeout: Duration, serve: fn()) {
   // A stalled disk blocks the thread that uses it, and this is the one that serves the clerks.
   claim never uses files
 
+  // `scribe.open` last looked before the final record, and before the doubt list was built.
   if not room.is_left_for_questions() { fail room.none_left() }
   tasks.cancel_when(() => tasks.cancel_when(serve, () => carry_out_all(timeout)), keep_saving)
   Tray.close(Books.begin_save())

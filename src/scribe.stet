@@ -69,6 +69,8 @@ fn work(folder: Path) {
   }
 }
 
+// This looks for room before each record, or a ledger that's far too large would run the process
+// out of memory before `keeper.run` could refuse it.
 fn open(folder: Path, edit book: Book) -> wal.Writer {
   var has_room = true
   var log = wal.open(folder, "ledger", record => {
