@@ -6,7 +6,7 @@ import tasks
 import server/listener
 import ./asking
 import ./catalog { Catalog, Request }
-import ./command { Command }
+import ./command
 import ./ledger { Books }
 import ./question { Outcome, Reason }
 import ./relay { Shared }
@@ -49,18 +49,18 @@ pub fn serve(
       and not (has_ledger and command.is_command(line))
   }
 
-  claim before obey(given: obeyed) {
+  claim before pass_on(_, ticket) {
     has_ledger
       and last listener.Connection.read_line returned line
-      and last read_command(catalog, line) returned some(obeyed)
+      and last submit(catalog, line) returned some(ticket)
   }
 
   // No well-formed command is refused, and no other line that the catalog allows.
-  claim never uses tell except [answer, obey, refuse, refuse_cut_short]
+  claim never uses tell except [answer, pass_on, refuse, refuse_cut_short]
   claim before refuse(_) {
     last listener.Connection.read_line returned line
       and if has_ledger and command.is_command(line) {
-        last read_command(catalog, line) returned none
+        last submit(catalog, line) returned none
       } else {
         catalog.request(line) is none
       }
@@ -78,8 +78,8 @@ pub fn serve(
     }
 
     is_command = has_ledger and command.is_command(line)
-    if is_command and read_command(catalog, line) is some(given) {
-      obey(edit connection, given)
+    if is_command and submit(catalog, line) is some(ticket) {
+      pass_on(edit connection, ticket)
     } else if not is_command and catalog.request(line) is some(request) {
       answer(edit connection, request, timeout)
     } else {
@@ -89,30 +89,6 @@ pub fn serve(
 
     is_first = false
   }
-}
-
-// A repeat needs no leave from the catalog, which may have changed since its reference was taken.
-fn read_command(catalog: Catalog, line: [u8]) -> Command? {
-  claim if command.parse(catalog, line) is some(given) { identical(result, some(given)) }
-
-  // Any other line is taken just if it's a repeat, and then it only asks for the outcome.
-  claim if command.parse(catalog, line) is none
-      and command.parse_once(line) is some((reference, words)) {
-    Books.is_taken_for(reference, words) called
-  }
-
-  claim if command.parse(catalog, line) is none {
-    if command.parse_once(line) is some((reference, words))
-        and Books.is_taken_for(reference, words) returned true {
-      result is some(:outcome(asked)) and asked == reference
-    } else {
-      result is none
-    }
-  }
-
-  if command.parse(catalog, line) is some(given) { return given }
-  (reference, words) = try command.parse_once(line)
-  if Books.is_taken_for(reference, words) { :outcome(reference) } else { none }
 }
 
 // A web page can make a browser call this port, with a booking behind its first line. The listener
@@ -148,21 +124,27 @@ fn answer(edit connection: listener.Connection, request: Request, timeout: Durat
   tell(edit connection, answer_line(outcome))
 }
 
-// This waits even if the clerk has gone, so there are never more changes under way than clerks.
-fn obey(edit connection: listener.Connection, given: Command) {
-  claim if succeeds { listener.Connection.send.calls.size == 1 }
-  claim if fails { fails :aborted }
-
-  // The command is given once, and the answer is the ledger's to that command.
+// Returns the command's ticket, or none if it's malformed or the ledger doesn't know its change.
+fn submit(catalog: Catalog, line: [u8]) -> Int? {
   claim Books.submit.calls.size <= 1
-  claim before Books.submit(submitted, _) { identical(submitted, given) }
-  claim before listener.Connection.send(_, line) {
-    last Books.submit returned number
-      and last Books.take_answer(number) returned some(answered)
-      and line == answer_line(answered)
+  claim before Books.submit(given, _) { identical(command.parse(catalog, line), some(given)) }
+  claim if command.parse(catalog, line) is none {
+    result is none
+  } else {
+    last Books.submit returned result
   }
 
-  ticket = Books.submit(given, refusal())
+  Books.submit(try command.parse(catalog, line), refusal())
+}
+
+// This waits even if the clerk has gone, so there are never more changes under way than clerks.
+fn pass_on(edit connection: listener.Connection, ticket: Int) {
+  claim if succeeds { listener.Connection.send.calls.size == 1 }
+  claim if fails { fails :aborted }
+  claim before listener.Connection.send(_, line) {
+    last Books.take_answer(ticket) returned some(answered) and line == answer_line(answered)
+  }
+
   _ = ledger.answer_to(ticket).wait_until(forever, () => Books.has_answer(ticket))
   outcome = Books.take_answer(ticket) else fail listener.EndReason.aborted
   tell(edit connection, answer_line(outcome))

@@ -9,8 +9,12 @@ pub type Reference = Text
   where 1 <= it.size <= max_reference_size
     and it.bytes.all(byte => byte is 'A'..='Z' | '0'..='9' | '-')
 
+// `request` is none unless the catalog allows these words as a change. They may still be a repeat
+// from before the catalog was changed, which only the ledger can tell.
+pub data Once { reference: Reference, words: List<u8>, request: Request? }
+
 pub type Command =
-  | once(Reference, Request)
+  | once(Once)
   | outcome(Reference)
   | doubt(Int)
   | checked(Reference)
@@ -22,9 +26,13 @@ pub fn is_command(line: [u8]) -> Bool {
 
 // Returns none unless the line is a well-formed command.
 pub fn parse(catalog: Catalog, line: [u8]) -> Command? {
-  if parse_once(line) is some((reference, words)) {
-    request = try catalog.request(words)
-    return if request.effect is :changes { :once(reference, request) } else { none }
+  // The catalog never makes a `RELAY ONCE` malformed.
+  claim if split_once(line) is some((reference, words)) {
+    result is some(:once(once)) and once.reference == reference and once.words == words
+  }
+
+  if split_once(line) is some((reference, words)) {
+    return :once(Once { reference, request: change_in(catalog, words), words })
   }
 
   match (try in_capitals(line)).words().list() {
@@ -36,8 +44,13 @@ pub fn parse(catalog: Catalog, line: [u8]) -> Command? {
   }
 }
 
-// Returns the reference and the words of a `RELAY ONCE`, whether or not the catalog allows them.
-pub fn parse_once(line: [u8]) -> (Reference, List<u8>)? {
+fn change_in(catalog: Catalog, words: [u8]) -> Request? {
+  request = try catalog.request(words)
+  if request.effect is :changes { request } else { none }
+}
+
+// Returns the reference and the words of a `RELAY ONCE`.
+fn split_once(line: [u8]) -> (Reference, List<u8>)? {
   text = try in_capitals(line)
   ["RELAY", "ONCE", word, ..] = text.words().list() else return none
   (try Reference.of(word), copy after_words(line, 3))

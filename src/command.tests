@@ -8,7 +8,9 @@ test "a line is a command just if its first word is RELAY" {
 }
 
 test "command words and references ignore case, and the request is kept as it was typed" {
-  expect parsed(" relay\tOnce  a-1 \t book  Ba1\tAnn ") == :once("A-1", request("book  Ba1\tAnn "))
+  words = "book  Ba1\tAnn "
+  expect parsed(" relay\tOnce  a-1 \t {words}")
+    == :once(Once { reference: "A-1", words: words.bytes, request: request(words) })
   expect parsed("Relay outcome a-1 ") == :outcome("A-1")
   expect parsed("Relay checked a-1") == :checked("A-1")
   expect parsed("Relay cancel a-1") == :cancel("A-1")
@@ -26,7 +28,7 @@ test "a reference has only ASCII letters, digits and hyphens" {
 }
 
 test "a command with a word wrong, missing or left over is malformed" {
-  rest = each("", "HELLO A1", "ONCE", "ONCE A1", "ONCE BOOK BA1 ANN", "OUTCOME", "OUTCOME A1 A2")
+  rest = each("", "HELLO A1", "ONCE", "OUTCOME", "OUTCOME A1 A2")
   expect parsed("RELAY {rest}") is none
   expect parsed("RELAY {each("DOUBT", "DOUBT 1 2", "CHECKED", "CHECKED A_1", "CHECKED A1 A2")}")
     is none
@@ -41,7 +43,9 @@ test "a place in the doubt list is any word of digits but zero" {
 
 test "only a change that the catalog allows can be asked for once" {
   text = each("STATUS BA1", "ECHO 1", "BOOK BA1", "BOOK BA1 MÜLLER", "RELAY ONCE A2 BOOK BA1 ANN")
-  expect parsed("RELAY ONCE A1 {text}") is none
+  expect parsed("RELAY ONCE A1 {text}") is some(:once(once)) and once.request is none
+  expect parsed("RELAY {each("ONCE A1", "ONCE BOOK BA1 ANN")}") is some(:once(short))
+    and short.request is none
 }
 
 test "a control character doesn't separate a command's words" {

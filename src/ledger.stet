@@ -5,7 +5,7 @@
 import tasks
 import ./book { Book, Event }
 import ./catalog { Request }
-import ./command { Command, Reference }
+import ./command { Command, Once, Reference }
 import ./doubts { Doubts }
 import ./ending { Ending }
 import ./question { Outcome, Reason }
@@ -27,7 +27,6 @@ pub fn cancel_of(reference: Reference) -> tasks.Notify { cancel_asked.derive_fro
 pub shared port Books = Ledger {
   submit,
   under_way,
-  is_taken_for,
   has_answer,
   take_answer,
   end,
@@ -120,12 +119,24 @@ pub fn Ledger.new(take book: Book) -> Ledger {
   Ledger { doubts: Doubts(book), book }
 }
 
-// Takes a command, and returns its ticket. With a `refusal`, no new reference is taken.
-pub fn Ledger.submit(edit self, command: Command, refusal: Reason?) -> Int {
+// Takes a command, and returns its ticket. With a `refusal`, no new reference is taken. Returns
+// none for a change that the catalog doesn't allow, unless it's a repeat.
+pub fn Ledger.submit(edit self, command: Command, refusal: Reason?) -> Int? {
+  claim (result is none)
+    == (command is :once(once) and once.request is none and not (old self).is_repeat(once))
+
+  // Whatever the catalog says, a repeat only asks for its reference's outcome.
+  claim if command is :once(once) and (old self).is_repeat(once) {
+    result is some(ticket)
+      and Ledger.give_outcome(_, ticket, once.reference) called
+      and Ledger.start never called
+  }
+
   @last_ticket += 1
   ticket = @last_ticket
   match command {
-    :once(reference, request) => @once(ticket, Change { reference, request }, refusal)
+    :once(once) if @is_repeat(once) => @give_outcome(ticket, once.reference)
+    :once(once) => @start(ticket, once.reference, try once.request, refusal)
     :outcome(reference) => @give_outcome(ticket, reference)
     :doubt(position) => @hold(ticket, :reply(@describe_doubt(position)))
     :checked(reference) => @check(ticket, reference)
@@ -139,26 +150,19 @@ pub fn Ledger.submit(edit self, command: Command, refusal: Reason?) -> Int {
 // The number of changes that have no outcome yet. Each has at least its own clerk's ticket waiting.
 pub fn Ledger.under_way(self) -> Size { @waiters.size }
 
-pub fn Ledger.is_taken_for(self, reference: Reference, request: [u8]) -> Bool {
-  @book.entries.get(reference) is some(entry) and entry.has_words_of(request)
+fn Ledger.is_repeat(self, once: Once) -> Bool {
+  @book.entries.get(once.reference) is some(entry) and entry.has_words_of(once.words)
 }
 
-fn Ledger.once(edit self, ticket: Int, change: Change, refusal: Reason?) {
-  if @book.entries.get(change.reference) is some(entry) {
-    if not entry.has_words_of(change.request.text) {
-      return @hold(ticket, :failed(:reference_in_use))
-    }
-  } else {
-    if @book.has_canceled(change.reference, change.request.text) {
-      return @hold(ticket, :failed(:canceled))
-    }
+// Takes the reference for a change that isn't a repeat, or else says why not.
+fn Ledger.start(edit self, ticket: Int, reference: Reference, request: Request, refusal: Reason?) {
+  if @book.entries.has(reference) { return @hold(ticket, :failed(:reference_in_use)) }
+  if @book.has_canceled(reference, request.text) { return @hold(ticket, :failed(:canceled)) }
+  if refusal is some(reason) { return @hold(ticket, :failed(reason)) }
 
-    if refusal is some(reason) { return @hold(ticket, :failed(reason)) }
-    @apply(:taken(change.reference, change.request.text))
-    @next.writes.push(:take_reference(change))
-  }
-
-  @give_outcome(ticket, change.reference)
+  @apply(:taken(reference, request.text))
+  @next.writes.push(:take_reference(Change { reference, request }))
+  @give_outcome(ticket, reference)
 }
 
 fn Ledger.give_outcome(edit self, ticket: Int, reference: Reference) {

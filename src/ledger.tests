@@ -1,12 +1,11 @@
 import ./ending { ok_canceled }
 import ./helpers { airline }
 
-fn Ledger.give(edit self, words: Str) -> Int {
-  @submit(
-    command.parse(airline(), "RELAY {words}") else panic("a malformed command"),
-    refusal: none,
-  )
+fn Ledger.try_give(edit self, words: Str) -> Int? {
+  @submit(try command.parse(airline(), "RELAY {words}"), refusal: none)
 }
+
+fn Ledger.give(edit self, words: Str) -> Int { @try_give(words) else panic("an unknown command") }
 
 fn Ledger.save(edit self) -> List<Event> {
   events = @begin_save()
@@ -29,6 +28,13 @@ test "a change is cleared once, and only after its reference is saved" {
   expect ledger.take_cleared() is none
   ledger.end_save(Receipt { accepted: 1, is_synced: true })
   expect ledger.take_cleared()?.reference == "A1" and ledger.take_cleared() is none
+}
+
+test "a line that isn't a change in the catalog is refused, and leaves no work" {
+  var ledger = Ledger(Book())
+  if each(false, true) { _ = ledger.answer("ONCE A1 BOOK BA1 ANN") }
+  expect ledger.try_give(each("ONCE A1", "ONCE BOOK BA1 ANN", "ONCE A1 STATUS BA1")) is none
+  expect not ledger.has_work()
 }
 
 test "nobody is told an outcome until it's saved" {
