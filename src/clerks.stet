@@ -6,9 +6,8 @@ import tasks
 import server/listener
 import ./asking
 import ./catalog { Catalog, Request }
-import ./command
-import ./ledger { Books }
-import ./question { Outcome, Reason }
+import ./desk { Desk, Handled, NoLedger, WithLedger }
+import ./question { Outcome }
 import ./relay { Shared }
 import ./room
 import ./shape
@@ -30,11 +29,16 @@ pub const options_beside_ledger: listener.Options = listener.Options {
   memory_per_connection: room.memory_per_clerk,
 }
 
+spec fn was_handled(catalog: Catalog, line: [u8], handled: Handled) -> Bool {
+  last WithLedger.handle(_, catalog, line) returned handled
+    or last NoLedger.handle(_, catalog, line) returned handled
+}
+
 pub fn serve(
   edit connection: listener.Connection,
   catalog: Catalog,
   timeout: Duration,
-  has_ledger: Bool,
+  desk: any Desk,
 ) {
   // Each line is answered once before the next is read, and is asked as the catalog reads it.
   claim before listener.Connection.read_line(_, _) {
@@ -46,24 +50,26 @@ pub fn serve(
   claim before answer(request: asked) {
     last listener.Connection.read_line returned line
       and identical(catalog.request(line), some(asked))
-      and not (has_ledger and command.is_command(line))
+      and was_handled(catalog, line, :not_a_command)
   }
 
-  claim before pass_on(_, ticket) {
-    has_ledger
-      and last listener.Connection.read_line returned line
-      and last submit(catalog, line) returned some(ticket)
+  // The desk gets each line once at most, and a command's answer is the desk's to that line.
+  claim before WithLedger.handle(_, _, handled) {
+    last listener.Connection.read_line returned handled
+      and WithLedger.handle.calls.size < listener.Connection.read_line.calls.size
   }
 
-  // No well-formed command is refused, and no other line that the catalog allows.
+  claim before pass_on(_, outcome) {
+    last listener.Connection.read_line returned line
+      and was_handled(catalog, line, :answered(outcome))
+  }
+
+  // No command is refused unless the desk says so, and no other line that the catalog allows.
   claim never uses tell except [answer, pass_on, refuse, refuse_cut_short]
   claim before refuse(_) {
     last listener.Connection.read_line returned line
-      and if has_ledger and command.is_command(line) {
-        last submit(catalog, line) returned none
-      } else {
-        catalog.request(line) is none
-      }
+      and (was_handled(catalog, line, :unknown)
+        or (was_handled(catalog, line, :not_a_command) and catalog.request(line) is none))
   }
 
   // Only text that's left when the clerk has stopped sending is said to be cut short.
@@ -71,20 +77,22 @@ pub fn serve(
 
   var is_first = true
   loop {
+    invariant WithLedger.handle.calls.size <= listener.Connection.read_line.calls.size
+
     connection.mark_idle()
     line = connection.read_line(max_question_size) catch :closed {
       if connection.buffered_size() > 0 { refuse_cut_short(edit connection) }
       return
     }
 
-    is_command = has_ledger and command.is_command(line)
-    if is_command and submit(catalog, line) is some(ticket) {
-      pass_on(edit connection, ticket)
-    } else if not is_command and catalog.request(line) is some(request) {
-      answer(edit connection, request, timeout)
-    } else {
-      refuse(edit connection)
-      if is_first and is_another_protocol(line) { return }
+    match desk.handle(catalog, line) {
+      :answered(outcome) => pass_on(edit connection, outcome)
+      :not_a_command if catalog.request(line) is some(request) =>
+        answer(edit connection, request, timeout)
+      :not_a_command | :unknown => {
+        refuse(edit connection)
+        if is_first and is_another_protocol(line) { return }
+      }
     }
 
     is_first = false
@@ -124,36 +132,12 @@ fn answer(edit connection: listener.Connection, request: Request, timeout: Durat
   tell(edit connection, answer_line(outcome))
 }
 
-// Returns the command's ticket, or none if it's malformed or the ledger doesn't know its change.
-fn submit(catalog: Catalog, line: [u8]) -> Int? {
-  claim Books.submit.calls.size <= 1
-  claim before Books.submit(given, _) { identical(command.parse(catalog, line), some(given)) }
-  claim if command.parse(catalog, line) is none {
-    result is none
-  } else {
-    last Books.submit returned result
-  }
-
-  Books.submit(try command.parse(catalog, line), refusal())
-}
-
-// This waits even if the clerk has gone, so there are never more changes under way than clerks.
-fn pass_on(edit connection: listener.Connection, ticket: Int) {
+fn pass_on(edit connection: listener.Connection, outcome: Outcome) {
   claim if succeeds { listener.Connection.send.calls.size == 1 }
   claim if fails { fails :aborted }
-  claim before listener.Connection.send(_, line) {
-    last Books.take_answer(ticket) returned some(answered) and line == answer_line(answered)
-  }
+  claim before listener.Connection.send(_, line) { line == answer_line(outcome) }
 
-  _ = ledger.answer_to(ticket).wait_until(forever, () => Books.has_answer(ticket))
-  outcome = Books.take_answer(ticket) else fail listener.EndReason.aborted
   tell(edit connection, answer_line(outcome))
-}
-
-// Why a new reference can't be taken now, if it can't.
-fn refusal() -> Reason? {
-  if listener.is_draining() { return :stopping }
-  if room.is_left_for_reference(Books.under_way()) { none } else { :ledger }
 }
 
 // Sends at once, so that an answer isn't held up by the next question, or overtaken by a goodbye.

@@ -8,9 +8,9 @@ import settings
 import tasks
 import server/config
 import server/listener
-import ./book { Book }
 import ./catalog { Catalog, CatalogFile }
 import ./clerks
+import ./desk { Desk, NoLedger, WithLedger }
 import ./host_lines
 import ./keeper
 import ./ledger { Books, Ledger }
@@ -32,18 +32,13 @@ fn load_catalog(file: cli.File) -> Catalog {
   catalog.compile(declared) catch e { fail config.exit_error(2, "{e}") }
 }
 
-fn serve_clerks(options: Options, declared: Catalog) {
+fn serve_clerks(options: Options, declared: Catalog, desk: any Desk) {
   has_listened = listener.serve(
     options.clerks.host,
     options.clerks.port,
     if options.ledger is none { clerks.options } else { clerks.options_beside_ledger },
     port => Console.line("clerks connect to {options.clerks.line_with_port(port)}"),
-    connection => clerks.serve(
-      edit connection,
-      declared,
-      options.timeout,
-      has_ledger: options.ledger is not none,
-    ),
+    connection => clerks.serve(edit connection, declared, options.timeout, desk),
     clerks.send_goodbye,
   )
   if not has_listened { tasks.quit(1) }
@@ -62,10 +57,13 @@ fn serve_lines(options: Options, declared: Catalog) {
   if not has_listened { tasks.quit(1) }
 }
 
-fn serve(options: Options, declared: Catalog) {
+fn serve(options: Options, declared: Catalog, desk: any Desk) {
   _ = tasks.cancel_when(
-    () => tasks.all(() => serve_lines(options, declared), () => serve_clerks(options, declared)),
-    () => shutdown.watch(when_out_of_time: () => Books.hurry()),
+    () => tasks.all(
+      () => serve_lines(options, declared),
+      () => serve_clerks(options, declared, desk),
+    ),
+    () => shutdown.watch(when_out_of_time: () => desk.run_out_of_time()),
   )
 }
 
@@ -82,11 +80,13 @@ fn main() {
       with Tray = Handover() {
         scribe.run(folder.path(), book => {
           // allow(per-core-state): Only the main thread runs this.
-          with Books = Ledger(book) { keeper.run(options.timeout, () => serve(options, declared)) }
+          with Books = Ledger(book) {
+            keeper.run(options.timeout, () => serve(options, declared, WithLedger {}))
+          }
         })
       }
     } else {
-      with Books = Ledger(Book()) { serve(options, declared) }  // No command will reach it.
+      serve(options, declared, NoLedger {})
     }
   }
 }
