@@ -12,6 +12,9 @@ pub fn FakeHost.new(seed: Int, trouble_percent: Int) -> FakeHost {
   FakeHost { rng: random.new(seed), trouble_percent }
 }
 
+// Forgets all bookings, and from now on makes this much trouble.
+pub fn FakeHost.start_over(edit self, trouble_percent: Int) { self = FakeHost(1, trouble_percent) }
+
 pub fn FakeHost.times_booked(self, name: Str) -> Int { @bookings.get(name) else 0 }
 
 // What the host does about one request, in this order.
@@ -40,7 +43,7 @@ pub fn FakeHost.respond(edit self, request: Str) -> Response {
   }
 }
 
-pub shared port Host = FakeHost { respond, times_booked }
+pub shared port Host = FakeHost { respond, times_booked, start_over }
 
 // Keeps one line dialed in to the relay until it's canceled. A late reply is `delay` late.
 pub fn keep_line(host: net.Host, port: net.Port, delay: Duration) {

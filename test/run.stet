@@ -1,13 +1,27 @@
 // Runs the built relay on real sockets, with many clerks and questions of the largest size. The
 // host is first sound, and then unreliable. It also has clerks leave in ways that a scene can't,
 // fills the relay, and kills one that has a large ledger.
-import net
 import tasks
-import server/listener
 import ../demo/fake_host { FakeHost, Host, true_reply }
-import ./harness { check_answers, with_relay }
+import ./harness {
+  Caller, Dialing, Setup, beside_host, check_answers, connect_clerk, largest_question, with_relay,
+}
 
-const largest_question = 1024
+// Calls `play` with a new relay, and a host that has booked nothing.
+fn afresh<E>(
+  setup: Setup = Setup {},
+  dialing: Dialing = Dialing {},
+  trouble_percent: Int = 0,
+  play: concurrent fn() fails E,
+) {
+  Host.start_over(trouble_percent)
+  with_relay(setup, () => beside_host(dialing, play))
+}
+
+fn check_booked(name: Str, expected: Int) {
+  times = Host.times_booked(name)
+  if times != expected { panic("{name} was booked {times} times, and not {expected}") }
+}
 
 data Exchange { question: Text, answer: Text }
 
@@ -20,13 +34,11 @@ fn question_for(clerk: Int, turn: Int) -> Text {
   }
 }
 
-fn play_clerk(port: net.Port, clerk: Int, turns: Int) -> List<Exchange> {
-  socket = net.connect("127.0.0.1", port)
-  var connection = listener.wrap_outgoing(socket.id(), 60s)
+fn play_clerk(number: Int, turns: Int) -> List<Exchange> {
+  var clerk = connect_clerk()
   List.filled_by(turns, turn => {
-    question = question_for(clerk, turn)
-    connection.send("{question}\n")
-    Exchange { question, answer: connection.read_line(2048).utf8_lossy() }
+    question = question_for(number, turn)
+    Exchange { answer: clerk.ask(question), question }
   })
 }
 
@@ -48,40 +60,26 @@ fn check(exchange: Exchange) -> Bool {
   is_reply
 }
 
-// Returns the number of questions that got a reply.
-fn run_relay(timeout: Duration, trouble_percent: Int, clerks: Int, turns: Int) -> Int {
-  var replies = 0
-  with Host = FakeHost(1, trouble_percent) {
-    with_relay(timeout, (port, line_port) => {
-      started = Clock.monotonic()
-      exchanges = tasks.cancel_when(
-        () => tasks.map_index(clerks, clerk => play_clerk(port, clerk, turns)),
-        () => tasks.each_index(4, _ => fake_host.keep_line("127.0.0.1", line_port, timeout / 2)),
-      )
-      replies = exchanges.sum(each => each.count(exchange => check(exchange)))
-      Log.line("{replies} replies to {clerks * turns} questions in {Clock.monotonic() - started}")
-    })
-  }
-
-  replies
+fn check_load(timeout: Duration, trouble_percent: Int, clerks: Int, turns: Int, min_replies: Int) {
+  afresh(Setup { timeout }, Dialing { lines: 4, late_by: timeout / 2 }, trouble_percent, () => {
+    started = Clock.monotonic()
+    exchanges = tasks.map_index(clerks, clerk => play_clerk(clerk, turns))
+    replies = exchanges.sum(each => each.count(exchange => check(exchange)))
+    Log.line("{replies} replies to {clerks * turns} questions in {Clock.monotonic() - started}")
+    if replies < min_replies { panic("fewer than {min_replies} questions got a reply") }
+  })
 }
 
 // How a clerk leaves while their booking waits for a line. `blank_lines` follow the booking.
 data Leaving { blank_lines: Size, half_closes: Bool, resets: Bool }
 
-fn book_and_leave(port: net.Port, name: Str, leaving: Leaving) -> Text? {
-  socket = net.connect("127.0.0.1", port)
-  socket.add("BOOK BA1 {name}\n{"\n".repeat(leaving.blank_lines)}")
-  if leaving.half_closes { Net.shutdown(socket) }
+fn book_and_leave(name: Str, leaving: Leaving) -> Text? {
+  var clerk = connect_clerk()
+  clerk.write("BOOK BA1 {name}\n{"\n".repeat(leaving.blank_lines)}")
+  if leaving.half_closes { clerk.close_sending_side() }
   _ = tasks.sleep(200ms)
-  if leaving.resets {
-    net.reset(socket)
-    return none
-  }
-
-  var connection = listener.wrap_outgoing(socket.id(), 60s)
-  answer = connection.read_line(2048).utf8_lossy()
-  net.reset(socket)
+  answer = if leaving.resets { none } else { some(clerk.read_line()) }
+  clerk.reset()
   answer
 }
 
@@ -95,129 +93,88 @@ fn check_clerks_who_leave() {
     }
   }
 
-  with Host = FakeHost(1, 0) {
-    with_relay(30s, (port, line_port) => {
-      answers = tasks.cancel_when(
-        () => tasks.map_index(ways.size, at => book_and_leave(port, "PAX{at}", ways[at])),
-        () => {
-          _ = tasks.sleep(1s)
-          fake_host.keep_line("127.0.0.1", line_port, 0s)
-        },
-      )
-
-      for at, way in ways {
-        times = Host.times_booked("PAX{at}")
-        is_right = if way.resets {
-          times == 0
-        } else {
-          times == 1 and answers[at] == "OK BOOKED PAX{at}"
-        }
-
-        if not is_right {
-          panic("{way} was booked {times} times, and got {answers[at] else "-"}")
-        }
+  afresh(dialing: Dialing { after: 1s }, () => {
+    answers = tasks.map_index(ways.size, at => book_and_leave("PAX{at}", ways[at]))
+    for at, way in ways {
+      times = Host.times_booked("PAX{at}")
+      is_right = if way.resets {
+        times == 0
+      } else {
+        times == 1 and answers[at] == "OK BOOKED PAX{at}"
       }
-    })
-  }
+
+      if not is_right {
+        panic("{way} was booked {times} times, and got {answers[at] else "-"}")
+      }
+    }
+  })
 }
 
 // Wherever a clerk's input stops, each whole line gets its answer, and any rest is cut short.
-fn check_every_cut(port: net.Port) {
+fn check_every_cut() {
   lines = ["SEATS BA42\r\n", " \n", "BOOK BA117 SMITH\n"]
   answers = ["OK 42 SEATS\n", "FAILED unknown_question\n", "OK BOOKED SMITH\n"]
   for at, line in lines {
     sent = lines[..at].join("")
     answered = answers[..at].join("")
-    check_answers(port, sent, answered)
+    check_answers(sent, answered)
     for size in 1..line.size {
-      check_answers(port, sent + line.first_bytes(size), "{answered}FAILED cut_short\n")
+      check_answers(sent + line.first_bytes(size), "{answered}FAILED cut_short\n")
     }
   }
 }
 
 fn check_last_lines() {
-  with Host = FakeHost(1, 0) {
-    with_relay(30s, (port, line_port) => {
-      tasks.cancel_when(
-        () => {
-          check_answers(port, "SEATS BA42\nBOOK BA117 SMI", "OK 42 SEATS\nFAILED cut_short\n")
-          check_every_cut(port)
-          check_answers(port, "STATUS ".pad_end(largest_question, 'X'), "FAILED cut_short\n")
-          check_answers(port, "POST / HTTP/1.1\r\n\r\nBOOK BA117 SMITH", "")
-        },
-        () => fake_host.keep_line("127.0.0.1", line_port, 0s),
-      )
-
-      for name in ["S", "SM", "SMI", "SMIT", "SMITH"] {
-        if Host.times_booked(name) > 0 { panic("{name} was cut short, and booked") }
-      }
-    })
-  }
+  afresh(() => {
+    check_answers("SEATS BA42\nBOOK BA117 SMI", "OK 42 SEATS\nFAILED cut_short\n")
+    check_every_cut()
+    check_answers("STATUS ".pad_end(largest_question, 'X'), "FAILED cut_short\n")
+    check_answers("POST / HTTP/1.1\r\n\r\nBOOK BA117 SMITH", "")
+    for name in ["S", "SM", "SMI", "SMIT", "SMITH"] { check_booked(name, 0) }
+  })
 }
 
 // More clerks book than the relay has room for, and only then does a line dial in.
 fn check_full_relay() {
-  with Host = FakeHost(1, 0) {
-    with_relay(30s, limit: "ulimit -n 256", (port, line_port) => {
-      exchanges = tasks.cancel_when(
-        () => tasks.map_index(120, clerk => play_clerk(port, clerk, turns: 1)[0]),
-        () => {
-          _ = tasks.sleep(1s)
-          fake_host.keep_line("127.0.0.1", line_port, 0s)
-        },
-      )
+  afresh(Setup { max_files: 256 }, Dialing { after: 1s }, () => {
+    exchanges = tasks.map_index(120, clerk => play_clerk(clerk, turns: 1)[0])
+    replies = exchanges.count(exchange => check(exchange))
+    refusals = exchanges.count(exchange => exchange.answer == "FAILED busy")
+    if replies == 0 or refusals == 0 or replies + refusals != exchanges.size {
+      panic("a full relay gave {replies} replies and {refusals} refusals")
+    }
+  })
+}
 
-      replies = exchanges.count(exchange => check(exchange))
-      refusals = exchanges.count(exchange => exchange.answer == "FAILED busy")
-      if replies == 0 or refusals == 0 or replies + refusals != exchanges.size {
-        panic("a full relay gave {replies} replies and {refusals} refusals")
-      }
-    })
-  }
+fn book_under_reference_and_reset() {
+  clerk = connect_clerk()
+  clerk.write("RELAY ONCE A1 BOOK BA117 ANN\n")
+  _ = tasks.sleep(500ms)
+  clerk.reset()
 }
 
 // A reset doesn't withdraw a change that has a reference, and all who ask about it get its answer.
 fn check_reset_with_reference() {
-  with Host = FakeHost(1, 0) {
-    with_relay(30s, options: "--ledger=reset", (port, line_port) => {
-      socket = net.connect("127.0.0.1", port)
-      socket.add("RELAY ONCE A1 BOOK BA117 ANN\n")
-      _ = tasks.sleep(500ms)
-      net.reset(socket)
-      _ = tasks.cancel_when(
-        () => tasks.map_index(20, clerk => {
-          _ = tasks.sleep(if clerk < 10 { 500ms } else { 700ms })
-          words = if clerk < 10 { "OUTCOME A1" } else { "ONCE A1 BOOK BA117 ANN" }
-          check_answers(port, "RELAY {words}\n", "OK BOOKED ANN\n")
-        }),
-        () => {
-          _ = tasks.sleep(1s)
-          fake_host.keep_line("127.0.0.1", line_port, 0s)
-        },
-      )
-
-      if Host.times_booked("ANN") != 1 { panic("a reference didn't book once") }
+  afresh(Setup { ledger: "reset" }, Dialing { after: 1500ms }, () => {
+    book_under_reference_and_reset()
+    tasks.each_index(20, clerk => {
+      _ = tasks.sleep(if clerk < 10 { 500ms } else { 700ms })
+      words = if clerk < 10 { "OUTCOME A1" } else { "ONCE A1 BOOK BA117 ANN" }
+      check_answers("RELAY {words}\n", "OK BOOKED ANN\n")
     })
-  }
+
+    check_booked("ANN", 1)
+  })
 }
 
 // Another connection can still call that change off.
 fn check_cancel_after_reset() {
-  with Host = FakeHost(1, 0) {
-    with_relay(30s, options: "--ledger=cancel", (port, line_port) => {
-      socket = net.connect("127.0.0.1", port)
-      socket.add("RELAY ONCE A1 BOOK BA117 ANN\n")
-      _ = tasks.sleep(500ms)
-      net.reset(socket)
-      check_answers(port, "RELAY CANCEL A1\n".repeat(2), "OK CANCELED\nFAILED not_sent\n")
-      tasks.cancel_when(
-        () => check_answers(port, "SEATS BA42\n", "OK 42 SEATS\n"),  // This would queue behind it.
-        () => fake_host.keep_line("127.0.0.1", line_port, 0s),
-      )
-
-      if Host.times_booked("ANN") != 0 { panic("a canceled change was sent") }
-    })
-  }
+  afresh(Setup { ledger: "cancel" }, Dialing { after: forever }, () => {
+    book_under_reference_and_reset()
+    check_answers("RELAY CANCEL A1\n".repeat(2), "OK CANCELED\nFAILED not_sent\n")
+    beside_host(() => check_answers("SEATS BA42\n", "OK 42 SEATS\n"))  // It would queue behind Ann.
+    check_booked("ANN", 0)
+  })
 }
 
 // The longest reference, and a name that makes the longest line of `once(serial)`.
@@ -226,67 +183,52 @@ fn reference_of(serial: Int) -> Text { serial.zero_pad(32) }
 fn name_of(serial: Int) -> Text { "PAX{serial}".pad_end(largest_question - 53, 'X') }
 
 fn once(serial: Int) -> Text {
-  "RELAY ONCE {reference_of(serial)} BOOK BA1 {name_of(serial)}\n"
+  "RELAY ONCE {reference_of(serial)} BOOK BA1 {name_of(serial)}"
 }
 
 // Has 200 clerks book under this many references. Returns how many got `FAILED ledger`.
-fn book_many(port: net.Port, line_port: net.Port, count: Int) -> Int {
+fn book_many(count: Int) -> Int {
   tasks
-    .cancel_when(
-      () => tasks.map_index(200, clerk => {
-        socket = net.connect("127.0.0.1", port)
-        var connection = listener.wrap_outgoing(socket.id(), 60s), refusals = 0
-        for serial in clerk..count by 200 {
-          connection.send(once(serial))
-          answer = connection.read_line(2048).utf8_lossy()
-          if answer == "FAILED ledger" {
-            refusals += 1
-          } else if answer != "OK BOOKED {name_of(serial)}" {
-            panic("reference {serial} got {answer}")
-          }
-
-          if Host.times_booked(name_of(serial)) != if answer == "FAILED ledger" { 0 } else { 1 } {
-            panic("reference {serial} was booked the wrong number of times")
-          }
+    .map_index(200, first => {
+      var clerk = connect_clerk(), refusals = 0
+      for serial in first..count by 200 {
+        answer = clerk.ask(once(serial))
+        if answer == "FAILED ledger" {
+          refusals += 1
+        } else if answer != "OK BOOKED {name_of(serial)}" {
+          panic("reference {serial} got {answer}")
         }
 
-        refusals
-      }),
-      () => tasks.each_index(4, _ => fake_host.keep_line("127.0.0.1", line_port, 0s)),
-    )
+        check_booked(name_of(serial), if answer == "FAILED ledger" { 0 } else { 1 })
+      }
+
+      refusals
+    })
     .sum()
 }
 
 fn check_large_ledger() {
-  with Host = FakeHost(1, 0) {
-    with_relay(30s, options: "--ledger=large", is_killed: true, (port, line_port) => {
-      if book_many(port, line_port, 100_000) > 0 { panic("a reference wasn't saved") }
-    })
+  dialing = Dialing { lines: 4 }
+  afresh(Setup { ledger: "large", is_killed: true }, dialing, () => {
+    if book_many(100_000) > 0 { panic("a reference wasn't saved") }
+  })
 
-    started = Clock.monotonic()
-    with_relay(30s, options: "--ledger=large", (port, line_port) => {
-      if Clock.monotonic() - started > 10s { panic("a large ledger took too long to open") }
-      if book_many(port, line_port, 100_000) > 0 { panic("a reference was lost") }
-    })
-  }
+  started = Clock.monotonic()
+  with_relay(Setup { ledger: "large" }, () => {
+    if Clock.monotonic() - started > 10s { panic("a large ledger took too long to open") }
+    if beside_host(dialing, () => book_many(100_000)) > 0 { panic("a reference was lost") }
+  })
 }
 
 // Has a clerk book, and cancels that from a second connection as soon as its reference is taken.
 // Returns whether it was called off.
-fn book_and_cancel(
-  edit booker: listener.Connection,
-  edit canceler: listener.Connection,
-  serial: Int,
-) -> Bool {
+fn book_and_cancel(edit booker: Caller, edit canceler: Caller, serial: Int) -> Bool {
   booker.send(once(serial))
   booker.flush()
   var said = "FAILED not_sent"
-  while said == "FAILED not_sent" {
-    canceler.send("RELAY CANCEL {reference_of(serial)}\n")
-    said = canceler.read_line(2048).utf8_lossy()
-  }
+  while said == "FAILED not_sent" { said = canceler.ask("RELAY CANCEL {reference_of(serial)}") }
 
-  answer = booker.read_line(2048).utf8_lossy()
+  answer = booker.read_line()
   if said == "OK CANCELED" and answer == "FAILED canceled" { return true }
   if said == "FAILED too_late" and answer == "OK BOOKED {name_of(serial)}" { return false }
   panic("reference {serial} got {answer}, and its cancel got {said}")
@@ -294,66 +236,40 @@ fn book_and_cancel(
 
 // 200 clerks cancel bookings of the largest size, while two lines take what they can.
 fn check_many_cancels() {
-  with Host = FakeHost(1, 0) {
-    with_relay(30s, options: "--ledger=cancels", (port, line_port) => {
-      by_clerk = tasks.cancel_when(
-        () => tasks.map_index(200, clerk => {
-          (first, second) = (net.connect("127.0.0.1", port), net.connect("127.0.0.1", port))
-          var booker = listener.wrap_outgoing(first.id(), 60s)
-          var canceler = listener.wrap_outgoing(second.id(), 60s)
-          List.filled_by(50, turn => book_and_cancel(edit booker, edit canceler, clerk * 50 + turn))
-        }),
-        () => tasks.each_index(2, _ => fake_host.keep_line("127.0.0.1", line_port, 0s)),
-      )
-
-      were_canceled = by_clerk.flat_map(each => copy each)
-      for serial, was_canceled in were_canceled {
-        if Host.times_booked(name_of(serial)) != if was_canceled { 0 } else { 1 } {
-          panic("reference {serial} was booked the wrong number of times")
-        }
-      }
-
-      Log.line("{were_canceled.count(each => each)} of {were_canceled.size} cancels were in time")
+  afresh(Setup { ledger: "cancels" }, Dialing { lines: 2 }, () => {
+    by_clerk = tasks.map_index(200, clerk => {
+      var booker = connect_clerk(), canceler = connect_clerk()
+      List.filled_by(50, turn => book_and_cancel(edit booker, edit canceler, clerk * 50 + turn))
     })
-  }
+
+    were_canceled = by_clerk.flat_map(each => copy each)
+    for serial, was_canceled in were_canceled {
+      check_booked(name_of(serial), if was_canceled { 0 } else { 1 })
+    }
+
+    Log.line("{were_canceled.count(each => each)} of {were_canceled.size} cancels were in time")
+  })
 }
 
 // A ledger that has outgrown the relay's memory takes no more references, and stops nothing else.
 fn check_ledger_without_room() {
-  with Host = FakeHost(1, 0) {
-    with_relay(
-      30s,
-      limit: "export STET_MEMORY=100M",
-      options: "--ledger=full",
-      (port, line_port) => {
-        if book_many(port, line_port, 50_000) == 0 { panic("the ledger didn't fill") }
-        tasks.cancel_when(
-          () => check_answers(
-            port,
-            "SEATS BA42\n{once(0)}",
-            "OK 42 SEATS\nOK BOOKED {name_of(0)}\n",
-          ),
-          () => fake_host.keep_line("127.0.0.1", line_port, 0s),
-        )
-      },
-    )
-  }
+  afresh(Setup { ledger: "full", megabytes: 100 }, Dialing { lines: 4 }, () => {
+    if book_many(50_000) == 0 { panic("the ledger didn't fill") }
+    check_answers("SEATS BA42\n{once(0)}\n", "OK 42 SEATS\nOK BOOKED {name_of(0)}\n")
+  })
 }
 
 fn main() {
-  check_clerks_who_leave()
-  check_last_lines()
-  check_full_relay()
-  check_reset_with_reference()
-  check_cancel_after_reset()
-  check_many_cancels()
-  check_large_ledger()
-  check_ledger_without_room()
-  if run_relay(30s, trouble_percent: 0, clerks: 400, turns: 100) != 40_000 {
-    panic("a sound host's reply was lost")
-  }
-
-  if run_relay(1s, trouble_percent: 10, clerks: 40, turns: 25) < 500 {
-    panic("the relay didn't recover")
+  with Host = FakeHost(1, 0) {
+    check_clerks_who_leave()
+    check_last_lines()
+    check_full_relay()
+    check_reset_with_reference()
+    check_cancel_after_reset()
+    check_many_cancels()
+    check_large_ledger()
+    check_ledger_without_room()
+    check_load(30s, trouble_percent: 0, clerks: 400, turns: 100, min_replies: 40_000)
+    check_load(1s, trouble_percent: 10, clerks: 40, turns: 25, min_replies: 500)
   }
 }
