@@ -2,7 +2,7 @@
 // book grows in jumps, so each way of filling it is tried under several limits.
 import exec
 import tasks
-import ../demo/fake_host { true_reply }
+import ../demo/fake_host { FakeHost, Host, true_reply }
 import ./harness {
   Setup, check_answers, connect_clerk, dial_line, largest_question, largest_reply, relay_command,
   try_relay, with_relay,
@@ -19,6 +19,10 @@ table Filling | flight: Str | name_size: Size | clerks: Size {
 
 fn Filling.passenger(self) -> Text { "SMITH".pad_end(@name_size, 'X') }
 
+fn Filling.once(self, reference: Str) -> Text {
+  "RELAY ONCE {reference} BOOK {@flight} {@passenger()}"
+}
+
 fn Filling.answer(self) -> Text {
   match self {
     :short | :long_words => "OK BOOKED {@passenger()}"
@@ -34,10 +38,11 @@ fn play_line() {
   {
     loop {
       request = line.read_line()
+      response = Host.respond(request)
       match request.words().list() {
         ["BOOK", "SKIP", _] => {}
         ["BOOK", "LONG", _] => line.send("BOOKED ".pad_end(largest_reply, 'X'))
-        else => line.send(true_reply(request))
+        else => line.send(response.text.trim_end())
       }
     }
   } catch _ {
@@ -50,7 +55,7 @@ fn book_until_refused<E>(clerk: Int, filling: Filling, book: fn(Str, Str) -> Tex
   var taken = 0
   loop {
     reference = "R{clerk}-{taken + 1}"
-    answer = book(reference, "RELAY ONCE {reference} BOOK {filling.flight} {filling.passenger()}")
+    answer = book(reference, filling.once(reference))
     if answer == "FAILED ledger" { return taken }
     if answer != filling.answer() { panic("reference {reference} got {answer}") }
     taken += 1
@@ -96,6 +101,21 @@ fn check_other_questions(filling: Filling, taken: [Int]) {
   )
 }
 
+// A repeat is still answered, and the host has had one change for each reference that wasn't
+// refused or canceled.
+fn check_repeat(filling: Filling, taken: [Int]) {
+  clerk = taken.find_where(count => count > 0) else panic("no reference was taken")
+  tasks.cancel_when(
+    () => check_answers("{filling.once("R{clerk}-1")}\n", "{filling.answer()}\n"),
+    play_line,
+  )
+
+  booked = Host.times_booked(filling.passenger())
+  if booked != if filling is :canceled { 0 } else { taken.sum() } {
+    panic("{taken.sum()} references made {booked} bookings ({filling.name})")
+  }
+}
+
 // More clerks connect than the relay has room for, and then all ask the longest question at once.
 fn check_crowd(megabytes: Int) {
   question = "STATUS ".pad_end(largest_question, 'X')
@@ -114,7 +134,7 @@ fn check_crowd(megabytes: Int) {
 
   replies = answers.count(answer => answer == "OK {true_reply(question)}")
   refusals = answers.count(answer => answer == "FAILED busy")
-  if replies < 12 * megabytes or replies + refusals != answers.size {
+  if replies < min(12 * megabytes, answers.size) or replies + refusals != answers.size {
     panic("a crowd of {answers.size} got {replies} replies and {refusals} refusals")
   }
 }
@@ -125,11 +145,13 @@ fn setup_of(filling: Filling, megabytes: Int) -> Setup {
 
 // Fills a ledger, and starts on it again after a kill and after a shutdown.
 fn check_full_ledger(filling: Filling, megabytes: Int) -> List<Int> {
+  Host.start_over(trouble_percent: 0)
   var taken = List<Int>()
   for run in 0..3 {
     with_relay(Setup { ..setup_of(filling, megabytes), is_killed: run == 0 }, () => {
       if run == 0 { taken = fill(filling) }
       check_other_questions(filling, taken)
+      check_repeat(filling, taken)
       if run == 1 { check_crowd(megabytes) }
     })
   }
@@ -159,11 +181,14 @@ fn check_lowered_limits(filling: Filling, megabytes: Int) {
 }
 
 fn main() {
-  for filling in Filling.all {
-    for megabytes in [16, 19, 23, 28] { _ = check_full_ledger(filling, megabytes) }
-  }
+  with Host = FakeHost(1, 0) {
+    for filling in Filling.all {
+      for megabytes in [16, 19, 23, 28] { _ = check_full_ledger(filling, megabytes) }
+    }
 
-  for megabytes in [40, 48] { _ = check_full_ledger(:short, megabytes) }
-  check_lowered_limits(:short, 64)
-  check_lowered_limits(:uncertain, 64)
+    for megabytes in [40, 48] { _ = check_full_ledger(:short, megabytes) }
+    _ = check_full_ledger(:long_words, 100)
+    check_lowered_limits(:short, 64)
+    check_lowered_limits(:uncertain, 64)
+  }
 }

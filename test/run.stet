@@ -186,37 +186,26 @@ fn once(serial: Int) -> Text {
   "RELAY ONCE {reference_of(serial)} BOOK BA1 {name_of(serial)}"
 }
 
-// Has 200 clerks book under this many references. Returns how many got `FAILED ledger`.
-fn book_many(count: Int) -> Int {
-  tasks
-    .map_index(200, first => {
-      var clerk = connect_clerk(), refusals = 0
-      for serial in first..count by 200 {
-        answer = clerk.ask(once(serial))
-        if answer == "FAILED ledger" {
-          refusals += 1
-        } else if answer != "OK BOOKED {name_of(serial)}" {
-          panic("reference {serial} got {answer}")
-        }
-
-        check_booked(name_of(serial), if answer == "FAILED ledger" { 0 } else { 1 })
-      }
-
-      refusals
-    })
-    .sum()
+// Has 200 clerks book under this many references.
+fn book_many(count: Int) {
+  tasks.each_index(200, first => {
+    var clerk = connect_clerk()
+    for serial in first..count by 200 {
+      answer = clerk.ask(once(serial))
+      if answer != "OK BOOKED {name_of(serial)}" { panic("reference {serial} got {answer}") }
+      check_booked(name_of(serial), 1)
+    }
+  })
 }
 
 fn check_large_ledger() {
   dialing = Dialing { lines: 4 }
-  afresh(Setup { ledger: "large", is_killed: true }, dialing, () => {
-    if book_many(100_000) > 0 { panic("a reference wasn't saved") }
-  })
+  afresh(Setup { ledger: "large", is_killed: true }, dialing, () => book_many(100_000))
 
   started = Clock.monotonic()
   with_relay(Setup { ledger: "large" }, () => {
     if Clock.monotonic() - started > 10s { panic("a large ledger took too long to open") }
-    if beside_host(dialing, () => book_many(100_000)) > 0 { panic("a reference was lost") }
+    beside_host(dialing, () => book_many(100_000))
   })
 }
 
@@ -251,14 +240,6 @@ fn check_many_cancels() {
   })
 }
 
-// A ledger that has outgrown the relay's memory takes no more references, and stops nothing else.
-fn check_ledger_without_room() {
-  afresh(Setup { ledger: "full", megabytes: 100 }, Dialing { lines: 4 }, () => {
-    if book_many(50_000) == 0 { panic("the ledger didn't fill") }
-    check_answers("SEATS BA42\n{once(0)}\n", "OK 42 SEATS\nOK BOOKED {name_of(0)}\n")
-  })
-}
-
 fn main() {
   with Host = FakeHost(1, 0) {
     check_clerks_who_leave()
@@ -268,7 +249,6 @@ fn main() {
     check_cancel_after_reset()
     check_many_cancels()
     check_large_ledger()
-    check_ledger_without_room()
     check_load(30s, trouble_percent: 0, clerks: 400, turns: 100, min_replies: 40_000)
     check_load(1s, trouble_percent: 10, clerks: 40, turns: 25, min_replies: 500)
   }
