@@ -5,12 +5,12 @@ import ./relay { Shared }
 import ./watchdog
 
 // However the wait ends, the relay forgets the question, and so doesn't send it later.
-pub unique type Ticket { pub readonly id: Int } cleanup forget(id)
+pub unique type Pending { pub readonly id: Int } cleanup forget(id)
 
 fn forget(id: Int) { shared_state.change(Shared, (relay, _) => relay.forget(id)) }
 
-pub fn begin(request: Request) -> Ticket {
-  Ticket { id: shared_state.change(Shared, (relay, tx) => relay.ask(edit tx, request)) }
+pub fn begin(request: Request) -> Pending {
+  Pending { id: shared_state.change(Shared, (relay, tx) => relay.ask(edit tx, request)) }
 }
 
 // Waits until the question has ended, its time is up, or the asker can't wait any longer.

@@ -162,9 +162,9 @@ fn ask(edit connection: listener.Connection, request: Request, timeout: Duration
   // The question isn't kept once its clerk has the outcome.
   claim last relay.Relay.ask returned id and relay.Relay.forget(_, id) called
 
-  ticket = asking.begin(request)
-  asking.wait_for_end(ticket.id, timeout, time => wait_until(edit connection, ticket.id, time))
-  shared_state.change(Shared, (relay, _) => relay.conclude(ticket.id))
+  pending = asking.begin(request)
+  asking.wait_for_end(pending.id, timeout, time => wait_until(edit connection, pending.id, time))
+  shared_state.change(Shared, (relay, _) => relay.conclude(pending.id))
 }
 
 // Waits until that time. Returns false as soon as the question ends or the connection can't wait.

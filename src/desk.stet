@@ -2,7 +2,7 @@
 import server/listener
 import ./catalog { Catalog }
 import ./command
-import ./ledger { Books }
+import ./ledger { SharedLedger }
 import ./question { Outcome, Reason }
 import ./room
 
@@ -36,38 +36,38 @@ pub WithLedger is Desk {
     claim if fails { fails :aborted }
 
     // The command is given once, as it was typed.
-    claim Books.submit.calls.size <= 1
-    claim before Books.submit(given, _) {
+    claim SharedLedger.submit.calls.size <= 1
+    claim before SharedLedger.submit(given, _) {
       command.is_command(line) and identical(command.parse(catalog, line), some(given))
     }
 
     // Only the ledger refuses a well-formed command, and an answer is the ledger's to that command.
     claim if succeeds { (result is :not_a_command) == not command.is_command(line) }
     claim if succeeds and result is :unknown {
-      command.parse(catalog, line) is none or last Books.submit returned none
+      command.parse(catalog, line) is none or last SharedLedger.submit returned none
     }
 
     claim if succeeds and result is :answered(outcome) {
-      last Books.submit returned some(ticket)
-        and last Books.take_answer(ticket) returned some(outcome)
+      last SharedLedger.submit returned some(ticket)
+        and last SharedLedger.take_answer(ticket) returned some(outcome)
     }
 
-    claim if succeeds and result is not :answered(_) { Books.submit never returned some(_) }
+    claim if succeeds and result is not :answered(_) { SharedLedger.submit never returned some(_) }
 
     if not command.is_command(line) { return :not_a_command }
     given = command.parse(catalog, line) else return :unknown
-    ticket = Books.submit(given, refusal()) else return :unknown
+    ticket = SharedLedger.submit(given, refusal()) else return :unknown
 
     // This waits even if the clerk has gone, so there are never more changes under way than clerks.
-    _ = ledger.answer_to(ticket).wait_until(forever, () => Books.has_answer(ticket))
-    :answered(Books.take_answer(ticket) else fail listener.EndReason.aborted)
+    _ = ledger.answer_to(ticket).wait_until(forever, () => SharedLedger.has_answer(ticket))
+    :answered(SharedLedger.take_answer(ticket) else fail listener.EndReason.aborted)
   }
 
-  fn run_out_of_time(self) { Books.hurry() }
+  fn run_out_of_time(self) { SharedLedger.run_out_of_time() }
 }
 
 // Why a new reference can't be taken now, if it can't.
 fn refusal() -> Reason? {
   if listener.is_draining() { return :stopping }
-  if room.is_left_for_reference(Books.under_way()) { none } else { :ledger }
+  if room.is_left_for_reference(SharedLedger.under_way()) { none } else { :ledger }
 }

@@ -4,7 +4,7 @@ import shared_state
 import tasks
 import ./asking
 import ./command { Reference }
-import ./ledger { Books, Change }
+import ./ledger { SharedLedger, Change }
 import ./question { Outcome }
 import ./relay { Shared }
 import ./room
@@ -23,14 +23,14 @@ pub fn run(timeout: Duration, serve: fn()) {
   // `scribe.open` last looked before the final record, and before the doubt list was built.
   if not room.is_left_for_questions() { fail room.none_left() }
   tasks.cancel_when(() => tasks.cancel_when(serve, () => carry_out_all(timeout)), keep_saving)
-  Tray.close(Books.begin_save())
+  Tray.close(SharedLedger.begin_save())
 }
 
 fn keep_saving() {
   var was_failing = false
   loop {
-    pause = if Books.owes_disk() { scribe.retry_interval } else { forever }
-    _ = ledger.work_to_save.wait_until(pause, () => Books.has_work())
+    pause = if SharedLedger.owes_disk() { scribe.retry_interval } else { forever }
+    _ = ledger.work_to_save.wait_until(pause, () => SharedLedger.has_work())
     if tasks.is_canceled() { return }
     is_failing = not (save_batch() else continue)
 
@@ -44,11 +44,11 @@ fn keep_saving() {
 
 // Returns whether all of its events were saved, or none if it only had answers.
 fn save_batch() -> Bool? {
-  claim before Books.end_save(given) {
+  claim before SharedLedger.end_save(given) {
     if given.is_synced { last Tray.collect returned given }
   }
 
-  events = Books.begin_save()
+  events = SharedLedger.begin_save()
   receipt = if not events.is_empty() and Tray.offer(events) {
     wait_for_receipt()
     Tray.collect()
@@ -56,7 +56,7 @@ fn save_batch() -> Bool? {
     Receipt { accepted: 0, is_synced: false }
   }
 
-  Books.end_save(receipt)
+  SharedLedger.end_save(receipt)
   if events.is_empty() { none } else { receipt.is_synced and receipt.accepted == events.size }
 }
 
@@ -64,7 +64,7 @@ fn wait_for_receipt() {
   slow_at = Clock.monotonic() + shutdown.time_for_last_batch
   tasks.cancel_when(
     () => _ = tray.work_finished.wait_until(max_wait_for_disk, () => Tray.has_receipt()),
-    () => if ledger.hurried.wait_until(forever, () => Books.is_hurried()) {
+    () => if ledger.time_ran_out.wait_until(forever, () => SharedLedger.is_out_of_time()) {
       _ = tasks.sleep(slow_at - Clock.monotonic())
     },
   )
@@ -73,7 +73,7 @@ fn wait_for_receipt() {
 fn carry_out_all(timeout: Duration) {
   tasks.workers(
     max_tasks: tasks.unlimited,
-    () => ledger.change_cleared.wait_for_item(() => Books.take_cleared()),
+    () => ledger.change_cleared.wait_for_item(() => SharedLedger.take_cleared()),
     change => carry_out(change, timeout),
   )
 }
@@ -81,13 +81,13 @@ fn carry_out_all(timeout: Duration) {
 // If a panic or a limit stops a change's task, those who wait for it still get a safe answer.
 unique type Errand { reference: Reference } cleanup abandon(reference)
 
-fn abandon(reference: Reference) { Books.end(reference, :uncertain(:stopping)) }
+fn abandon(reference: Reference) { SharedLedger.end(reference, :uncertain(:stopping)) }
 
 fn carry_out(change: Change, timeout: Duration) {
   // The change is asked once, and what's recorded for it is that question's outcome or late reply.
   claim asking.begin.calls.size <= 1
   claim before asking.begin(request) { identical(request, change.request) }
-  claim never uses Books.end except [record, abandon]
+  claim never uses SharedLedger.end except [record, abandon]
   claim before record(reference, recorded) {
     reference == change.reference
       and if asking.begin called {
@@ -96,7 +96,7 @@ fn carry_out(change: Change, timeout: Duration) {
             or (recorded is :reply(text)
               and last relay.Relay.late_reply(_, id) returned some(text)))
       } else {
-        recorded is :failed(:canceled) and last Books.has_cancel(reference) returned true
+        recorded is :failed(:canceled) and last SharedLedger.has_cancel(reference) returned true
       }
   }
 
@@ -106,42 +106,44 @@ fn carry_out(change: Change, timeout: Duration) {
     reference == change.reference and last relay.Relay.ask returned watched
   }
 
-  if Books.has_cancel(change.reference) { return record(change.reference, :failed(:canceled)) }
+  if SharedLedger.has_cancel(change.reference) {
+    return record(change.reference, :failed(:canceled))
+  }
 
   errand = Errand { reference: change.reference }
-  ticket = asking.begin(change.request)
+  pending = asking.begin(change.request)
   outcome = tasks.cancel_when(
     () => {
       // These belong together, or a line could take the question just after its time had run out.
-      asking.wait_for_end(ticket.id, timeout, time => wait_until(ticket.id, time))
-      shared_state.change(Shared, (relay, _) => relay.conclude(ticket.id))
+      asking.wait_for_end(pending.id, timeout, time => wait_until(pending.id, time))
+      shared_state.change(Shared, (relay, _) => relay.conclude(pending.id))
     },
-    () => wait_for_cancel(change.reference, ticket.id),
+    () => wait_for_cancel(change.reference, pending.id),
   )
 
   errand.cancel_cleanup()
   record(change.reference, outcome)
-  if wait_for_late_reply(ticket.id) is some(reply) {
+  if wait_for_late_reply(pending.id) is some(reply) {
     record(change.reference, :reply(reply))
     Log.line("reference {change.reference} got a late reply")  // A reply may name a passenger.
   }
 }
 
-fn record(reference: Reference, outcome: Outcome) { Books.end(reference, outcome) }
+fn record(reference: Reference, outcome: Outcome) { SharedLedger.end(reference, outcome) }
 
 // Returns once a cancel has called the question off, and refuses those that come too late.
 fn wait_for_cancel(reference: Reference, id: Int) {
   claim before relay.Relay.call_off(_, called_off) {
-    called_off == id and last Books.has_cancel(reference) returned true
+    called_off == id and last SharedLedger.has_cancel(reference) returned true
   }
 
-  claim before Books.refuse_cancels(refused) {
+  claim before SharedLedger.refuse_cancels(refused) {
     refused == reference and last relay.Relay.call_off returned false
   }
 
-  while ledger.cancel_of(reference).wait_until(forever, () => Books.has_cancel(reference)) {
+  while ledger.cancel_of(reference).wait_until(forever, () => SharedLedger.has_cancel(reference)) {
     if shared_state.change(Shared, (relay, _) => relay.call_off(id)) { return }
-    Books.refuse_cancels(reference)
+    SharedLedger.refuse_cancels(reference)
   }
 }
 

@@ -15,7 +15,7 @@ const ok_checked: Outcome = :reply("CHECKED")
 
 pub const work_to_save = tasks.Notify.new()
 pub const change_cleared = tasks.Notify.new()
-pub const hurried = tasks.Notify.new()
+pub const time_ran_out = tasks.Notify.new()
 const answered = tasks.Notify.new()
 const cancel_asked = tasks.Notify.new()
 
@@ -24,7 +24,7 @@ pub fn answer_to(ticket: Int) -> tasks.Notify { answered.derive(ticket) }
 pub fn cancel_of(reference: Reference) -> tasks.Notify { cancel_asked.derive_from_text(reference) }
 
 // This is edited in place, as it's too large to draft. So a panic in it ends the process.
-pub shared port Books = Ledger {
+pub shared port SharedLedger = Ledger {
   submit,
   under_way,
   has_answer,
@@ -37,8 +37,8 @@ pub shared port Books = Ledger {
   begin_save,
   end_save,
   owes_disk,
-  hurry,
-  is_hurried,
+  run_out_of_time,
+  is_out_of_time,
 }
 
 pub data Change { reference: Reference, request: Request }
@@ -298,12 +298,12 @@ pub fn Ledger.has_work(self) -> Bool { not (@next.writes.is_empty() and @next.an
 pub fn Ledger.owes_disk(self) -> Bool { not @owed.is_empty() }
 
 // Call this when a shutdown leaves no more time for new checks, or to wait for a slow disk.
-pub fn Ledger.hurry(edit self) {
+pub fn Ledger.run_out_of_time(edit self) {
   @is_out_of_time = true
-  hurried.wake_all()
+  time_ran_out.wake_all()
 }
 
-pub fn Ledger.is_hurried(self) -> Bool { @is_out_of_time }
+pub fn Ledger.is_out_of_time(self) -> Bool { @is_out_of_time }
 
 // Returns the events to add to the disk. Call `end_save` before the next call.
 pub fn Ledger.begin_save(edit self) -> List<Event> {

@@ -120,7 +120,7 @@ pub fn Line.is_silent(self) -> Bool { @silence.is_silent }
 
 // Whether it can be trusted with a change or a retry, now or when it's next ready.
 pub fn Line.is_sound(self) -> Bool {
-  @last_echo > 0 and not @watchdog.is_late and not @silence.is_silent
+  @last_echo > 0 and not @watchdog.is_overdue and not @silence.is_silent
 }
 
 pub fn Line.open_attempts(self) -> List<Attempt> { @open.map(open => open.attempt) }

@@ -13,7 +13,7 @@ import ./clerks
 import ./desk { Desk, NoLedger, WithLedger }
 import ./host_lines
 import ./keeper
-import ./ledger { Books, Ledger }
+import ./ledger { SharedLedger, Ledger }
 import ./relay { Shared }
 import ./scribe
 import ./shutdown
@@ -80,7 +80,7 @@ fn main() {
       with Tray = Handover() {
         scribe.run(folder.path(), book => {
           // allow(per-core-state): Only the main thread runs this.
-          with Books = Ledger(book) {
+          with SharedLedger = Ledger(book) {
             keeper.run(options.timeout, () => serve(options, declared, WithLedger {}))
           }
         })

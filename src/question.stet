@@ -104,7 +104,7 @@ pub fn Question.miss(edit self, attempt: Size, reason: Reason) {
 
 // Records that an attempt is overdue, so that another line can try if that's safe. Otherwise the
 // question goes on waiting for this attempt's reply.
-pub fn Question.hurry(edit self, attempt: Size) {
+pub fn Question.mark_overdue(edit self, attempt: Size) {
   claim if old @stage is not :ended(_) { @stage is not :ended(_) }
   claim if old @stage is :sent
       and attempt == old @sends

@@ -33,25 +33,25 @@ test "news of an earlier attempt doesn't disturb a later one" {
   expect question.stage == :sent
 }
 
-test "only a harmless question's latest attempt is hurried, and only while it has tries left" {
+test "only a harmless question's latest attempt is marked overdue, and only while it has tries left" {
   var booking = Question(request("BOOK BA1 ANN"))
-  booking.hurry(booking.send(line_id: 1))
+  booking.mark_overdue(booking.send(line_id: 1))
   expect booking.stage == :sent
 
   var question = Question(request("STATUS BA1"))
-  question.hurry(question.send(line_id: 1))
+  question.mark_overdue(question.send(line_id: 1))
   expect question.stage == :waiting
   second = question.send(line_id: 1)
-  question.hurry(second - 1)
+  question.mark_overdue(second - 1)
   expect question.stage == :sent
-  question.hurry(second)
-  question.hurry(question.send(line_id: 1))
+  question.mark_overdue(second)
+  question.mark_overdue(question.send(line_id: 1))
   expect question.stage == :sent
 }
 
 test "a question that waits for another try still takes the reply to its last" {
   var question = Question(request("STATUS BA1"))
-  question.hurry(question.send(line_id: 1))
+  question.mark_overdue(question.send(line_id: 1))
   question.deliver("FLT BA1 LATE")
   expect question.outcome() == :reply("FLT BA1 LATE")
 }

@@ -333,7 +333,7 @@ fn Relay.update(edit self, edit tx: Tx, attempt: Attempt, take news: News) {
   match news {
     :reply(text) => question.deliver(text)
     :missed(reason) => question.miss(attempt.number, reason)
-    :overdue => question.hurry(attempt.number)
+    :overdue => question.mark_overdue(attempt.number)
   }
 
   match question.stage {
@@ -383,7 +383,7 @@ fn Relay.settle(edit self, edit tx: Tx, verdicts: [Verdict], reason: Reason) {
   }
 }
 
-fn Relay.hurry(edit self, edit tx: Tx, attempts: [Attempt]) {
+fn Relay.mark_overdue(edit self, edit tx: Tx, attempts: [Attempt]) {
   claim identical(self, Relay { ..old self, questions: @questions, queue: @queue, late: @late })
   claim @has_same_questions(old self)
   claim @has_replies_from(old self, [])
@@ -432,12 +432,12 @@ pub fn Relay.sound_alarms(edit self, edit tx: Tx, catalog: Catalog, line_id: Int
 
     match alarm {
       :probe => {}
-      :late => {
+      :overdue => {
         tx.wake_all(news_for_lines)  // Questions may have been waiting for this line.
 
         // They stay open on this line too, so that a late reply is still known for what it is.
         // In a shutdown no other line would take them, so they'd only fail sooner.
-        if @phase is :serving { @hurry(edit tx, @lines.at(line_id).open_attempts()) }
+        if @phase is :serving { @mark_overdue(edit tx, @lines.at(line_id).open_attempts()) }
       }
       :dead => {
         tx.log_after_commit("line {line_id}: no echo for too long")

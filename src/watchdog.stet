@@ -2,16 +2,16 @@
 // whose. All are fractions or multiples of the time that a clerk waits, which is `timeout`.
 
 pub type Alarm =
-  | probe  // Send a marker, since the last may have been skipped, or an idle line may have died.
-  | late   // The open questions are overdue.
-  | dead   // The line is no use any more.
+  | probe    // Send a marker, since the last may have been skipped, or an idle line may have died.
+  | overdue  // The open questions are overdue.
+  | dead     // The line is no use any more.
 
 pub type Watchdog {
   timeout: Duration,
   since: MonotonicTime,                 // when the line last became ready, or stopped being so
   pub readonly is_ready: Bool = false,  // whether the line has had the echo that it was waiting for
   probe_after: Duration,
-  pub readonly is_late: Bool = false,  // whether it has owed that echo for too long
+  pub readonly is_overdue: Bool = false,  // whether it has owed that echo for too long
 }
 
 // How long the host may take over a batch before its replies are overdue.
@@ -26,15 +26,15 @@ pub fn Watchdog.expect_echo(edit self, now: MonotonicTime) { self = Watchdog(@ti
 
 pub fn Watchdog.rest(edit self, now: MonotonicTime) {
   @is_ready = true
-  @is_late = false
+  @is_overdue = false
   @since = now
 }
 
 fn Watchdog.next(self) -> (Duration, Alarm) {
   if @is_ready { return (@timeout, :probe) }
-  late_after = overdue_after(@timeout)
+  patience = overdue_after(@timeout)
   dead_after = @timeout * 3
-  if not @is_late and late_after <= @probe_after { return (late_after, :late) }
+  if not @is_overdue and patience <= @probe_after { return (patience, :overdue) }
   if @probe_after < dead_after { (@probe_after, :probe) } else { (dead_after, :dead) }
 }
 
@@ -47,7 +47,7 @@ pub fn Watchdog.take_alarm(edit self, now: MonotonicTime) -> Alarm? {
   match alarm {
     :probe if @is_ready => @expect_echo(now)
     :probe => @probe_after = @probe_after * 2 + @timeout / 10  // A slow host mustn't be swamped.
-    :late => @is_late = true
+    :overdue => @is_overdue = true
     :dead => {}
   }
 

@@ -12,7 +12,7 @@ fn alarms(take watchdog: Watchdog, start: MonotonicTime) -> Text {
 
 test "a silent line is probed less and less often, and then given up" {
   now = Clock.monotonic()
-  expect alarms(Watchdog(10s, now), now) == "probe 1,late 3,probe 3,probe 7,probe 15,dead 30,"
+  expect alarms(Watchdog(10s, now), now) == "probe 1,overdue 3,probe 3,probe 7,probe 15,dead 30,"
 }
 
 test "an idle line is probed, and takes no questions until it echoes" {
