@@ -1,5 +1,6 @@
-// Does the ledger's work: saves its events, and takes its changes to the host. None of that belongs
-// to a connection, so a clerk who leaves doesn't stop it.
+// Does the ledger's work: hands its events to the scribe, brings back the disk's receipts, and
+// takes its changes to the host. None of that belongs to a connection, so a clerk who leaves
+// doesn't stop it.
 import shared_state
 import tasks
 import ./asking

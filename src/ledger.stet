@@ -1,4 +1,5 @@
-// Decides each command's answer, and what has to be on the disk first. The keeper does the saving.
+// Decides each command's answer, and what has to be on the disk first. The keeper hands those
+// events to the scribe, who saves them.
 //
 // Writes go to the disk in batches, in the order that they arose. An answer is held with the next
 // batch, so a clerk is told nothing until all that came before has been saved or has failed to be.

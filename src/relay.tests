@@ -12,7 +12,7 @@ data Call {
   health: Health = Health {},
 }
 
-// A slow model of a line's health, from the ticket's words and the text that has passed.
+// A slow model of a line's health, from the rules in NOTES.md and the text that has passed.
 data Health {
   has_echoed: Bool = false,
   unclosed: List<Text> = [],  // the questions and markers that no echo has closed

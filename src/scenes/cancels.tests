@@ -1,4 +1,4 @@
-// Calling off a change. disk.tests and shutdown.tests have the cancels that meet those troubles.
+// Calling off a change. A cancel on a bad disk is in disk.tests, and in a shutdown, shutdown.tests.
 import server/scenarios { checkpoint, kill, power_loss, start, wait }
 import ../../demo/fake_host { FakeHost, Host }
 import ../helpers { airline_json }
