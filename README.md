@@ -1,32 +1,51 @@
 # Whose Reply Is This
 
-A relay that lets many clerks share a few lines to an old host. The host answers in order, never labels its replies, and sometimes skips one or inserts a notice.
+This relay lets an airline's clerks share a few lines to an old flight information host. The host answers in order and never labels its replies, and it sometimes skips one or inserts a notice. The relay works out whose reply is whose, and says so when it can't be sure.
 
-The relay sends questions down a line in batches, with echo requests as markers. When a marker comes back, it matches the replies before it to their questions by order and by declared shape. It delivers a reply only if every matching agrees on it. Of the questions that are left, it asks the harmless ones again, and reports the changes as uncertain.
-
-A line that echoes markers but leaves three questions in a row unanswered is logged as *silent*. While another line is *sound*, meaning that it echoes in time and isn't silent, changes and retries go only to sound lines, and a retry prefers one that hasn't had it. A silent line still gets first tries of harmless questions, and one reply restores it.
+A question is either *harmless*, like asking for a flight's status, or a *change*, like a booking. If a reply goes missing, the relay asks a harmless question again. It never sends a change twice, and tells the clerk that the change is uncertain. With a *ledger* on the disk, a clerk can also repeat a change safely, look up how it ended, or cancel it.
 
 ## Try it
+
+Run these in bash, from this folder. They build the relay and a demo host, and start both.
 
     stet build -o tmp/relay
     stet build demo/host.stet -o tmp/host
 
-    tmp/relay --catalog demo/catalog.json --clerks 127.0.0.1:7000 --lines 127.0.0.1:7001 &
+    tmp/relay --catalog demo/catalog.json --clerks 127.0.0.1:7000 --lines 127.0.0.1:7001 --ledger data &
+    relay=$!
     tmp/host --relay 127.0.0.1:7001 --trouble 0 &
+    host=$!
+    sleep 1
 
-Then be a clerk, in bash:
+Then connect as a clerk, and ask three questions:
 
     exec 3<>/dev/tcp/127.0.0.1/7000
     printf 'STATUS BA117\nSEATS BA42\nBOOK BA117 SMITH\n' >&3
     head -3 <&3
 
-which prints
+That prints:
 
     OK FLT BA117 ON TIME
     OK 42 SEATS
     OK BOOKED SMITH
 
-With `--trouble 30`, the demo host skips, interrupts, delays or hangs up on 30 requests in 100. The relay's `--timeout` is how long a clerk waits, 10s by default. Neither port has a sign-in, so keep both on a private network.
+Now book Ann under the reference A1, repeat that, and ask about a reference that nobody has used:
+
+    printf 'RELAY ONCE A1 BOOK BA117 ANN\nRELAY ONCE A1 BOOK BA117 ANN\nRELAY OUTCOME A2\n' >&3
+    head -3 <&3
+
+Ann is booked only once, and that prints:
+
+    OK BOOKED ANN
+    OK BOOKED ANN
+    FAILED not_sent
+
+When you've finished, hang up and stop both programs:
+
+    exec 3>&-
+    kill $relay $host
+
+With `--trouble 30`, the demo host skips, interrupts, delays or hangs up on 30 requests in 100. The relay's `--timeout` is how long a clerk waits, which is 10 s by default. You can leave out `--ledger` if clerks don't need references. Read the [limits](#limits) before you use a real host.
 
 ## What a clerk gets
 
@@ -61,16 +80,7 @@ If the connection breaks before the answer to a change arrives, take that as unc
 
 ## The ledger
 
-With `--ledger DIR`, a clerk can give a change a *reference*, and then repeat it safely, from any connection and across restarts. Add `--ledger data` to the relay's options above, and
-
-    printf 'RELAY ONCE A1 BOOK BA117 ANN\nRELAY ONCE A1 BOOK BA117 ANN\nRELAY OUTCOME A2\n' >&3
-    head -3 <&3
-
-books once, and prints
-
-    OK BOOKED ANN
-    OK BOOKED ANN
-    FAILED not_sent
+A change that a clerk types twice is normally sent twice. With `--ledger DIR`, a clerk can give a change a *reference*, and then repeat it safely, from any connection and across restarts.
 
 A reference is 1 to 32 ASCII letters, digits or hyphens. All clerks share them, and case is ignored. A line whose first word is `RELAY` is one of these commands, or gets `FAILED unknown_question`:
 
@@ -82,11 +92,15 @@ A reference is 1 to 32 ASCII letters, digits or hyphens. All clerks share them, 
 | `RELAY CHECKED ref` | Takes an uncertain change off that list for good. Its outcome stays, and its reference stays taken. |
 | `RELAY CANCEL ref` | Calls off the change if no line has been given it, and gives `OK CANCELED`. Otherwise it gives `FAILED too_late` and changes nothing, or `FAILED not_sent` if the reference is free. It sends nothing, and doesn't wait for the host. |
 
+### Uncertain changes
+
 If a reply becomes certain after its change has timed out, the record becomes `OK REPLY`, and the log gives the reference. A supervisor goes through the rest, and looks each one up on the host:
 
     RELAY DOUBT 1       OK 1 B7 BOOK BA117 BOB
     RELAY CHECKED B7    OK CHECKED
     RELAY DOUBT 1       OK 0
+
+### Canceling a change
 
 Any clerk can cancel a change that's still waiting for a line. Commands are answered in turn, so its own clerk needs a second connection:
 
@@ -98,15 +112,23 @@ Any clerk can cancel a change that's still waiting for a line. Commands are answ
     first     RELAY ONCE C3 BOOK BA117 ANNE    OK BOOKED ANNE
     second    RELAY CANCEL C3                  FAILED too_late
 
-Everyone who's waiting for the change gets `FAILED canceled`, and the reference is free again for other words. While it's free, any words that were ever canceled under it get `FAILED canceled`, so to make that booking after all, use a new reference. A cancel doesn't stop a first `RELAY ONCE` that the relay hasn't read yet, such as one behind another question: it gets `FAILED not_sent`, and the change goes ahead. A cancel survives a restart. One that can't be saved still stops the change, though a restart may then make it uncertain. If its change's reference couldn't be saved either, it gets `FAILED ledger`, since a crash could then let a repeat through.
+Everyone who's waiting for the change gets `FAILED canceled`. The reference is then free for other words, such as a corrected name.
 
-**The ledger holds passengers' names.** It keeps each request and reply for good, unencrypted, even if the change failed. Only the relay's user can read its files, but anyone who can reach the clerks' port can read the uncertain requests, and read the reply or cancel the change under any reference that they know.
+The canceled words stay canceled. Whenever their reference is free, they get `FAILED canceled` under it. To make that booking after all, use a new reference.
 
-The relay makes the folder if it's missing. It refuses to start if the ledger is damaged, another relay has it open, or it leaves too little memory to answer questions. After a crash, it can't tell a file that has lost its end from a last write that was cut short. Such a ledger, like an old backup, has forgotten its latest references, and would send their changes again.
+A cancel survives a restart. If the disk is failing, the cancel still stops the change, but its answer depends on what has been saved:
 
-If the disk stalls, commands wait until a write has taken 30 s, and a new reference then gets `FAILED ledger`. Other questions don't wait for it.
+| What the disk has saved | The cancel gets | After a crash at that point |
+|-|-|-|
+| The cancel | `OK CANCELED` | The change stays canceled. |
+| Only the change's reference | `OK CANCELED` | The change may be called uncertain, and a repeat isn't sent. |
+| Neither | `FAILED ledger` | A repeat may be sent. |
 
-The ledger is kept in memory too. Once it fills a quarter of the relay's limit, which `STET_MEMORY` sets, new references get `FAILED ledger`, and everything else goes on. Allow about 1 KB of that limit for each short booking.
+### The ledger's folder
+
+The relay makes the folder if it's missing. It refuses to start if the ledger is damaged, if another relay has it open, or if it leaves too little memory to answer questions.
+
+If the disk stalls, commands wait until a write has taken 30 s, and a new reference then gets `FAILED ledger`. Other questions don't wait for the disk.
 
 ## The catalog
 
@@ -127,20 +149,58 @@ A shape is compared word by word, ignoring ASCII case.
 
 The relay can only be as right as the catalog, so declare every reply and notice. A line that fits both a reply and a notice is never delivered.
 
-## When a reply can be wrong
+## How replies are matched
+
+The relay sends questions down a line in batches, with echo requests among them as *markers*. When a marker comes back, the relay matches the replies before it to their questions, by their order and their declared shapes. It delivers a reply only if every matching agrees on it.
+
+A line that echoes markers but leaves three questions in a row unanswered is logged as *silent*. A line is *sound* if it echoes in time and isn't silent. While any line is sound, changes and retries go only to sound lines, and a retry prefers one that hasn't had it. A silent line still gets first tries of harmless questions, and one reply restores it.
+
+## Limits
+
+### Access
+
+- **Neither port has a sign-in,** so keep both on a private network. Anyone who can reach the clerks' port can read the uncertain requests. They can also read the reply or cancel the change under any reference that they know.
+- **The ledger holds passengers' names.** It keeps each request and reply for good, unencrypted, even if the change failed. Only the relay's user can read its files.
+
+### The host
 
 The relay takes it that the host sends one line of text for each message, that all its notices are declared, and that it answers in order, so that a marker never overtakes a reply. If not, a clerk can get a wrong reply:
 
 - **An undeclared notice with a reply's shape** is delivered as the reply, if the real one was skipped.
-- **A host that answers out of order** can give a clerk another's reply. If the shape is `BOOKED *`, Bob can get `OK BOOKED ANN`.
+- **A host that answers out of order** can give a clerk another's reply. If the shape is `BOOKED *`, as in the demo catalog, Bob can get `OK BOOKED ANN`.
 
 The relay catches these only when they leave no matching. To guard against them, repeat a word of the request in the reply's shape, as in `BOOKED {name}`, wherever the host's reply has one. A line with any other word there is then never taken for that question's reply.
+
+Other faults of the host cost clerks their replies:
+
+- **A line that answers wrongly, or hangs up on every question, keeps getting bookings.** It never counts as silent, and those bookings become uncertain.
+- **A slow host's whole batch can time out.** Replies are held until the marker behind them comes back, so even those that came in time are lost.
+- **A reply over 16 KiB can make its batch's bookings uncertain,** because the relay hangs up that line.
+
+### The catalog
+
+- **With 2,000 declared replies for one question, a full batch hangs up its line.** The catalog still loads, and a lone clerk is answered, so this only shows under load.
+- **With the demo catalog, a diverted flight's status always fails.** `FLT BA117 DIVERTED TO LGW` fits both a reply and a notice, so it's neither delivered nor logged.
+- **A request with a word outside ASCII loads, but can never be asked.** Any question with a byte over 127 is unknown, since a 7-bit host could read another request in it.
+
+### Clerks and supervisors
+
+- **A change with no reference goes ahead though its clerk has closed the connection,** since that clerk may still be reading.
+- **A cancel doesn't stop a first `RELAY ONCE` that the relay hasn't read yet,** such as one behind another question. The cancel gets `FAILED not_sent`, and the change goes ahead.
+- **A repeated cancel stops a corrected booking that's waiting under the same reference.** A cancel names only the reference, and not the words.
+- **A supervisor can check off a change whose late reply is still to come.** If they then book it again under a new reference, the passenger may be booked twice.
+
+### The ledger
+
+- **A ledger that has lost its end would send its latest changes again.** After a crash, the relay can't tell such a file from a last write that was cut short. An old backup has forgotten its latest references too.
+- **The whole ledger is kept in memory too.** Once it fills a quarter of the relay's limit, which `STET_MEMORY` sets, new references get `FAILED ledger`, and everything else goes on. Allow about 1 KB of that limit for each short booking.
+- **The log doesn't say when the ledger is full.** The only sign is that new references get `FAILED ledger`.
 
 ## What's proved, and what's tested
 
 The proofs cover one run of the relay, so all that happens across a restart is only tested. They trust the catalog, and assume Stet's own libraries, such as the listener, the shared state and the ledger's log file.
 
-Proved of questions:
+These rules about questions are proved:
 - **Whose reply.** A question gets a reply only if some matching fits, and every one that fits gives it that reply. That's decided at an echo, from the questions before its marker and all the replies since the last echo. When a line closes, it's decided for all of its open questions. Text that may be a notice is left out first, and so are replies that come while no question is open.
 - **Delivering and asking again.** At that point, a question that hasn't ended gets its reply if that's certain. If it isn't, and this was the question's latest try, a harmless one is queued again unless it has had three, and any other ends. In a shutdown, this is only tested.
 - **Sent once.** A change that's been queued is written to the host once at most, as one line of text. Only a question that's waiting is given to a line, and the queue holds exactly those.
@@ -155,28 +215,28 @@ The ledger's rules are proved in part:
 - **A reference books once.** It's proved that the ledger lets one change go for a reference at most, besides those that it records as failed, and that a free reference has had no others. A change is let go only after the disk has confirmed a save. That the confirmation is for its own batch is only tested.
 - **A reference's reply is its own, and stays.** It's proved that a recorded reply never changes, that only a reply replaces an uncertain outcome, and that either keeps the reference taken for the same request. A late reply has to be as certain as any other.
 - **A canceled change is never sent.** It's proved that calling a change off succeeds just if no line has been given it. None ever will be then, and no other question is altered.
-- **Nor is its repeat.** It's proved that the words of a change that ends as canceled are remembered, and no others, and that its reference is never taken for them again. Comparing words is only tested.
-- **A repeat isn't refused by the catalog.** It's proved that a `RELAY ONCE` which the catalog doesn't allow is taken as `RELAY OUTCOME` just if the ledger says that its reference is taken for those words.
+- **A canceled change's repeat is never sent either.** It's proved that the words of a change that ends as canceled are remembered, and no others, and that its reference is never taken for them again. Comparing words is only tested.
+- **A repeat isn't refused by the catalog.** It's proved that a `RELAY ONCE` whose reference is taken for those words only asks for that reference's outcome, whatever the catalog says. Any other is refused as unknown if it isn't a change in the catalog.
 - **Questions don't wait for the disk.** It's proved that the thread that serves clerks and lines makes no call on a file while it serves. That it stops waiting for the other thread in time is only tested.
 
 The steps that join those parts to a clerk's command aren't all proved. So it's only tested that the host gets a reference's change just once, that the ledger records how it really ended, that a cancel stops only the change that it names, and that each clerk gets the right answer, such as `OK CANCELED` or `FAILED not_sent`.
 
-Also only tested:
-- What fits a shape: parsing shapes, comparing words, filling in a reply's `{name}`, and trying a reply against its question's shapes. The proofs use the same code to say what fits.
-- Writing a marker's text and recognizing its echo, and that setting notices aside loses no matching. A line is compared with a model that lists every matching, notices and markers included.
-- That each line's output and input use its own connection, and that none of its input is dropped.
-- When a line is silent or overdue, and that a ready line is given all that it may take. Random runs are compared with a model that works both out from the text on each line. The order of the queue is tested by examples.
-- Which first lines close a connection, and that a last line with no ending is answered.
-- That answers do arrive, and in time: waking clerks and lines, the timers, moving overdue questions, leaving time for a reply however long the queue, and that nothing ends a question early. Random runs of clerks, lines, skips and delays check that every question ends, and that the lines recover.
-- Shutdown, including that it doesn't blame a healthy disk, a crash, clerks who leave, the limits on sizes, clerks and lines, and what's logged. Many clerks ask at once of an unreliable host, both in simulation and on real sockets.
-- Parsing commands, including that the request in `RELAY ONCE` is kept unchanged and counts as a change. The doubt list, and that a late reply does get recorded.
-- That a cancel is prompt, reaches everyone who's waiting, and leaves the queue in order. Cancels race with lines on real sockets, and with kills, power cuts and a failing disk in simulation.
-- That a reference is on the disk before its change is sent, and that an answer waits for the disk and survives a restart. A simulation kills the relay, cuts the power and fails the disk while clerks repeat their references. Drawn histories do the same to cancels and their repeats. Examples cover a full, slow or stalled disk, damage, a second relay, and a start with 100,000 references.
-- That a full ledger stops nothing else. The built relay's is filled in five ways under several limits. It's then restarted, also under lower ones, and asked by all the clerks that it has room for.
+These are only tested too:
+- **What fits a shape.** Tests cover parsing shapes, comparing words, filling in a reply's `{name}`, and trying a reply against its question's shapes. The proofs use the same code to say what fits.
+- **Markers and notices.** Tests cover writing a marker's text and recognizing its echo, and that setting notices aside loses no matching. A line is compared with a model that lists every matching, notices and markers included.
+- **A line's connection.** It's tested that each line's output and input use its own connection, and that none of its input is dropped.
+- **Silent and overdue lines.** Random runs check when a line is silent or overdue, and that a ready line is given all that it may take. They're compared with a model that works both out from the text on each line. The order of the queue is tested by examples.
+- **A clerk's connection.** Tests cover which first lines close a connection, and that a last line with no ending is answered.
+- **Answers arrive, and in time.** Tests cover waking clerks and lines, the timers, moving overdue questions, leaving time for a reply however long the queue, and that nothing ends a question early. Random runs of clerks, lines, skips and delays check that every question ends, and that the lines recover.
+- **Shutdowns and crowds.** Tests cover a shutdown, including that it doesn't blame a healthy disk. They also cover a crash, clerks who leave, the limits on sizes, clerks and lines, and what's logged. Many clerks ask at once of an unreliable host, both in simulation and on real sockets.
+- **Commands.** Tests cover parsing them, including that the request in `RELAY ONCE` is kept unchanged and counts as a change. They also cover the doubt list, and that a late reply does get recorded.
+- **Cancels.** It's tested that a cancel is prompt, reaches everyone who's waiting, and leaves the queue in order. Cancels race with lines on real sockets, and with kills, power cuts and a failing disk in simulation.
+- **Saving.** It's tested that a reference is on the disk before its change is sent, and that an answer waits for the disk and survives a restart. A simulation kills the relay, cuts the power and fails the disk while clerks repeat their references. Drawn histories do the same to cancels and their repeats. Examples cover a full, slow or stalled disk, damage, a second relay, a ledger from an earlier build, and a start with 100,000 references.
+- **A full ledger.** It's tested that one stops nothing else. The built relay's is filled in five ways under several limits. It's then restarted, also under lower ones, and asked by all the clerks that it has room for.
 
-Checked at run time: an id that's read from the queue is really in it, only a question that has been sent takes a reply, and a batch is never empty and only goes to a line that's ready. So is the order of each reference's events, both as they happen and as they're read back.
+Some rules are checked as the relay runs: an id that's read from the queue is really in it, only a question that has been sent takes a reply, and a batch is never empty and only goes to a line that's ready. So is the order of each reference's events, both as they happen and as they're read back.
 
-Not tested: running short of memory, other than through a ledger that grows.
+Running short of memory isn't tested, other than through a ledger that grows.
 
 ## The code
 
@@ -190,12 +250,16 @@ Not tested: running short of memory, other than through a ledger that grows.
 | relay | the shared queue, questions and lines, and which line may take what |
 | asking | how long a question is waited for |
 | command, book, doubts | the ledger's commands, what's recorded under each reference, and the doubt list |
-| room | how much memory the ledger may take |
-| ledger, keeper | each command's answer, and the tasks that save events, and send or call off changes |
+| desk | where a command goes, with a ledger or without |
+| ledger, ending | each command's answer, and when a cancel is safe |
+| keeper | the tasks that hand events to the scribe, and send or call off changes |
 | scribe, tray | the thread that uses the disk, and how events are handed to it |
-| clerks, host_lines, main | the two listeners |
+| room, shutdown | how the memory and a shutdown's time are shared |
+| clerks, host_lines, main | the two listeners, and starting the relay |
 
-`stet test --scripts` runs the tests, and the scripts in test/. One more takes over two minutes, and needs strace:
+A module's tests are beside it. Those that run the whole relay in simulation are in src/scenes/, with a file for each subject and their helpers in stage.tests. The tests of starting it are in src/main.tests.
+
+`stet prove` proves the claims. `stet test --scripts` runs the tests, and the scripts in test/, which use the built relay. One more script takes over two minutes, and needs strace:
 
     stet build -o tmp/relay && stet build slow/stalled_disk.stet -o tmp/stalled_disk
     (cd "$(mktemp -d)" && PROGRAM=$OLDPWD/tmp/relay PORT=7000 $OLDPWD/tmp/stalled_disk)
