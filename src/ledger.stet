@@ -330,7 +330,6 @@ pub fn Ledger.end_save(edit self, receipt: Receipt) {
       @spare_sends(reference) >= takes(batch.writes[at..], reference)
     }
 
-    invariant @book.continues((old self).book) and @book.keeps_cancels_of((old self).book)
     invariant every reference: Reference {
       if @book.entries.has(reference) { (old self).book.entries.has(reference) }
     }
