@@ -58,7 +58,7 @@ Times for questions and lines are for the default `--timeout` of 10 s, and scale
 
 ### The disk and memory
 
-- A command's answer waits until all that happened before it has been saved, or has failed to be. That doesn't count against `--timeout`. A write that's overdue counts as not saved, and so does everything else until the disk confirms it, so a new reference then gets `FAILED ledger` at once. The log says `the ledger can't be saved` and `the ledger is being saved again`, each once.
+- A command's answer waits until all that happened before it has been saved, or has failed to be. That doesn't count against `--timeout`. A write is overdue after 30 s, and counts as not saved. Until the disk confirms it, nothing else is saved or waited for, so a new reference gets `FAILED ledger` at once. The log says `the ledger can't be saved` and `the ledger is being saved again`, each once.
 - An outcome that couldn't be saved, such as a cancel, is tried again every second. A reference or a check that got `FAILED ledger` may have reached the disk all the same, so it's undone there too. After a crash before that, the reference is `UNCERTAIN restarted`, or the check stands.
 - From the start of a shutdown, a new reference gets `FAILED stopping`, and isn't recorded. From 3 s into it, so does a new check, and a write is overdue after 0.15 s. So a reference that was taken earlier gets `FAILED ledger` if the disk is slow.
 - Room is kept for the longest reply to each change under way, so when the ledger is nearly full, a refused reference may be taken a moment later.

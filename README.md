@@ -173,7 +173,7 @@ The relay catches these only when they leave no matching. To guard against them,
 
 Other faults of the host cost clerks their replies:
 
-- **A line that answers wrongly, or hangs up on every question, keeps getting bookings.** It never counts as silent, and those bookings become uncertain.
+- **A line that answers wrongly, or hangs up on every question, keeps getting bookings.** Neither a reply of another question's shape nor a hang-up counts as silence, so it stays sound, and those bookings become uncertain.
 - **A slow host's whole batch can time out.** Replies are held until the marker behind them comes back, so even those that came in time are lost.
 - **A reply over 16 KiB can make its batch's bookings uncertain,** because the relay hangs up that line.
 
