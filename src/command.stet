@@ -31,6 +31,11 @@ pub fn parse(catalog: Catalog, line: [u8]) -> Command? {
     result is some(:once(once)) and once.reference == reference and once.words == words
   }
 
+  claim if result is some(:once(once)) {
+    (once.request is not none)
+      == (catalog.request(once.words) is some(request) and request.effect is :changes)
+  }
+
   if split_once(line) is some((reference, words)) {
     return :once(Once { reference, request: change_in(catalog, words), words })
   }
